@@ -1,0 +1,20 @@
+# Notes
+
+## Open questions about the spec
+- **What if a thing has three or more words?** The spec speaks of two. Each word then gets a
+  boundary of its own, against all the other words for that thing, so no answer is thrown away.
+- **How alike is "nearly alike"?** The user can set it. By default, two boundaries have to share 80%
+  of the villages on each side. Both sides count, so lines that cut off different corners aren't
+  alike, though they agree about most villages.
+- **How large is the grid?** Coordinates run from -10^18 to 10^18, the range in which the arithmetic
+  stays exact. A survey with any other coordinate is refused.
+
+## Rules that must always hold
+1. No straight line has fewer exceptions than the one reported for a word.
+2. The exceptions listed are exactly the villages on the wrong side of the line that's printed, and
+   no village that answered lies on that line.
+3. Villages in a row or at the same position are handled exactly: nothing is decided by rounding,
+   and no line parts two villages at one position.
+4. A village with no answer never counts for or against a boundary, or a group.
+5. Every two words in a group split the villages nearly alike, and no word is in two groups.
+6. Overlapping hulls are shown exactly when no perfect straight division exists.
