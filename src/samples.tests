@@ -1,5 +1,6 @@
-// Inputs that several modules' tests share.
+// Inputs that several modules' tests share, and a slow model to judge them by.
 import ./geometry { Point }
+import ./sweep { Side, Vote }
 
 type Small = Int where 0 <= it <= 4
 
@@ -8,4 +9,41 @@ pub data Cell { x: Small, y: Small }
 
 pub fn Cell.point(self) -> Point { Point { x: @x, y: @y } }
 
+// Stretches the small grid over nearly the whole range, and skews it by amounts that a float would
+// lose. Straight lines stay straight, so the fewest exceptions stay the same.
+pub fn Cell.far_point(self) -> Point {
+  Point {
+    x: (@x - 2) * 499_999_999_999_999_989 + @y,
+    y: (@y - 2) * 499_999_999_999_999_993 - 3 * @x,
+  }
+}
+
+// The same, but squeezed so that all the villages are very nearly in one row.
+pub fn Cell.thin_point(self) -> Point {
+  along = (@x + @y - 4) * 249_999_999_999_999_997
+  Point { x: along + @x, y: along }
+}
+
 pub fn points(pairs: [(Int, Int)]) -> List<Point> { pairs.map(((x, y)) => Point { x, y }) }
+
+pub fn votes_of(first: [(Int, Int)], second: [(Int, Int)]) -> List<Vote> {
+  points(first).map(at => Vote { at, side: :first })
+    + points(second).map(at => Vote { at, side: :second })
+}
+
+// Tries every line. Two villages of the small grid are at most 4 apart each way, so coefficients of
+// up to 8 give a slope between any two slopes at which villages line up.
+pub fn fewest_exceptions(villages: [(Cell, Side)]) -> Int {
+  var fewest = villages.size
+  for a in -8..=8 {
+    for b in -8..=8 {
+      for (edge, _) in villages {
+        c = a * edge.x + b * edge.y
+        wrong = villages.count(((cell, side)) => (a * cell.x + b * cell.y > c) != (side == :first))
+        fewest = min(fewest, min(wrong, villages.size - wrong))
+      }
+    }
+  }
+
+  fewest
+}

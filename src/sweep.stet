@@ -1,0 +1,115 @@
+// Finds the straight division with the fewest exceptions, by turning a line around each village.
+//
+// Any line can be slid until it meets a village, without changing who's on which side. So it's
+// enough to take each village as a pivot, and to turn a line through it by half a circle. A village
+// changes sides only as the line passes over it, so one sort by angle gives every count.
+import parallel
+import ./geometry { Point, Vector, cross, dot }
+
+// Which of a boundary's two words a village uses, or which word a side of it belongs to.
+pub type Side = first | second
+
+// A village that answered.
+pub data Vote { at: Point, side: Side }
+
+// A directed line through a village. It holds the points on its left, and of those on the line
+// itself, the pivot and the ones ahead. Tilting it by a hair would part the villages in just that
+// way, which is how a row of villages is split exactly.
+pub data Cut { pivot: Point, heading: Vector }
+
+pub fn Cut.holds(self, point: Point) -> Bool {
+  way = @pivot.to(point)
+  leftward = cross(@heading, way)
+  leftward > 0 or (leftward == 0 and dot(@heading, way) >= 0)
+}
+
+pub data Division {
+  cut: Cut,
+  held: Side,  // The word that the villages which the cut holds should use.
+  exceptions: Int,
+  smaller_side: Int,  // How many villages are on the side that has fewer.
+}
+
+pub fn Division.side_of(self, point: Point) -> Side {
+  if @cut.holds(point) == (@held == :first) { :first } else { :second }
+}
+
+// Of equally good divisions, the more even one is the better.
+fn Division.beats(self, other: Division) -> Bool {
+  @exceptions < other.exceptions
+    or (@exceptions == other.exceptions and @smaller_side > other.smaller_side)
+}
+
+// A tie goes to the pivot that's earlier in `votes`.
+pub fn best_division(votes: [Vote]) -> Division {
+  require not votes.is_empty()
+
+  divisions = parallel.map(votes, vote => best_around(vote.at, votes))
+  var best = divisions[0]
+  for division in divisions {
+    if division.beats(best) { best = division }
+  }
+
+  best
+}
+
+const east = Vector { x: 1, y: 0 }
+const west = Vector { x: -1, y: 0 }
+
+// Whether a vector is in the half circle that begins at east and stops short of west.
+fn is_upward(vector: Vector) -> Bool { vector.y > 0 or (vector.y == 0 and vector.x > 0) }
+
+// The heading at which the turning line passes over a village, and what that adds to the counts.
+data Passing { heading: Vector, held: Change, wrong: Change }
+type Change = Int where -1 <= it <= 1
+
+fn passing_of(pivot: Point, vote: Vote) -> Passing {
+  // A village at the pivot's own position never changes sides.
+  if vote.at == pivot { return Passing { heading: east, held: 0, wrong: 0 } }
+
+  way = pivot.to(vote.at)
+  is_first = vote.side == :first
+  if is_upward(way) {
+    Passing { heading: way, held: -1, wrong: if is_first { 1 } else { -1 } }
+  } else {
+    Passing { heading: way.reversed(), held: 1, wrong: if is_first { -1 } else { 1 } }
+  }
+}
+
+fn is_sooner(first: Passing, second: Passing) -> Bool { cross(first.heading, second.heading) > 0 }
+
+// Turns a line through `pivot` from east to west.
+fn best_around(pivot: Point, votes: [Vote]) -> Division {
+  var passings = votes.map(vote => passing_of(pivot, vote))
+  passings.sort_with((first, second) => is_sooner(first, second))
+
+  // `wrong` counts the exceptions if the side that's held is the first word's.
+  start = Cut { pivot, heading: east }
+  var held: Int = votes.count(vote => start.holds(vote.at))
+  var wrong: Int = votes.count(vote => start.holds(vote.at) != (vote.side == :first))
+  var best = division_by(start, held, wrong, votes.size)
+  for at, passing in passings {
+    held += passing.held
+    wrong += passing.wrong
+
+    // Villages in a row with the pivot are passed together, so no line has the counts in between.
+    is_last = at + 1 == passings.size
+    if is_last or is_sooner(passing, passings[at + 1]) {
+      heading = if is_last { west } else { passings[at + 1].heading }
+      division = division_by(Cut { pivot, heading }, held, wrong, votes.size)
+      if division.beats(best) { best = division }
+    }
+  }
+
+  best
+}
+
+// Gives each side of a cut the word that suits it better.
+fn division_by(cut: Cut, held: Int, wrong: Int, total: Int) -> Division {
+  Division {
+    cut,
+    held: if wrong <= total - wrong { :first } else { :second },
+    exceptions: min(wrong, total - wrong),
+    smaller_side: min(held, total - held),
+  }
+}
