@@ -3,6 +3,8 @@
 // Any line can be slid until it meets a village, without changing who's on which side. So it's
 // enough to take each village as a pivot, and to turn a line through it by half a circle. A village
 // changes sides only as the line passes over it, so one sort by angle gives every count.
+part proofs/sweep
+
 import parallel
 import ./geometry { Point, Vector, cross, dot }
 
@@ -11,6 +13,15 @@ pub type Side = first | second
 
 // A village that answered.
 pub data Vote { at: Point, side: Side }
+
+// Any straight line at all: a proof's integers have no limit, so these have every rational slope
+// and position. The first word's side is where ax + by > c. Villages on the line itself go to the
+// second word, and the opposite line gives them to the first.
+pub spec data AnyLine { a: Int, b: Int, c: Int }
+
+pub spec fn exceptions_to(line: AnyLine, votes: [Vote]) -> Int {
+  votes.count(vote => (line.a * vote.at.x + line.b * vote.at.y > line.c) != (vote.side == :first))
+}
 
 // A directed line through a village. It holds the points on its left, and of those on the line
 // itself, the pivot and the ones ahead. Tilting it by a hair would part the villages in just that
@@ -43,11 +54,20 @@ fn Division.beats(self, other: Division) -> Bool {
 // A tie goes to the pivot that's earlier in `votes`.
 pub fn best_division(votes: [Vote]) -> Division {
   require not votes.is_empty()
+  claim every line: AnyLine { result.exceptions <= exceptions_to(line, votes) }
 
   divisions = parallel.map(votes, vote => best_around(vote.at, votes))
   var best = divisions[0]
-  for division in divisions {
+  for at, division in divisions {
+    invariant every i in 0..at { best.exceptions <= divisions[i].exceptions }
+
     if division.beats(best) { best = division }
+  }
+
+  prove every i in 0..votes.size { is_floor_around(divisions[i].exceptions, votes[i].at, votes) }
+  prove every i in 0..votes.size { is_floor_around(best.exceptions, votes[i].at, votes) }
+  prove every line: AnyLine { best.exceptions <= exceptions_to(line, votes) } by {
+    pivots_cover_every_line(best.exceptions, votes, line)
   }
 
   best
@@ -80,7 +100,11 @@ fn is_sooner(first: Passing, second: Passing) -> Bool { cross(first.heading, sec
 
 // Turns a line through `pivot` from east to west.
 fn best_around(pivot: Point, votes: [Vote]) -> Division {
+  claim is_floor_around(result.exceptions, pivot, votes)
+
   var passings = votes.map(vote => passing_of(pivot, vote))
+  spec unsorted = passings
+  proof angles_are_ordered(passings)
   passings.sort_with((first, second) => is_sooner(first, second))
 
   // `wrong` counts the exceptions if the side that's held is the first word's.
@@ -88,7 +112,16 @@ fn best_around(pivot: Point, votes: [Vote]) -> Division {
   var held: Int = votes.count(vote => start.holds(vote.at))
   var wrong: Int = votes.count(vote => start.holds(vote.at) != (vote.side == :first))
   var best = division_by(start, held, wrong, votes.size)
+  spec at_start = wrong
+  prove at_start == wrong_at(pivot, AnyHeading { x: 1, y: 0 }, votes)
   for at, passing in passings {
+    invariant wrong == at_start + added(passings[..at])
+    invariant every k in 0..at + 1 {
+      if is_gap(passings, k) {
+        is_floor(best.exceptions, at_start + added(passings[..k]), votes.size)
+      }
+    }
+
     held += passing.held
     wrong += passing.wrong
 
@@ -99,6 +132,17 @@ fn best_around(pivot: Point, votes: [Vote]) -> Division {
       division = division_by(Cut { pivot, heading }, held, wrong, votes.size)
       if division.beats(best) { best = division }
     }
+  }
+
+  prove every heading: AnyHeading {
+    if heading.is_upward() {
+      is_floor(best.exceptions, wrong_at(pivot, heading, votes), votes.size)
+    }
+  } by {
+    passings_give_the_count(pivot, heading, votes)
+    permutation_sum(passings, unsorted, passing => added_by(passing, heading))
+    prove added_before(passings, heading) == added_before(unsorted, heading)
+    heading_falls_in_a_gap(passings, heading)
   }
 
   best
