@@ -15,6 +15,8 @@ pub fn Point.to(self, other: Point) -> Vector { Vector { x: other.x - @x, y: oth
 
 pub fn Vector.reversed(self) -> Vector { Vector { x: -@x, y: -@y } }
 
+pub fn Vector.turned_left(self) -> Vector { Vector { x: -@y, y: @x } }
+
 // Positive if `second` points to the left of `first`, and zero if they're parallel.
 pub fn cross(first: Vector, second: Vector) -> i128 {
   i128(first.x) * second.y - i128(first.y) * second.x

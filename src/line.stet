@@ -1,0 +1,95 @@
+// Straight lines with whole coefficients, and where to put one between two sets of villages.
+import ./geometry { Point, Vector, dot, max_coordinate }
+import ./hull { Hull }
+
+// A line that runs midway between two villages has twice their offset in its coefficients.
+type Coefficient = Int where -4 * max_coordinate <= it <= 4 * max_coordinate
+
+// The points where ax + by = c. Those where ax + by > c are above it.
+pub data Line { a: Coefficient, b: Coefficient, c: i128 }
+
+// Positive above the line, negative below it, and zero on it.
+pub fn Line.height(self, point: Point) -> i128 { i128(@a) * point.x + i128(@b) * point.y - @c }
+
+// The same line, with above and below swapped.
+pub fn Line.flipped(self) -> Line { Line { a: -@a, b: -@b, c: -@c } }
+
+// Writes ax + by, the relation and c, as in "2x - y > 7". The first coefficient is made positive.
+pub fn Line.text(self, relation: Relation) -> Text {
+  is_backward = @a < 0 or (@a == 0 and @b < 0)
+  line = if is_backward { @flipped() } else { self }
+  sign = if is_backward { relation.mirrored } else { relation.sign }
+  left = if line.a == 0 {
+    term(line.b, "y")
+  } else if line.b == 0 {
+    term(line.a, "x")
+  } else {
+    "{term(line.a, "x")} {if line.b < 0 { "-" } else { "+" }} {term(line.b.abs(), "y")}"
+  }
+
+  "{left} {sign} {line.c}"
+}
+
+pub table Relation | sign: Str | mirrored: Str {
+  on               | "="       | "="
+  above            | ">"       | "<"
+  below            | "<"       | ">"
+}
+
+fn term(factor: Int, name: Str) -> Text {
+  if factor == 1 { "{name}" } else { "{factor}{name}" }
+}
+
+// The empty strip where low < normal · point < high.
+data Gap { normal: Vector, low: i128, high: i128 }
+
+// Rounding here only chooses between gaps, each of which parts the villages exactly.
+fn Gap.width(self) -> F64 { F64(@high - @low) / F64(dot(@normal, @normal)).sqrt() }
+
+fn Gap.middle(self) -> Line {
+  sum = @low + @high
+  if sum % 2 == 0 { return Line { a: @normal.x, b: @normal.y, c: sum / 2 } }
+  Line { a: 2 * @normal.x, b: 2 * @normal.y, c: sum }
+}
+
+// The line down the middle of the widest gap between two hulls, or none if they touch. If one hull
+// is empty, the line runs just west of the other.
+pub fn between(above: Hull, below: Hull) -> Line? {
+  if below.corners.is_empty() { return west_of(above) }
+  if above.corners.is_empty() { return (try west_of(below)).flipped() }
+
+  // The widest gap runs along an edge of one hull, or else across the way between nearest corners.
+  normals = [shortest_way(below, above)]
+    + above.edges().map(((from, to)) => from.to(to).turned_left())
+    + below.edges().map(((from, to)) => to.to(from).turned_left())
+  gaps = normals.filter_map(normal => gap_across(normal, above, below))
+  (try gaps.max_by(gap => gap.width())).middle()
+}
+
+fn west_of(hull: Hull) -> Line? {
+  westmost = try hull.corners.map(corner => corner.x).min()
+  Line { a: 1, b: 0, c: westmost - 1 }
+}
+
+fn shortest_way(from: Hull, to: Hull) -> Vector {
+  var shortest = from.corners[0].to(to.corners[0])
+  for start in from.corners {
+    for end in to.corners {
+      way = start.to(end)
+      if dot(way, way) < dot(shortest, shortest) { shortest = way }
+    }
+  }
+
+  shortest
+}
+
+fn gap_across(direction: Vector, above: Hull, below: Hull) -> Gap? {
+  common = direction.x.gcd(direction.y)
+  if common == 0 { return none }
+
+  normal = Vector { x: direction.x / common, y: direction.y / common }
+  axis = Line { a: normal.x, b: normal.y, c: 0 }
+  low = try below.corners.map(corner => axis.height(corner)).max()
+  high = try above.corners.map(corner => axis.height(corner)).min()
+  if low < high { Gap { normal, low, high } } else { none }
+}
