@@ -45,6 +45,10 @@ pub fn Division.side_of(self, point: Point) -> Side {
   if @cut.holds(point) == (@held == :first) { :first } else { :second }
 }
 
+pub spec fn Division.is_counted_right(self, votes: [Vote]) -> Bool {
+  @exceptions == votes.count(vote => @side_of(vote.at) != vote.side)
+}
+
 // Of equally good divisions, the more even one is the better.
 fn Division.beats(self, other: Division) -> Bool {
   @exceptions < other.exceptions
@@ -54,11 +58,13 @@ fn Division.beats(self, other: Division) -> Bool {
 // A tie goes to the pivot that's earlier in `votes`.
 pub fn best_division(votes: [Vote]) -> Division {
   require not votes.is_empty()
+  claim result.is_counted_right(votes)
   claim every line: AnyLine { result.exceptions <= exceptions_to(line, votes) }
 
   divisions = parallel.map(votes, vote => best_around(vote.at, votes))
   var best = divisions[0]
   for at, division in divisions {
+    invariant best.is_counted_right(votes)
     invariant every i in 0..at { best.exceptions <= divisions[i].exceptions }
 
     if division.beats(best) { best = division }
@@ -100,6 +106,7 @@ fn is_sooner(first: Passing, second: Passing) -> Bool { cross(first.heading, sec
 
 // Turns a line through `pivot` from east to west.
 fn best_around(pivot: Point, votes: [Vote]) -> Division {
+  claim result.is_counted_right(votes)
   claim is_floor_around(result.exceptions, pivot, votes)
 
   var passings = votes.map(vote => passing_of(pivot, vote))
@@ -114,7 +121,9 @@ fn best_around(pivot: Point, votes: [Vote]) -> Division {
   var best = division_by(start, held, wrong, votes.size)
   spec at_start = wrong
   prove at_start == wrong_at(pivot, AnyHeading { x: 1, y: 0 }, votes)
+  proof division_is_counted_right(best, wrong, votes)
   for at, passing in passings {
+    invariant best.is_counted_right(votes)
     invariant wrong == at_start + added(passings[..at])
     invariant every k in 0..at + 1 {
       if is_gap(passings, k) {
@@ -130,6 +139,8 @@ fn best_around(pivot: Point, votes: [Vote]) -> Division {
     if is_last or is_sooner(passing, passings[at + 1]) {
       heading = if is_last { west } else { passings[at + 1].heading }
       division = division_by(Cut { pivot, heading }, held, wrong, votes.size)
+      proof gap_gives_the_count(pivot, votes, passings, at + 1)
+      proof division_is_counted_right(division, wrong, votes)
       if division.beats(best) { best = division }
     }
   }

@@ -128,6 +128,60 @@ proof fn heading_falls_in_a_gap(passings: [Passing], heading: AnyHeading) {
   prove added_before(passings[k..], heading) == 0
 }
 
+// The counts at a gap are those of the cut that points at the next passing, or west after the last.
+proof fn gap_gives_the_count(pivot: Point, votes: [Vote], passings: [Passing], count: Int) {
+  require is_permutation(passings, votes.map(vote => passing_of(pivot, vote)))
+  require every passing in passings { heading_of(passing).is_upward() }
+  require passings.sorted((first, second) => is_sooner(first, second))
+  require 0 < count <= passings.size, is_gap(passings, count)
+
+  spec heading = if count == passings.size {
+    AnyHeading { x: -1, y: 0 }
+  } else {
+    heading_of(passings[count])
+  }
+
+  claim wrong_at(pivot, heading, votes)
+    == wrong_at(pivot, AnyHeading { x: 1, y: 0 }, votes) + added(passings[..count])
+
+  spec unsorted = votes.map(vote => passing_of(pivot, vote))
+  if count == passings.size {
+    half_turn_passes_all(pivot, votes)
+    permutation_sum(passings, unsorted, passing => passing.wrong)
+  } else {
+    passings_give_the_count(pivot, heading, votes)
+    permutation_sum(passings, unsorted, passing => added_by(passing, heading))
+    prove added_before(passings, heading) == added_before(unsorted, heading)
+    heading_falls_in_a_gap(passings, heading)
+    prove every i in 0..count { precedes(heading_of(passings[i]), heading) } by {
+      order_splits(heading_of(passings[count - 1]), heading_of(passings[i]), heading)
+    }
+
+    prove passed(passings, heading) == count
+  }
+}
+
+proof fn half_turn_passes_all(pivot: Point, votes: [Vote]) {
+  claim wrong_at(pivot, AnyHeading { x: -1, y: 0 }, votes)
+    == wrong_at(pivot, AnyHeading { x: 1, y: 0 }, votes)
+      + added(votes.map(vote => passing_of(pivot, vote)))
+
+  if votes.size > 0 { half_turn_passes_all(pivot, votes[..votes.size - 1]) }
+}
+
+proof fn division_is_counted_right(division: Division, wrong: Int, votes: [Vote]) {
+  spec heading = AnyHeading { x: division.cut.heading.x, y: division.cut.heading.y }
+
+  require wrong == wrong_at(division.cut.pivot, heading, votes)
+  require division.exceptions == if division.held == :first { wrong } else { votes.size - wrong }
+
+  claim division.is_counted_right(votes)
+
+  prove every vote in votes {
+    division.cut.holds(vote.at) == holds(division.cut.pivot, heading, vote.at)
+  }
+}
+
 // Sliding a line until it meets a village
 
 spec fn height(line: AnyLine, point: Point) -> Int { line.a * point.x + line.b * point.y }
