@@ -1,0 +1,129 @@
+// The best straight boundary between two words, and the villages that are exceptions to it.
+import ./geometry { Point }
+import ./hull { Hull }
+import ./line { Line }
+import ./sweep { AnyLine, Division, Side, Vote, exceptions_to }
+
+// What one village said. `side` is none if it gave no answer.
+pub data Reply { at: Point, side: Side? }
+
+// The first word's side is above the line. The exceptions are indexes of replies, in order.
+pub data Boundary { line: Line, exceptions: List<Int> }
+
+// Whether a village answered, and the line ax + by = c has it on the other word's side.
+spec fn is_exception(reply: Reply, a: Int, b: Int, c: Int) -> Bool {
+  is_above = a * reply.at.x + b * reply.at.y > c
+  (reply.side == :first and not is_above) or (reply.side == :second and is_above)
+}
+
+pub fn best_boundary(replies: [Reply]) -> Boundary {
+  require replies.any(reply => reply.side is not none)
+
+  // No straight line has fewer exceptions.
+  claim every rival: AnyLine {
+    result.exceptions.size <= replies.count(reply => is_exception(reply, rival.a, rival.b, rival.c))
+  }
+
+  // The exceptions are just the villages on the wrong side, each listed once.
+  claim result.exceptions == range_list(0, replies.size)
+    .filter(i => is_exception(replies[i], result.line.a, result.line.b, result.line.c))
+
+  // No village that answered is on the line.
+  claim every reply in replies {
+    if reply.side is not none {
+      result.line.a * reply.at.x + result.line.b * reply.at.y != result.line.c
+    }
+  }
+
+  // The line depends only on the villages that answered.
+  claim result.line == best_line(votes_in(replies))
+
+  votes = votes_in(replies)
+  best = best_line(votes)
+  var exceptions = List<Int>()
+  for index, reply in replies {
+    invariant exceptions.size
+      == replies[..index].count(each => is_exception(each, best.a, best.b, best.c))
+    invariant exceptions
+      == range_list(0, index).filter(i => is_exception(replies[i], best.a, best.b, best.c))
+
+    if reply.side is some(side) and side != side_of(best, reply.at) { exceptions.push(index) }
+  }
+
+  proof only_votes_count(replies, as_any(best))
+  prove every rival: AnyLine {
+    exceptions.size <= replies.count(reply => is_exception(reply, rival.a, rival.b, rival.c))
+  } by {
+    only_votes_count(replies, rival)
+  }
+
+  Boundary { line: best, exceptions }
+}
+
+// Taking out a village that gave no answer doesn't move the line.
+pub proof fn silence_changes_nothing(
+  earlier: [Reply],
+  silent: Reply,
+  later: [Reply],
+  all: [Reply],
+  rest: [Reply],
+) {
+  require silent.side is none, all == earlier + [silent] + later, rest == earlier + later
+  require rest.any(reply => reply.side is not none)
+  claim if best_boundary(all) returns with_it {
+    if best_boundary(rest) returns without_it { with_it.line == without_it.line }
+  }
+
+  prove votes_in(all) == votes_in(rest)
+}
+
+// Which word's side of a boundary's line a point is on.
+pub fn side_of(line: Line, point: Point) -> Side {
+  if line.height(point) > 0 { :first } else { :second }
+}
+
+fn votes_in(replies: [Reply]) -> List<Vote> {
+  replies.filter_map(reply => reply.side.map(side => Vote { at: reply.at, side }))
+}
+
+fn best_line(votes: [Vote]) -> Line {
+  require not votes.is_empty()
+  claim every vote in votes { result.height(vote.at) != 0 }
+  claim every rival: AnyLine {
+    exceptions_to(as_any(result), votes) <= exceptions_to(rival, votes)
+  }
+
+  // With the pivots in order of position, the order of the survey's rows can't decide a tie.
+  sorted = votes.sorted_by(vote => (vote.at.x, vote.at.y))
+  division = sweep.best_division(sorted)
+  placed = place(division, votes)
+
+  // The placing isn't proved, so it's checked.
+  if not votes.all(
+    vote => placed.height(vote.at) != 0 and side_of(placed, vote.at) == division.side_of(vote.at)
+  ) {
+    panic("the line makes the division that it was placed for")
+  }
+
+  prove exceptions_to(as_any(placed), votes)
+    == votes.count(vote => division.side_of(vote.at) != vote.side)
+  prove exceptions_to(as_any(placed), votes) == division.exceptions
+  prove every rival: AnyLine { exceptions_to(rival, sorted) == exceptions_to(rival, votes) }
+  placed
+}
+
+// The sweep's cut runs through a village. This is a line well clear of them that parts them alike.
+fn place(division: Division, votes: [Vote]) -> Line {
+  positions = votes.map(vote => vote.at)
+  held = Hull.of(positions.filter(point => division.cut.holds(point)))
+  others = Hull.of(positions.filter(point => not division.cut.holds(point)))
+  middle = line.between(held, others) else panic("the two sides of a cut don't touch")
+  if division.held == :first { middle } else { middle.flipped() }
+}
+
+spec fn as_any(known: Line) -> AnyLine { AnyLine { a: known.a, b: known.b, c: known.c } }
+
+proof fn only_votes_count(replies: [Reply], rival: AnyLine) {
+  claim exceptions_to(rival, votes_in(replies))
+    == replies.count(reply => is_exception(reply, rival.a, rival.b, rival.c))
+}
