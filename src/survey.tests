@@ -1,0 +1,62 @@
+fn complaint(text: Str) -> Text {
+  _ = parse(text) catch e { return e.message() }
+  "none"
+}
+
+test "a survey has villages and their answers" {
+  expect parse("village,x,y,pail,brook\nAsh,1,-2,pail,\n\"Elm, Upper\",3,4,bucket,beck\n")
+    == Survey {
+      villages: [
+        Village { name: "Ash", at: Point { x: 1, y: -2 } },
+        Village { name: "Elm, Upper", at: Point { x: 3, y: 4 } },
+      ],
+      questions: [
+        Question { thing: "pail", answers: ["pail", "bucket"] },
+        Question { thing: "brook", answers: [none, "beck"] },
+      ],
+    }
+}
+
+test "a spreadsheet's separators, line endings and empty rows are read" {
+  plain = parse("village,x,y,w\nAsh,1,2,a\n")
+  expect parse("\u{feff}Name;X;Y;w\r\n;;;\r\nAsh; 1; 2; a\r\n\r\n") == plain
+  expect parse("village\tx\ty\tw\nAsh\t1\t2\ta") == plain
+}
+
+test "a blank, a dash and a question mark are no answer" {
+  survey = parse("v,x,y,w\nA,0,0, \nB,0,0,-\nC,0,0,?\nD,0,0,na\n")
+  expect survey.questions[0].answers == [none, none, none, "na"]
+}
+
+test "words that look the same are the same" {
+  expect tidied("cafe\u{301}") == "caf\u{e9}"
+  expect tidied("\u{a0}hay \n rick\u{200f} ") == "hay rick"
+  expect tidied("\u{1b}[31mRed") == "[31mRed"
+}
+
+test "a mistake is reported with its line" {
+  bad_header = "line 1: expected a header such as village,x,y and then a column for each thing"
+  expect complaint(each("", "Ash,1,2,pail\n", "v,x,y\nAsh,1,2\n", "v,y,x,w\n")) == bad_header
+  expect complaint("v,x,y,w,\n") == "line 1: column 5 has no heading"
+  expect complaint("v,x,y,w,w\n") == "line 1: two columns are headed \"w\""
+  expect complaint("v,x,y,w\n") == "line 1: there are no villages below the header"
+  expect complaint("v,x,y,w\n\nAsh,1,2\n") == "line 3: expected 4 cells, but found 3"
+  expect complaint("v,x,y,w\nAsh,1,2,a,b\n") == "line 2: expected 4 cells, but found 5"
+  expect complaint("v,x,y,w\n,1,2,a\n") == "line 2: the village has no name"
+  expect parse("v,x,y,w\n\"Ash,1,2,a\n") fails Mistake { line: 2, problem: :not_csv(_) }
+}
+
+test "a coordinate is a whole number on the grid" {
+  expect complaint("v,x,y,w\nAsh,1000000000000000000,-1000000000000000000,a\n") == "none"
+  cell = each("1.5", "", "1000000000000000001", "-1000000000000000001", "99999999999999999999")
+  expect complaint("v,x,y,w\nAsh,0,{cell},a\n")
+    == "line 2: y has to be a whole number from -10^18 to 10^18, but it's \"{cell}\""
+}
+
+test "a damaged survey is read or refused" (position: u8, new_byte: u8?) {
+  var bytes = copy "village,x,y,pail,brook\nAsh,1,-2,pail,\n\"Elm, Upper\",3,4,bucket,beck\n".bytes
+  index = Int(position) % bytes.size
+  if new_byte is some(byte) { bytes[index] = byte } else { bytes.truncate(index) }
+  survey = parse(bytes.utf8_lossy()) catch _ { return }
+  expect survey.questions.all(question => question.answers.size == survey.villages.size)
+}
