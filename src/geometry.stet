@@ -9,6 +9,8 @@ pub type Offset = Int where -2 * max_coordinate <= it <= 2 * max_coordinate
 // x grows to the east, and y to the north.
 pub data Point { x: Coordinate, y: Coordinate }
 
+pub fn Point.text(self) -> Text { "({@x}, {@y})" }
+
 pub data Vector { x: Offset, y: Offset }
 
 pub fn Point.to(self, other: Point) -> Vector { Vector { x: other.x - @x, y: other.y - @y } }

@@ -8,6 +8,13 @@ pub data Village { name: Text, at: Point }
 // There's one answer for each village, which is none if the village gave none.
 pub data Question { thing: Text, answers: List<Text?> }
 
+// The different words that were given, in sorted order.
+pub fn Question.words(self) -> List<Text> {
+  var words = @answers.filter_map(answer => answer).sorted()
+  words.dedup()
+  words
+}
+
 pub data Survey { villages: List<Village>, questions: List<Question> }
 
 pub data Mistake { line: Int, problem: Problem }

@@ -1,0 +1,71 @@
+// The report that's printed in the terminal.
+import unicode
+import ./atlas { Atlas }
+import ./isogloss { Isogloss }
+import ./line { Relation }
+import ./survey { Question, Village }
+import ./sweep { Side }
+
+pub fn text(atlas: Atlas) -> Text {
+  sections = atlas.isoglosses.map(each => isogloss_section(each, atlas.villages))
+    + atlas.undivided.map(question => undivided_section(question))
+  sections.join("\n")
+}
+
+fn isogloss_section(isogloss: Isogloss, villages: [Village]) -> Text {
+  body = turnout(isogloss) + best_line(isogloss) + exceptions(isogloss, villages)
+  "{isogloss.title()}\n{indented(body)}"
+}
+
+fn undivided_section(question: Question) -> Text {
+  reason = match question.words() {
+    [word] => "Every village that answered says {word}."
+    else => "No village answered."
+  }
+
+  "{question.thing}: no boundary\n  {reason}\n"
+}
+
+fn turnout(isogloss: Isogloss) -> Text {
+  answered = isogloss.replies.count(reply => reply.side is not none)
+  "{answered.with_commas()} of {village_count(isogloss.replies.size)} answered.\n"
+}
+
+fn best_line(isogloss: Isogloss) -> Text {
+  line = isogloss.boundary.line
+  heading = "Best line: {line.text(:on)}\n"
+  if isogloss.only_side() is some(side) {
+    return heading + indented("""
+      It leaves every village on the side of {isogloss.label(side)}. Any line between them does worse.
+      """)
+  }
+
+  sides = isogloss.sides()
+  heading + indented(
+    Side.all
+      .map(side => {
+        relation: Relation = if side == :first { :above } else { :below }
+        count = sides.count(each => each == side)
+        "{isogloss.label(side)} where {line.text(relation)} ({village_count(count)})\n"
+      })
+      .join("")
+  )
+}
+
+fn exceptions(isogloss: Isogloss, villages: [Village]) -> Text {
+  indexes = isogloss.boundary.exceptions
+  if indexes.is_empty() { return "No exceptions.\n" }
+
+  rows = indexes.map(index => exception_row(villages[index], isogloss.question.answers[index]))
+  "{indexes.size.with_noun("exception", "exceptions")}:\n"
+    + indented(unicode.format_table(rows, []))
+}
+
+fn exception_row(village: Village, answer: Text?) -> List<Text> {
+  word = answer else panic("a village with no answer is never an exception")
+  [village.name, village.at.text(), "says {word}"]
+}
+
+fn village_count(count: Int) -> Text { count.with_noun("village", "villages") }
+
+fn indented(block: Str) -> Text { block.lines().map(row => "  {row}\n").join("") }
