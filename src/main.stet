@@ -3,15 +3,17 @@ import cli
 import io
 import system
 import ./atlas { Atlas }
+import ./grouping { Percent }
 import ./report
 import ./survey
 
 // Finds the straight boundaries between the words in a dialect survey.
 data Options {
   survey: cli.FileOrDash,  // a CSV file headed village,x,y,THING,..., or - for standard input
+  alike: Percent = 80,     // how alike two words' splits have to be, to be grouped
 }
 
-Options is cli.Cli { survey as "SURVEY" }
+Options is cli.Cli { survey as "SURVEY", alike as "--alike PERCENT" }
 
 // Why a run stopped early.
 data Failure { exit_code: u8, message: Text }
@@ -31,7 +33,7 @@ fn read_survey(file: cli.FileOrDash) -> survey.Survey {
 }
 
 fn run(options: Options) {
-  atlas = Atlas.of(read_survey(options.survey))
+  atlas = Atlas.of(read_survey(options.survey), options.alike)
   io.with_stdout(print => print(report.text(atlas))) catch e {
     fail Failure { exit_code: cannot_write, message: "the report is incomplete: {e}" }
   }

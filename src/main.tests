@@ -39,10 +39,43 @@ test "the report has each line and its exceptions" with scenarios {
     plough: no boundary
       No village answered.
 
+    No two words split the villages nearly alike.
+
     """
   with_tool(() => {
     expect run_command("in") == CommandResult { stdout: expected }
     expect run_command("-", input: row_of_villages) == CommandResult { stdout: expected }
+  })
+}
+
+test "words that split the villages alike are grouped" with scenarios {
+  input = """
+    v,x,y,one,two,three,four
+    A,0,0,a,z,p,s
+    B,0,1,a,z,q,s
+    C,1,0,a,z,p,t
+    D,2,1,b,y,q,t
+    E,2,0,b,,p,t
+    """
+  with_tool(() => {
+    expect run_command("-", input: input).stdout.ends_with("""
+      Group 1: at least 100% alike, compared in at least 4 villages
+        one: a / b
+        two: y / z
+
+      In no group:
+        three: p / q
+        four: s / t
+
+      """)
+    expect run_command("- --alike 50", input: input).stdout.contains("""
+      Group 1: at least 50% alike, compared in at least 4 villages
+        one: a / b
+        two: y / z
+        four: s / t
+      """)
+    expect run_command("in --alike 0").exit_code == 2
+    expect run_command("in --alike 101").exit_code == 2
   })
 }
 

@@ -9,6 +9,7 @@ import ./sweep { Side }
 pub fn text(atlas: Atlas) -> Text {
   sections = atlas.isoglosses.map(each => isogloss_section(each, atlas.villages))
     + atlas.undivided.map(question => undivided_section(question))
+    + group_sections(atlas)
   sections.join("\n")
 }
 
@@ -24,6 +25,28 @@ fn undivided_section(question: Question) -> Text {
   }
 
   "{question.thing}: no boundary\n  {reason}\n"
+}
+
+fn group_sections(atlas: Atlas) -> List<Text> {
+  if atlas.isoglosses.size < 2 { return [] }
+  if atlas.groups.is_empty() { return ["No two words split the villages nearly alike.\n"] }
+
+  var sections = List<Text>()
+  for index, group in atlas.groups {
+    heading = "Group {index + 1}: at least {group.weakest.percent}% alike, "
+      + "compared in at least {village_count(group.weakest.compared)}\n"
+    sections.push(heading + titles(atlas, group.members))
+  }
+
+  others = List
+    .filled_by(atlas.isoglosses.size, index => index)
+    .filter(index => atlas.group_of(index) is none)
+  if not others.is_empty() { sections.push("In no group:\n" + titles(atlas, others)) }
+  sections
+}
+
+fn titles(atlas: Atlas, indexes: [Int]) -> Text {
+  indented(indexes.map(index => atlas.isoglosses[index].title()).join("\n"))
 }
 
 fn turnout(isogloss: Isogloss) -> Text {

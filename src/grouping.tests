@@ -1,0 +1,71 @@
+// "<" and ">" are the two sides, and "." is a village with no answer.
+fn split(picture: Str) -> Split {
+  picture.bytes.map(mark => match mark {
+    '<' => some(Side.first)
+    '>' => some(Side.second)
+    else => none
+  })
+}
+
+fn percent(one: Str, other: Str) -> Int { likeness(split(one), split(other)).percent }
+
+fn members(pictures: [Str], threshold: Percent) -> List<List<Int>> {
+  groups_of(pictures.map(picture => split(picture)), threshold).map(group => group.members)
+}
+
+test "lines are alike whichever word comes first" {
+  expect percent("<<>>", "<<>>") == 100
+  expect percent("<<>>", ">><<") == 100
+  expect percent("<<<<<>>>>>", "<<<<>>>>>>") == 80
+  expect percent("<<>>", "<><>") == 33
+}
+
+test "lines that cut off different corners aren't alike" {
+  expect percent("<>>>>>>>>>>>>>>>>>>>", ">>>>>>>>>>>>>>>>>>><") < 10
+}
+
+test "lines that part none of the same villages aren't alike" {
+  expect percent("<<<<", "<<<<") == 0
+  expect percent("<>..", "..<>") == 0
+}
+
+test "a village with no answer isn't compared" (pairs: List<(Side?, Side?)>) {
+  answered = pairs.filter(pair => pair.0 is not none and pair.1 is not none)
+  found = likeness(pairs.map(pair => pair.0), pairs.map(pair => pair.1))
+  expect found == likeness(answered.map(pair => pair.0), answered.map(pair => pair.1))
+  expect found.compared == answered.size
+}
+
+test "a fan of lines isn't chained into one group" {
+  expect members(["<<<<>>>>>>", "<<<<<>>>>>", "<<<<<<>>>>"], 80) == [[0, 1]]
+  expect members(["<<<<>>>>>>", "<<<<<>>>>>", "<<<<<<>>>>"], 66) == [[0, 1, 2]]
+}
+
+test "the closest lines are grouped first" {
+  fan = ["<<<<<<<<>>>>>>>>>>>>", "<<<<<<<<<<>>>>>>>>>>", "<<<<<<<<<<<>>>>>>>>>"]
+  expect members(fan, 80) == [[1, 2]]
+}
+
+test "a group has the figures of its weakest pairs" {
+  expect groups_of([split("<<<<<>>>>>"), split("<<<<>>>>>>"), split("..<<<>>>>>")], 50)
+    == [Group { members: [0, 1, 2], weakest: Likeness { percent: 66, compared: 8 } }]
+}
+
+type Place = Int where 0 <= it <= 12
+
+test "groups are alike within, and none could be joined" (cuts: List<Place>, threshold: Percent) {
+  splits = cuts.map(cut => split("<".repeat(cut) + ">".repeat(12 - cut)))
+  var all = groups_of(splits, threshold).map(group => group.members)
+  for index in 0..splits.size {
+    if not all.any(group => group.has(index)) { all.push([index]) }
+  }
+
+  expect all.sum(group => group.size) == splits.size
+  for i, one in all {
+    for j, other in all {
+      expect (i == j) == one.all(
+        a => other.all(b => a == b or likeness(splits[a], splits[b]).percent >= threshold)
+      )
+    }
+  }
+}
