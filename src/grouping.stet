@@ -10,11 +10,51 @@ pub type Split = List<Side?>
 // `percent` is rounded down. `compared` counts the villages that answered both questions.
 pub data Likeness { percent: Int, compared: Int }
 
+// The side that a village is on, if it answered.
+spec fn side_at(split: [Side?], village: Int) -> Side? {
+  if 0 <= village < split.size { split[village] } else { none }
+}
+
+spec fn on_both(one: [Side?], side: Side, other: [Side?], other_side: Side) -> Int {
+  range_list(0, one.size).count(i => side_at(one, i) == side and side_at(other, i) == other_side)
+}
+
+// Only villages that answered both questions count.
+spec fn on_either(one: [Side?], side: Side, other: [Side?], other_side: Side) -> Int {
+  range_list(0, one.size).count(
+    i => side_at(one, i) is some(a)
+      and side_at(other, i) is some(b)
+      and (a == side or b == other_side)
+  )
+}
+
+// Whether two sides have a village in common, and `percent` of those on either are on both.
+spec fn sides_match(
+  one: [Side?],
+  side: Side,
+  other: [Side?],
+  other_side: Side,
+  percent: Int,
+) -> Bool {
+  common = on_both(one, side, other, other_side)
+  common > 0 and 100 * common >= percent * on_either(one, side, other, other_side)
+}
+
+spec fn are_alike(one: [Side?], other: [Side?], percent: Int) -> Bool {
+  (sides_match(one, :first, other, :first, percent)
+      and sides_match(one, :second, other, :second, percent))
+    or (sides_match(one, :first, other, :second, percent)
+      and sides_match(one, :second, other, :first, percent))
+}
+
 // Of the villages that either line puts on a side, the share that both put there. It's taken for
 // the side where it's lower, so two lines that cut off different corners aren't alike. Which word
 // happens to be first doesn't matter.
 pub fn likeness(one: [Side?], other: [Side?]) -> Likeness {
   require one.size == other.size
+  claim every percent in 1..=100 {
+    (result.percent >= percent) == are_alike(one, other, percent)
+  }
 
   both_first = count_on(one, :first, other, :first)
   both_second = count_on(one, :second, other, :second)
@@ -22,6 +62,7 @@ pub fn likeness(one: [Side?], other: [Side?]) -> Likeness {
   only_other = count_on(one, :second, other, :first)
   straight = share(min(both_first, both_second), only_one + only_other)
   crosswise = share(min(only_one, only_other), both_first + both_second)
+  proof either_adds_up(one, other)
   Likeness {
     percent: max(straight, crosswise),
     compared: both_first + both_second + only_one + only_other,
@@ -30,6 +71,7 @@ pub fn likeness(one: [Side?], other: [Side?]) -> Likeness {
 
 fn count_on(one: [Side?], side: Side, other: [Side?], other_side: Side) -> Size {
   require one.size == other.size
+  claim result == on_both(one, side, other, other_side)
 
   var count: Size = 0
   for index in 0..one.size {
@@ -40,6 +82,11 @@ fn count_on(one: [Side?], side: Side, other: [Side?], other_side: Side) -> Size 
 }
 
 fn share(agreed: Int, disputed: Int) -> Int {
+  require agreed >= 0, disputed >= 0
+  claim every percent in 1..=100 {
+    (result >= percent) == (agreed > 0 and 100 * agreed >= percent * (agreed + disputed))
+  }
+
   if agreed == 0 { 0 } else { 100 * agreed / (agreed + disputed) }
 }
 
@@ -48,10 +95,40 @@ pub data Group { members: List<Int>, weakest: Likeness }
 
 // Returns the groups of two or more, in the order of their first members.
 pub fn groups_of(splits: [Split], threshold: Percent) -> List<Group> {
+  // Every two members of a group are alike.
+  claim every group in result {
+    every a in group.members {
+      every b in group.members { a >= b or are_alike(splits[a], splits[b], threshold) }
+    }
+  }
+
+  // No split is in two groups.
+  claim every i in 0..result.size {
+    every j in 0..i {
+      every member in result[i].members { not result[j].members.has(member) }
+    }
+  }
+
   likenesses = parallel.map(splits, one => splits.map(other => likeness(one, other)))
   leaders = join_alike(likenesses, threshold)
   var groups = List<Group>()
   for leader in 0..leaders.size {
+    invariant every group in groups {
+      every a in group.members { 0 <= a < leaders.size and leaders[a] < leader }
+    }
+
+    invariant every group in groups {
+      every a in group.members {
+        every b in group.members { leaders[a] == leaders[b] }
+      }
+    }
+
+    invariant every i in 0..groups.size {
+      every j in 0..i {
+        every member in groups[i].members { not groups[j].members.has(member) }
+      }
+    }
+
     members = led_by(leaders, leader)
     if members.size >= 2 {
       groups.push(Group { members, weakest: weakest(likenesses, members) })
@@ -64,19 +141,34 @@ pub fn groups_of(splits: [Split], threshold: Percent) -> List<Group> {
 // Returns the first member of each split's group. Two groups are joined only if all their members
 // are alike, or a fan of lines would link the first to a last one that's nothing like it.
 fn join_alike(likenesses: [List<Likeness>], threshold: Percent) -> List<Int> {
+  claim result.size == likenesses.size and is_close_knit(result, likenesses, threshold)
+
   var leaders = List.filled_by(likenesses.size, index => index)
   for (one, other) in closest_pairs_first(likenesses, threshold) {
+    invariant leaders.size == likenesses.size and is_close_knit(leaders, likenesses, threshold)
+
     kept = min(leaders[one], leaders[other])
     dropped = max(leaders[one], leaders[other])
     if kept == dropped { continue }
 
     joining = led_by(leaders, dropped)
-    if led_by(leaders, kept).all(a => joining.all(b => likenesses[a][b].percent >= threshold)) {
+    if led_by(leaders, kept)
+        .all(a => joining.all(b => likenesses[min(a, b)][max(a, b)].percent >= threshold)) {
       leaders = leaders.map(leader => if leader == dropped { kept } else { leader })
     }
   }
 
   leaders
+}
+
+spec fn is_close_knit(leaders: [Int], likenesses: [List<Likeness>], threshold: Int) -> Bool {
+  every b in 0..leaders.size {
+    every a in 0..b {
+      if leaders[a] == leaders[b] {
+        a < likenesses.size and b < likenesses[a].size and likenesses[a][b].percent >= threshold
+      }
+    }
+  }
 }
 
 fn closest_pairs_first(likenesses: [List<Likeness>], threshold: Percent) -> List<(Int, Int)> {
@@ -92,6 +184,11 @@ fn closest_pairs_first(likenesses: [List<Likeness>], threshold: Percent) -> List
 }
 
 fn led_by(leaders: [Int], leader: Int) -> List<Int> {
+  claim every member in result { 0 <= member < leaders.size and leaders[member] == leader }
+  claim every index, each in leaders {
+    if each == leader { result.has(index) }
+  }
+
   var members = List<Int>()
   for index, each in leaders {
     if each == leader { members.push(index) }
@@ -110,4 +207,15 @@ fn weakest(likenesses: [List<Likeness>], members: [Int]) -> Likeness {
   }
 
   lowest
+}
+
+proof fn either_adds_up(one: [Side?], other: [Side?]) {
+  spec ff = on_both(one, :first, other, :first)
+  spec fs = on_both(one, :first, other, :second)
+  spec sf = on_both(one, :second, other, :first)
+  spec ss = on_both(one, :second, other, :second)
+  claim on_either(one, :first, other, :first) == ff + fs + sf
+  claim on_either(one, :second, other, :second) == ss + fs + sf
+  claim on_either(one, :first, other, :second) == fs + ff + ss
+  claim on_either(one, :second, other, :first) == sf + ff + ss
 }
