@@ -1,5 +1,6 @@
 // Turns a survey's questions into isoglosses: boundaries with the words on each side of them.
 import ./boundary { Boundary, Reply }
+import ./hull { Hull }
 import ./survey { Question, Village }
 import ./sweep { Side }
 
@@ -37,6 +38,11 @@ pub fn Isogloss.label(self, side: Side) -> Str {
 }
 
 pub fn Isogloss.title(self) -> Text { "{@question.thing}: {@label(:first)} / {@label(:second)}" }
+
+// The hull of the villages that use one of the two words, wherever the line puts them.
+pub fn Isogloss.hull(self, side: Side) -> Hull {
+  Hull.of(@replies.filter(reply => reply.side == side).map(reply => reply.at))
+}
 
 // The side of the line that each village is on, or none for one that gave no answer.
 pub fn Isogloss.sides(self) -> List<Side?> {

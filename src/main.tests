@@ -25,6 +25,9 @@ test "the report has each line and its exceptions" with scenarios {
         pail where x < 3 (2 villages)
       1 exception:
         Dale  (6, 0)  says pail
+      No perfect straight division exists, since the hulls with these corners overlap:
+        bucket  (4, 0) (10, 0)
+        pail    (0, 0) (6, 0)
 
     stream: beck / brook
       5 of 6 villages answered.

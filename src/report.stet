@@ -14,7 +14,7 @@ pub fn text(atlas: Atlas) -> Text {
 }
 
 fn isogloss_section(isogloss: Isogloss, villages: [Village]) -> Text {
-  body = turnout(isogloss) + best_line(isogloss) + exceptions(isogloss, villages)
+  body = turnout(isogloss) + best_line(isogloss) + exceptions(isogloss, villages) + hulls(isogloss)
   "{isogloss.title()}\n{indented(body)}"
 }
 
@@ -87,6 +87,19 @@ fn exceptions(isogloss: Isogloss, villages: [Village]) -> Text {
 fn exception_row(village: Village, answer: Text?) -> List<Text> {
   word = answer else panic("a village with no answer is never an exception")
   [village.name, village.at.text(), "says {word}"]
+}
+
+// If there are exceptions, these show why: no line can part two hulls that touch.
+fn hulls(isogloss: Isogloss) -> Text {
+  if isogloss.boundary.exceptions.is_empty() { return "" }
+
+  rows = Side.all.map(side => hull_row(isogloss, side))
+  "No perfect straight division exists, since the hulls with these corners overlap:\n"
+    + indented(unicode.format_table(rows, []))
+}
+
+fn hull_row(isogloss: Isogloss, side: Side) -> List<Text> {
+  [isogloss.label(side), isogloss.hull(side).corners.map(corner => corner.text()).join(" ")]
 }
 
 fn village_count(count: Int) -> Text { count.with_noun("village", "villages") }
