@@ -1,10 +1,12 @@
 // Everything that's worked out from a survey.
+import ./frame { Frame }
 import ./grouping { Group, Percent }
 import ./isogloss { Isogloss }
 import ./survey { Question, Survey, Village }
 
 pub data Atlas {
   villages: List<Village>,
+  frame: Frame,  // Every map uses this one, so that they can be compared.
   isoglosses: List<Isogloss>,
   undivided: List<Question>,  // These got fewer than two words, so they have no boundary.
   groups: List<Group>,        // The members are indexes of isoglosses.
@@ -18,7 +20,8 @@ pub fn Atlas.of(survey: Survey, threshold: Percent) -> Atlas {
   }
 
   groups = grouping.groups_of(isoglosses.map(each => each.sides()), threshold)
-  Atlas { villages: survey.villages, isoglosses, undivided, groups }
+  frame = Frame.around(survey.villages.map(village => village.at))
+  Atlas { villages: survey.villages, frame, isoglosses, undivided, groups }
 }
 
 // The index of the group that an isogloss is in.

@@ -11,6 +11,7 @@ import ./survey
 data Options {
   survey: cli.FileOrDash,  // a CSV file headed village,x,y,THING,..., or - for standard input
   alike: Percent = 80,     // how alike two words' splits have to be, to be grouped
+  no_maps: Bool,           // leave the maps out of the report
 }
 
 Options is cli.Cli { survey as "SURVEY", alike as "--alike PERCENT" }
@@ -34,7 +35,7 @@ fn read_survey(file: cli.FileOrDash) -> survey.Survey {
 
 fn run(options: Options) {
   atlas = Atlas.of(read_survey(options.survey), options.alike)
-  io.with_stdout(print => print(report.text(atlas))) catch e {
+  io.with_stdout(print => print(report.text(atlas, with_maps: not options.no_maps))) catch e {
     fail Failure { exit_code: cannot_write, message: "the report is incomplete: {e}" }
   }
 }

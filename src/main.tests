@@ -46,8 +46,8 @@ test "the report has each line and its exceptions" with scenarios {
 
     """
   with_tool(() => {
-    expect run_command("in") == CommandResult { stdout: expected }
-    expect run_command("-", input: row_of_villages) == CommandResult { stdout: expected }
+    expect run_command("in --no-maps") == CommandResult { stdout: expected }
+    expect run_command("- --no-maps", input: row_of_villages) == CommandResult { stdout: expected }
   })
 }
 
@@ -61,7 +61,7 @@ test "words that split the villages alike are grouped" with scenarios {
     E,2,0,b,,p,t
     """
   with_tool(() => {
-    expect run_command("-", input: input).stdout.ends_with("""
+    expect run_command("- --no-maps", input: input).stdout.ends_with("""
       Group 1: at least 100% alike, compared in at least 4 villages
         one: a / b
         two: y / z
@@ -92,7 +92,7 @@ test "each of three words stands against the others" with scenarios {
       w: b / other words
         5 of 5 villages answered.
         Best line: x = -1
-          It leaves every village on the side of other words. Any line between them does worse.
+          It leaves every village on the side of other words. No line between them does as well.
         1 exception:
           C  (4, 0)  says b
       """)

@@ -5,16 +5,19 @@ import ./isogloss { Isogloss }
 import ./line { Relation }
 import ./survey { Question, Village }
 import ./sweep { Side }
+import ./text_map
 
-pub fn text(atlas: Atlas) -> Text {
-  sections = atlas.isoglosses.map(each => isogloss_section(each, atlas.villages))
+pub fn text(atlas: Atlas, with_maps: Bool) -> Text {
+  sections = atlas.isoglosses.map(each => isogloss_section(atlas, each, with_maps))
     + atlas.undivided.map(question => undivided_section(question))
-    + group_sections(atlas)
+    + group_sections(atlas, with_maps)
   sections.join("\n")
 }
 
-fn isogloss_section(isogloss: Isogloss, villages: [Village]) -> Text {
-  body = turnout(isogloss) + best_line(isogloss) + exceptions(isogloss, villages) + hulls(isogloss)
+fn isogloss_section(atlas: Atlas, isogloss: Isogloss, with_maps: Bool) -> Text {
+  var body = turnout(isogloss) + best_line(isogloss)
+  body += exceptions(isogloss, atlas.villages) + hulls(isogloss)
+  if with_maps { body += text_map.of_isogloss(atlas.frame, isogloss) }
   "{isogloss.title()}\n{indented(body)}"
 }
 
@@ -27,7 +30,7 @@ fn undivided_section(question: Question) -> Text {
   "{question.thing}: no boundary\n  {reason}\n"
 }
 
-fn group_sections(atlas: Atlas) -> List<Text> {
+fn group_sections(atlas: Atlas, with_maps: Bool) -> List<Text> {
   if atlas.isoglosses.size < 2 { return [] }
   if atlas.groups.is_empty() { return ["No two words split the villages nearly alike.\n"] }
 
@@ -35,7 +38,9 @@ fn group_sections(atlas: Atlas) -> List<Text> {
   for index, group in atlas.groups {
     heading = "Group {index + 1}: at least {group.weakest.percent}% alike, "
       + "compared in at least {village_count(group.weakest.compared)}\n"
-    sections.push(heading + titles(atlas, group.members))
+    lines = group.members.map(member => atlas.isoglosses[member].boundary.line)
+    map = if with_maps { text_map.of_lines(atlas.frame, atlas.villages, lines) } else { "" }
+    sections.push(heading + titles(atlas, group.members) + indented(map))
   }
 
   others = List
@@ -59,7 +64,7 @@ fn best_line(isogloss: Isogloss) -> Text {
   heading = "Best line: {line.text(:on)}\n"
   if isogloss.only_side() is some(side) {
     return heading + indented("""
-      It leaves every village on the side of {isogloss.label(side)}. Any line between them does worse.
+      It leaves every village on the side of {isogloss.label(side)}. No line between them does as well.
       """)
   }
 

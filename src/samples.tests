@@ -1,5 +1,7 @@
 // Inputs that several modules' tests share, and a slow model to judge them by.
+import ./atlas { Atlas }
 import ./geometry { Point }
+import ./survey
 import ./sweep { Side, Vote }
 
 type Small = Int where 0 <= it <= 4
@@ -46,4 +48,32 @@ pub fn fewest_exceptions(villages: [(Cell, Side)]) -> Int {
   }
 
   fewest
+}
+
+type Word = beck | brook | burn
+type Position = small(Cell) | far(Cell) | thin(Cell) | anywhere(Point)
+data SampleVillage { position: Position, answers: [Word?; 3] }
+
+// A survey of three things, with at least one village.
+pub data Sample { one: SampleVillage, others: List<SampleVillage> }
+
+pub fn Sample.rows(self) -> List<Text> {
+  var rows = List<Text>()
+  for index, village in @others + [@one] {
+    at = match village.position {
+      :small(cell) => cell.point()
+      :far(cell) => cell.far_point()
+      :thin(cell) => cell.thin_point()
+      :anywhere(point) => point
+    }
+
+    answers = village.answers.map(answer => answer?.name else "")
+    rows.push("V{index},{at.x},{at.y},{answers.join(",")}")
+  }
+
+  rows
+}
+
+pub fn atlas_of(rows: [Text]) -> Atlas {
+  Atlas.of(survey.parse("village,x,y,one,two,three\n{rows.join("\n")}"), 80)
 }
