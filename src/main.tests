@@ -1,5 +1,5 @@
 // These tests run the real main on a simulated machine.
-import server/scenarios { CommandResult, run_command, start_command, write_file }
+import server/scenarios { CommandResult, read_file, run_command, start_command, write_file }
 
 const row_of_villages = """
   village,x,y,container,stream,sky,plough
@@ -96,6 +96,22 @@ test "each of three words stands against the others" with scenarios {
         1 exception:
           C  (4, 0)  says b
       """)
+  })
+}
+
+test "the maps are saved beside the same report" with scenarios {
+  with_tool(() => {
+    expect run_command("in --svg maps.svg") == run_command("in")
+    expect (read_file("maps.svg") else "").contains(">container: bucket / pail</text>")
+    expect run_command("in --svg nowhere/maps.svg").exit_code == 3
+  })
+}
+
+test "the maps never replace the survey" with scenarios {
+  with_tool(() => {
+    expect run_command("in --svg ./in")
+      == CommandResult { exit_code: 2, stderr: "isogloss: --svg names the survey itself\n" }
+    expect read_file("in") == row_of_villages
   })
 }
 

@@ -1,0 +1,218 @@
+// A sheet of maps in SVG: one with all the lines, colored by group, and then one for each boundary.
+import markup
+import unicode
+import ./atlas { Atlas }
+import ./frame { Frame }
+import ./geometry { Point }
+import ./hull { Hull }
+import ./isogloss { Isogloss }
+import ./line { Line }
+import ./survey { Village }
+import ./sweep { Side }
+
+// These sizes are in pixels.
+const map_size = 480
+const padding = 20
+const title_height = 48
+const key_height = 28
+const panel_width = map_size + 2 * padding
+const panels_per_row = 3
+
+// A map with more exceptions than this leaves their names to the tooltips, or they'd cover it.
+const max_named_exceptions = 12
+
+const ink = "#222222"
+const gray = "#8a8a8a"
+const overlap_color = "#7b3294"
+const group_colors: List<Text> = ["#009e73", "#cc3399", "#e69f00", "#0072b2", "#8c510a", "#56b4e9"]
+
+table color_of(side: Side) -> Str {
+  :first  => "#0072b2"
+  :second => "#d55e00"
+}
+
+pub fn sheet(atlas: Atlas) -> Text {
+  view = View.of(atlas)
+  var panels: List<Html> = [overview(atlas, view)]
+  for index in 0..atlas.isoglosses.size { panels.push(isogloss_panel(atlas, view, index)) }
+
+  panel_height = title_height + view.height + key_height + padding
+  var placed = List<Html>()
+  for index, panel in panels {
+    left = index % panels_per_row * panel_width + padding
+    top = index / panels_per_row * panel_height + title_height
+    placed.push("<g transform='translate({left} {top})'>\n{panel}</g>\n")
+  }
+
+  width = min(panels.size, panels_per_row) * panel_width
+  height = panels.size.ceil_div(panels_per_row) * panel_height
+  image: Html = """
+    <svg xmlns="http://www.w3.org/2000/svg" width="{width}" height="{height}" viewBox="0 0 {width} {height}" font-family="sans-serif" font-size="12">
+    <rect width="{width}" height="{height}" fill="white"/>
+    {placed}</svg>
+
+    """
+  image.xml()
+}
+
+fn overview(atlas: Atlas, view: View) -> Html {
+  var parts = atlas.villages.map(village => view.dot(village, village.name, "#bbbbbb", "white"))
+  var line_count = 0
+  for index, isogloss in atlas.isoglosses {
+    if isogloss.only_side() is not none { continue }
+    color = if atlas.group_of(index) is some(group) { group_color(group) } else { gray }
+    parts.push(view.line(isogloss.boundary.line, isogloss.title(), color))
+    line_count += 1
+  }
+
+  // Past the last color, a line's group is only in its own panel's caption.
+  shown = min(atlas.groups.size, group_colors.size)
+  var key = List.filled_by(shown, group => key_entry("group {group + 1}", group_color(group)))
+  key.push(key_entry(if shown < atlas.groups.size { "others" } else { "in no group" }, gray))
+  caption =
+    "{line_count.with_noun("line", "lines")}, {atlas.groups.size.with_noun("group", "groups")}"
+  view.panel("All boundaries", caption, parts, key)
+}
+
+fn group_color(group: Int) -> Str {
+  if group < group_colors.size { group_colors[group] } else { gray }
+}
+
+fn isogloss_panel(atlas: Atlas, view: View, index: Int) -> Html {
+  isogloss = atlas.isoglosses[index]
+  var parts = List<Html>()
+  var key = Side.all.map(side => key_entry(isogloss.label(side), color_of(side)))
+  if not isogloss.boundary.exceptions.is_empty() {
+    hulls = Side.all.map(side => isogloss.hull(side))
+    for side in Side.all {
+      parts.push(view.area(view.frame.place_hull(hulls[Int(side)]), color_of(side), 0.1))
+    }
+
+    parts.push(view.area(view.frame.overlap(hulls[0], hulls[1]), overlap_color, 0.3))
+    key.push(key_entry("hulls overlap", overlap_color))
+    key.push(" ◎ exception")
+  }
+
+  if isogloss.only_side() is none {
+    parts.push(view.line(isogloss.boundary.line, isogloss.title(), ink))
+  }
+
+  parts.append(village_marks(atlas.villages, isogloss, view))
+  if isogloss.replies.any(reply => reply.side is none) { key.push(" ○ no answer") }
+  view.panel(isogloss.title(), caption_of(isogloss, atlas.group_of(index)), parts, key)
+}
+
+// Exceptions go underneath, so where two words share a position, the ring has the color of one and
+// the dot that of the other.
+fn village_marks(villages: [Village], isogloss: Isogloss, view: View) -> List<Html> {
+  exceptions = isogloss.boundary.exceptions
+  var under = List<Html>(), over = List<Html>()
+  for at, village in villages {
+    tooltip = "{village.name} {village.at.text()}: {isogloss.question.answers[at] else "no answer"}"
+    match isogloss.replies[at].side {
+      none => under.push(view.dot(village, tooltip, "none", gray))
+      some(side) if exceptions.has(at) => {
+        under.push(view.ring(village, color_of(side)))
+        under.push(view.dot(village, tooltip, color_of(side), "white"))
+      }
+      some(side) => over.push(view.dot(village, tooltip, color_of(side), "white"))
+    }
+  }
+
+  if exceptions.size <= max_named_exceptions {
+    for at in exceptions { over.push(view.name_tag(villages[at])) }
+  }
+
+  under + over
+}
+
+fn caption_of(isogloss: Isogloss, group: Int?) -> Text {
+  var facts: List<Text> = [isogloss.boundary.exceptions.size.with_noun("exception", "exceptions")]
+  if group is some(index) { facts.push("group {index + 1}") }
+  facts.push(
+    if isogloss.only_side() is none {
+      isogloss.boundary.line.text(:on)
+    } else {
+      "the best line misses the region"
+    }
+  )
+  facts.join(" · ")
+}
+
+fn key_entry(label: Str, color: Str) -> Html {
+  "<tspan fill='{color}'> ●</tspan> {unicode.truncate(label, 16)} "
+}
+
+// The canvas as it's shown in a panel, in pixels from the map's top left corner.
+data View { frame: Frame, scale: F64, width: Int, height: Int, dot_radius: F64 }
+
+fn View.of(atlas: Atlas) -> View {
+  frame = atlas.frame
+  longer = max(frame.width, frame.height)
+  View {
+    frame,
+    scale: F64(map_size) / F64(longer),
+    width: (frame.width * map_size).ceil_div(longer),
+    height: (frame.height * map_size).ceil_div(longer),
+    dot_radius: (70.0 / F64(atlas.villages.size).sqrt()).clamp(1.5, 4.5),
+  }
+}
+
+fn View.pixel(self, on_canvas: Point) -> (Text, Text) {
+  ((F64(on_canvas.x) * @scale).to_fixed(1), (F64(@frame.height - on_canvas.y) * @scale).to_fixed(1))
+}
+
+fn View.panel(self, title: Str, caption: Str, parts: [Html], key: [Html]) -> Html {
+  """
+    <text y="-26" font-size="16" font-weight="bold" fill="{ink}">{unicode.truncate(title, 50)}</text>
+    <text y="-8" fill="#555555">{unicode.truncate(caption, 70)}</text>
+    <rect width="{@width}" height="{@height}" fill="#fbfaf6" stroke="#cccccc"/>
+    {parts}<text y="{@height + 20}" fill="{ink}">{key}</text>
+
+    """
+}
+
+fn View.dot(self, village: Village, tooltip: Str, fill: Str, stroke: Str) -> Html {
+  (x, y) = @pixel(@frame.place(village.at))
+  """
+    <circle cx="{x}" cy="{y}" r="{@dot_radius.to_fixed(1)}" fill="{fill}" stroke="{stroke}" stroke-width="0.7"><title>{tooltip}</title></circle>
+
+    """
+}
+
+fn View.ring(self, village: Village, color: Str) -> Html {
+  (x, y) = @pixel(@frame.place(village.at))
+  radius = (1.8 * @dot_radius).to_fixed(1)
+  "<circle cx='{x}' cy='{y}' r='{radius}' fill='none' stroke='{color}' stroke-width='1.8'/>\n"
+}
+
+// The name goes toward the middle of the map, so that it stays in its panel.
+fn View.name_tag(self, village: Village) -> Html {
+  spot = @frame.place(village.at)
+  (x, y) = @pixel(spot)
+  (shift, anchor) = if 2 * spot.x > @frame.width { (-11, "end") } else { (11, "start") }
+  """
+    <text x="{x}" y="{y}" dx="{shift}" dy="4" text-anchor="{anchor}" fill="{ink}" stroke="white" stroke-width="3" paint-order="stroke">{unicode.truncate(village.name, 24)}</text>
+
+    """
+}
+
+fn View.line(self, line: Line, tooltip: Str, color: Str) -> Html {
+  (from, to) = @frame.chord(line)
+  (x1, y1) = @pixel(from)
+  (x2, y2) = @pixel(to)
+  """
+    <line x1="{x1}" y1="{y1}" x2="{x2}" y2="{y2}" stroke="{color}" stroke-width="2" stroke-opacity="0.85"><title>{tooltip}</title></line>
+
+    """
+}
+
+// A hull that's only a row or a point has no inside to fill, so it gets a thick outline.
+fn View.area(self, hull: Hull, color: Str, opacity: F64) -> Html {
+  corners = hull.corners.map(corner => @pixel(corner)).map(((x, y)) => "{x} {y}").join(" L ")
+  (thickness, outline_opacity) = if hull.corners.size <= 2 { (20, 0.25) } else { (1, 0.6) }
+  """
+    <path d="M {corners} Z" fill="{color}" fill-opacity="{opacity.text()}" stroke="{color}" stroke-width="{thickness}" stroke-opacity="{outline_opacity.text()}" stroke-linejoin="round" stroke-linecap="round"/>
+
+    """
+}

@@ -1,0 +1,23 @@
+import ./samples { Sample, atlas_of }
+
+test "a line is drawn where it runs, with north up" {
+  image = sheet(atlas_of(["A,0,0,beck,,", "B,10,10,beck,,", "C,10,0,brook,,"]))
+  expect image.contains(`<circle cx="21.8" cy="458.2"`)
+  expect image.contains(`<line x1="218.2" y1="480.0" x2="480.0" y2="218.2"`)
+}
+
+test "names can't add markup" {
+  image = sheet(atlas_of(["<script>,0,0,a&b,,", "B,1,0,</svg>,,"]))
+  expect not image.contains("<script>")
+  expect image.contains("a&amp;b")
+  expect image.count("</svg>") == 1
+}
+
+test "every exception is ringed, and hulls are drawn only if there are some" (sample: Sample) {
+  atlas = atlas_of(sample.rows())
+  image = sheet(atlas)
+  counts = atlas.isoglosses.map(each => each.boundary.exceptions.size)
+  expect image.count("stroke-width='1.8'") == counts.sum()
+  expect image.count("<path ") == 3 * counts.count(count => count > 0)
+  expect image.count("<line ") == 2 * atlas.isoglosses.count(each => each.only_side() is none)
+}
