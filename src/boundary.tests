@@ -1,5 +1,5 @@
 import random
-import ./samples { Cell, fewest_exceptions }
+import ./samples { Cell, try_every_line }
 
 fn reply(x: Int, y: Int, side: Side?) -> Reply { Reply { at: Point { x, y }, side } }
 
@@ -35,7 +35,7 @@ fn Region.replies(self, position: fn(Cell) -> Point) -> List<Reply> {
 
 test "a boundary matches trying every line" (region: Region) {
   answered = region.others.filter_map(((cell, side)) => side.map(known => (cell, known)))
-  fewest = fewest_exceptions(answered + [region.one])
+  fewest = try_every_line(answered + [region.one]).exceptions
   expect best_boundary(region.replies(cell => cell.point())).exceptions.size == fewest
   expect best_boundary(region.replies(cell => cell.far_point())).exceptions.size == fewest
   expect best_boundary(region.replies(cell => cell.thin_point())).exceptions.size == fewest

@@ -33,21 +33,29 @@ pub fn votes_of(first: [(Int, Int)], second: [(Int, Int)]) -> List<Vote> {
     + points(second).map(at => Vote { at, side: :second })
 }
 
-// Tries every line. Two villages of the small grid are at most 4 apart each way, so coefficients of
-// up to 8 give a slope between any two slopes at which villages line up.
-pub fn fewest_exceptions(villages: [(Cell, Side)]) -> Int {
-  var fewest = villages.size
+// The fewest exceptions, and the largest smaller side of any line that has that few.
+pub data Best { exceptions: Int, smaller_side: Int }
+
+// Two villages of the small grid are at most 4 apart each way, so coefficients of up to 8 give a
+// slope between any two slopes at which villages line up.
+pub fn try_every_line(villages: [(Cell, Side)]) -> Best {
+  var outcomes = List<Best>()
   for a in -8..=8 {
     for b in -8..=8 {
       for (edge, _) in villages {
         c = a * edge.x + b * edge.y
+        above = villages.count(((cell, _)) => a * cell.x + b * cell.y > c)
         wrong = villages.count(((cell, side)) => (a * cell.x + b * cell.y > c) != (side == :first))
-        fewest = min(fewest, min(wrong, villages.size - wrong))
+        outcomes.push(Best {
+          exceptions: min(wrong, villages.size - wrong),
+          smaller_side: min(above, villages.size - above),
+        })
       }
     }
   }
 
-  fewest
+  outcomes.min_by(outcome => (outcome.exceptions, -outcome.smaller_side))
+    else panic("there's a village")
 }
 
 type Word = beck | brook | burn

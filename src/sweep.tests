@@ -1,4 +1,4 @@
-import ./samples { Cell, fewest_exceptions, votes_of }
+import ./samples { Best, Cell, try_every_line, votes_of }
 
 test "a row is split between two of its villages" {
   expect best_division(votes_of([(0, 0), (1, 1)], [(2, 2), (3, 3)])).exceptions == 0
@@ -21,10 +21,11 @@ test "of equally good divisions, the most even one wins" {
   expect best_division(votes).smaller_side == 3
 }
 
-fn check_division(votes: [Vote], fewest: Int) {
+fn check_division(votes: [Vote], expected: Best) {
   best = best_division(votes)
-  expect best.exceptions == fewest
-  expect votes.count(vote => best.side_of(vote.at) != vote.side) == fewest
+  expect best.exceptions == expected.exceptions
+  expect best.smaller_side == expected.smaller_side
+  expect votes.count(vote => best.side_of(vote.at) != vote.side) == expected.exceptions
 
   held = votes.count(vote => best.cut.holds(vote.at))
   expect best.smaller_side == min(held, votes.size - held)
@@ -32,8 +33,8 @@ fn check_division(votes: [Vote], fewest: Int) {
 
 test "the sweep matches trying every line" (one: (Cell, Side), others: List<(Cell, Side)>) {
   villages = others + [one]
-  fewest = fewest_exceptions(villages)
-  check_division(villages.map(((cell, side)) => Vote { at: cell.point(), side }), fewest)
-  check_division(villages.map(((cell, side)) => Vote { at: cell.far_point(), side }), fewest)
-  check_division(villages.map(((cell, side)) => Vote { at: cell.thin_point(), side }), fewest)
+  expected = try_every_line(villages)
+  check_division(villages.map(((cell, side)) => Vote { at: cell.point(), side }), expected)
+  check_division(villages.map(((cell, side)) => Vote { at: cell.far_point(), side }), expected)
+  check_division(villages.map(((cell, side)) => Vote { at: cell.thin_point(), side }), expected)
 }
