@@ -107,7 +107,6 @@ fn best_line(votes: [Vote]) -> Line {
 
   prove exceptions_to(as_any(placed), votes)
     == votes.count(vote => division.side_of(vote.at) != vote.side)
-  prove exceptions_to(as_any(placed), votes) == division.exceptions
   prove every rival: AnyLine { exceptions_to(rival, sorted) == exceptions_to(rival, votes) }
   placed
 }

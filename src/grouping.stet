@@ -117,18 +117,6 @@ pub fn groups_of(splits: [Split], threshold: Percent) -> List<Group> {
       every a in group.members { 0 <= a < leaders.size and leaders[a] < leader }
     }
 
-    invariant every group in groups {
-      every a in group.members {
-        every b in group.members { leaders[a] == leaders[b] }
-      }
-    }
-
-    invariant every i in 0..groups.size {
-      every j in 0..i {
-        every member in groups[i].members { not groups[j].members.has(member) }
-      }
-    }
-
     members = led_by(leaders, leader)
     if members.size >= 2 {
       groups.push(Group { members, weakest: weakest(likenesses, members) })

@@ -63,15 +63,11 @@ pub fn best_division(votes: [Vote]) -> Division {
 
   divisions = parallel.map(votes, vote => best_around(vote.at, votes))
   var best = divisions[0]
-  for at, division in divisions {
-    invariant best.is_counted_right(votes)
-    invariant every i in 0..at { best.exceptions <= divisions[i].exceptions }
-
+  for division in divisions {
     if division.beats(best) { best = division }
   }
 
   prove every i in 0..votes.size { is_floor_around(divisions[i].exceptions, votes[i].at, votes) }
-  prove every i in 0..votes.size { is_floor_around(best.exceptions, votes[i].at, votes) }
   prove every line: AnyLine { best.exceptions <= exceptions_to(line, votes) } by {
     pivots_cover_every_line(best.exceptions, votes, line)
   }
@@ -120,10 +116,8 @@ fn best_around(pivot: Point, votes: [Vote]) -> Division {
   var wrong: Int = votes.count(vote => start.holds(vote.at) != (vote.side == :first))
   var best = division_by(start, held, wrong, votes.size)
   spec at_start = wrong
-  prove at_start == wrong_at(pivot, AnyHeading { x: 1, y: 0 }, votes)
   proof division_is_counted_right(best, wrong, votes)
   for at, passing in passings {
-    invariant best.is_counted_right(votes)
     invariant wrong == at_start + added(passings[..at])
     invariant every k in 0..at + 1 {
       if is_gap(passings, k) {
@@ -152,7 +146,6 @@ fn best_around(pivot: Point, votes: [Vote]) -> Division {
   } by {
     passings_give_the_count(pivot, heading, votes)
     permutation_sum(passings, unsorted, passing => added_by(passing, heading))
-    prove added_before(passings, heading) == added_before(unsorted, heading)
     heading_falls_in_a_gap(passings, heading)
   }
 

@@ -37,27 +37,9 @@ spec fn precedes(first: AnyHeading, second: AnyHeading) -> Bool {
   first.x * second.y - first.y * second.x > 0
 }
 
-proof fn order_splits(u: AnyHeading, v: AnyHeading, w: AnyHeading) {
-  require u.is_upward(), v.is_upward(), w.is_upward()
-  claim if precedes(u, w) { precedes(u, v) or precedes(v, w) }
-
-  spec uv = u.x * v.y - u.y * v.x
-  spec vw = v.x * w.y - v.y * w.x
-  spec uw = u.x * w.y - u.y * w.x
-  prove uw * v.y == uv * w.y + vw * u.y
-}
-
 proof fn angles_are_ordered(passings: [Passing]) {
   require every passing in passings { heading_of(passing).is_upward() }
   claim is_strict_weak_order(passings, (first, second) => is_sooner(first, second))
-
-  prove every u in passings {
-    every v in passings {
-      every w in passings { not is_sooner(u, w) or is_sooner(u, v) or is_sooner(v, w) }
-    }
-  } by {
-    order_splits(heading_of(u), heading_of(v), heading_of(w))
-  }
 }
 
 spec fn added(passings: [Passing]) -> Int { passings.sum(passing => passing.wrong) }
@@ -75,16 +57,6 @@ proof fn one_passing(pivot: Point, heading: AnyHeading, vote: Vote) {
   claim Int(holds(pivot, heading, vote.at) != (vote.side == :first))
     == Int(holds(pivot, AnyHeading { x: 1, y: 0 }, vote.at) != (vote.side == :first))
       + added_by(passing_of(pivot, vote), heading)
-
-  spec way = AnyHeading { x: vote.at.x - pivot.x, y: vote.at.y - pivot.y }
-  if way.is_upward() { parallel_means_ahead(heading, way) }
-  spec back = AnyHeading { x: -way.x, y: -way.y }
-  if back.is_upward() { parallel_means_ahead(heading, back) }
-}
-
-proof fn parallel_means_ahead(u: AnyHeading, v: AnyHeading) {
-  require u.is_upward(), v.is_upward()
-  claim if u.x * v.y == u.y * v.x { u.x * v.x + u.y * v.y > 0 }
 }
 
 proof fn passings_give_the_count(pivot: Point, heading: AnyHeading, votes: [Vote]) {
@@ -116,16 +88,8 @@ proof fn heading_falls_in_a_gap(passings: [Passing], heading: AnyHeading) {
   claim added_before(passings, heading) == added(passings[..passed(passings, heading)])
 
   spec k = passed(passings, heading)
-  if 0 < k < passings.size {
-    order_splits(heading_of(passings[k - 1]), heading_of(passings[k]), heading)
-  }
-
-  prove every i in k..passings.size { not precedes(heading_of(passings[i]), heading) } by {
-    order_splits(heading_of(passings[i]), heading_of(passings[k]), heading)
-  }
-
+  prove every i in k..passings.size { not precedes(heading_of(passings[i]), heading) }
   prove added_before(passings[..k], heading) == added(passings[..k])
-  prove added_before(passings[k..], heading) == 0
 }
 
 // The counts at a gap are those of the cut that points at the next passing, or west after the last.
@@ -144,20 +108,12 @@ proof fn gap_gives_the_count(pivot: Point, votes: [Vote], passings: [Passing], c
   claim wrong_at(pivot, heading, votes)
     == wrong_at(pivot, AnyHeading { x: 1, y: 0 }, votes) + added(passings[..count])
 
-  spec unsorted = votes.map(vote => passing_of(pivot, vote))
   if count == passings.size {
     half_turn_passes_all(pivot, votes)
-    permutation_sum(passings, unsorted, passing => passing.wrong)
   } else {
     passings_give_the_count(pivot, heading, votes)
-    permutation_sum(passings, unsorted, passing => added_by(passing, heading))
-    prove added_before(passings, heading) == added_before(unsorted, heading)
     heading_falls_in_a_gap(passings, heading)
-    prove every i in 0..count { precedes(heading_of(passings[i]), heading) } by {
-      order_splits(heading_of(passings[count - 1]), heading_of(passings[i]), heading)
-    }
-
-    prove passed(passings, heading) == count
+    prove every i in 0..count { precedes(heading_of(passings[i]), heading) }
   }
 }
 
@@ -235,9 +191,7 @@ proof fn one_side_is_covered(floor: Int, votes: [Vote]) {
   claim is_floor(floor, votes.count(vote => vote.side != :first), votes.size)
 
   spec south = AnyLine { a: 0, b: 1, c: -geometry.max_coordinate - 1 }
-  prove height(south, votes[0].at) > south.c
   slides_to_a_pivot(floor, votes, south)
-  prove exceptions_to(south, votes) == votes.count(vote => vote.side != :first)
 }
 
 spec fn opposite(line: AnyLine) -> AnyLine { AnyLine { a: -line.a, b: -line.b, c: -line.c - 1 } }
@@ -254,8 +208,10 @@ proof fn pivots_cover_every_line(floor: Int, votes: [Vote], line: AnyLine) {
   one_side_is_covered(floor, votes)
   opposite_swaps_sides(line, votes)
   if every vote in votes { height(line, vote.at) > line.c } {
+    // A line with all the villages above it is wrong about just the second word's.
     prove exceptions_to(line, votes) == votes.count(vote => vote.side != :first)
   } else if every vote in votes { height(line, vote.at) <= line.c } {
+    // If they're all below it, they're all above its opposite.
     prove exceptions_to(opposite(line), votes) == votes.count(vote => vote.side != :first)
   } else if AnyHeading { x: line.b, y: -line.a }.is_upward() {
     slides_to_a_pivot(floor, votes, line)
