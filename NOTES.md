@@ -18,3 +18,18 @@
 4. A village with no answer never counts for or against a boundary, or a group.
 5. Every two words in a group split the villages nearly alike, and no word is in two groups.
 6. Overlapping hulls are shown exactly when no perfect straight division exists.
+
+## Other rules
+- Of equally good divisions, the one with the most even sides is reported. A further tie is settled
+  by position, so neither the order of the rows nor the spelling of two words decides it.
+- If every line between the villages does worse than putting them all on one side, the best line runs
+  just west of them. It isn't drawn, and its word joins no group.
+- A village with no answer may lie on a line. It's still drawn, so it can widen a map.
+- The most alike pairs are grouped first, and a tie goes to the earlier column. A word can be left out
+  of a group though it's like some of the members. Words for the same thing can share a group.
+- Case matters in a word. Extra spaces, control characters and the way that an accent is encoded don't.
+- Cells can be separated by commas, semicolons, tabs or bars. Empty rows are skipped, and any other
+  row needs as many cells as the header. Two villages can have the same name, but two things can't.
+- Where marks share a cell of a terminal map, `*` stands for both words, and otherwise an exception
+  hides the rest. An SVG map names its exceptions if it has at most 12.
+- `--svg` replaces its file, unless that's the file named as the survey.
