@@ -32,4 +32,4 @@
   row needs as many cells as the header. Two villages can have the same name, but two things can't.
 - Where marks share a cell of a terminal map, `*` stands for both words, and otherwise an exception
   hides the rest. An SVG map names its exceptions if it has at most 12.
-- `--svg` replaces its file, unless that's the file named as the survey.
+- `--svg` replaces its file, unless that's the survey.

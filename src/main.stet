@@ -27,8 +27,26 @@ const bad_survey: u8 = 1
 const bad_arguments: u8 = 2
 const cannot_write: u8 = 3
 
-fn read_survey(file: cli.FileOrDash) -> survey.Survey {
-  bytes = io.reader_or_stdin(file.path()).read_all() catch e {
+fn read_input(options: Options) -> List<u8> {
+  if options.survey.path() is some(path) {
+    refuse_to_overwrite(io.stat(path), options.svg)
+    return io.reader(path).read_all()
+  }
+
+  redirected = io.open_stdin() else return io.read_stdin()
+  refuse_to_overwrite(redirected.stat(), options.svg)
+  redirected.read_all()
+}
+
+fn refuse_to_overwrite(input: io.Stat?, svg: cli.File?) {
+  (some(read), some(file)) = (input, svg) else return
+  if io.stat(file.path()) is some(written) and written.is_same_file(read) {
+    fail Failure { exit_code: bad_arguments, message: "--svg names the survey itself" }
+  }
+}
+
+fn read_survey(options: Options) -> survey.Survey {
+  bytes = read_input(options) catch io.Error(e) {
     fail Failure { exit_code: bad_arguments, message: "{e}" }
   }
 
@@ -37,21 +55,8 @@ fn read_survey(file: cli.FileOrDash) -> survey.Survey {
   survey.parse(text) catch e { fail Failure { exit_code: bad_survey, message: e.message() } }
 }
 
-fn refuse_to_overwrite_survey(options: Options) {
-  survey_path = options.survey.path() else return
-  svg = options.svg else return
-  is_same = io.is_same_file(survey_path, svg.path()) catch e {
-    fail Failure { exit_code: bad_arguments, message: "{e}" }
-  }
-
-  if is_same {
-    fail Failure { exit_code: bad_arguments, message: "--svg names the survey itself" }
-  }
-}
-
 fn run(options: Options) {
-  refuse_to_overwrite_survey(options)
-  atlas = Atlas.of(read_survey(options.survey), options.alike)
+  atlas = Atlas.of(read_survey(options), options.alike)
 
   // The file comes first, so that it's saved even if the report's reader stops early.
   if options.svg is some(file) {

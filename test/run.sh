@@ -25,6 +25,14 @@ expect_text out 'Best line: x = 2'
 cat in | expect_exit 0 "$PROGRAM" -
 expect_text out 'Best line: x = 2'
 
+expect_exit 0 "$PROGRAM" - --svg maps.svg < in
+expect_text out 'Best line: x = 2'
+expect_text maps.svg '<svg'
+
+expect_exit 2 "$PROGRAM" - --svg in < in
+expect_text err 'names the survey itself'
+expect_text in 'Ash,0,0,beck'
+
 expect_exit 2 "$PROGRAM" missing
 expect_text err 'no such file or folder'
 
