@@ -4,73 +4,186 @@ import os
 import random
 import re
 import subprocess
+from collections import Counter, namedtuple
 from xml.etree import ElementTree
 
 rng = random.Random(1)
+SILENT = ("", " ", "-", "?")
+
+# `answers` has a cell for each thing, as it's written in the survey.
+Village = namedtuple("Village", "x y answers")
+
+# `votes` has (x, y, says the word) for each village that answered, and `sides` has whether the
+# printed line gives it to the word. Both are keyed by the village's row.
+Boundary = namedtuple("Boundary", "title votes sides exceptions")
+
+# How often each kind of section was checked, so that none is left out by the luck of the draw.
+seen = Counter()
 
 
-def reported_exceptions(villages):
-    """Takes (x, y, word) for each village. Checks that the list fits the line that's printed."""
-    rows = "".join(f"V{i},{x},{y},{word}\n" for i, (x, y, word) in enumerate(villages))
-    report = subprocess.run(
-        [os.environ["PROGRAM"], "-", "--svg", "maps.svg"],
-        input="village,x,y,thing\n" + rows, stdout=subprocess.PIPE, text=True, check=True,
-    ).stdout
-    ElementTree.parse("maps.svg")
+def counted(count, noun):
+    return f"{count:,} {noun}{'' if count == 1 else 's'}"
 
-    left, constant = re.search(r"Best line: (.*) = (-?\d+)\n", report).groups()
+
+def turn(start, end, point):
+    return (end[0] - start[0]) * (point[1] - start[1]) - (end[1] - start[1]) * (point[0] - start[0])
+
+
+def wrapped(points):
+    """The corners of a hull, counterclockwise from the west, found by gift wrapping."""
+    corners = [min(points)]
+    while True:
+        here = best = corners[-1]
+        for point in points:
+            bend = turn(here, best, point)
+            reach = [abs(x - here[0]) + abs(y - here[1]) for x, y in (point, best)]
+            if bend < 0 or (bend == 0 and reach[0] > reach[1]):
+                best = point
+        if best == corners[0]:
+            return corners
+        corners.append(best)
+
+
+def check_boundary(section, villages, thing, word, rival):
+    """Takes the line and its direction from the section, and works out all the rest of it."""
+    left, constant = re.search(r"Best line: (.*) = (-?\d+)\n", section).groups()
     factors = {"x": 0, "y": 0}
     for sign, digits, axis in re.findall(r"(- )?(\d*)([xy])", left):
         factors[axis] = int(digits or 1) * (-1 if sign else 1)
-    heights = {
-        f"V{i}": (factors["x"] * x + factors["y"] * y - int(constant), word)
-        for i, (x, y, word) in enumerate(villages) if word
-    }
-    assert all(height != 0 for height, _ in heights.values()), report
+    votes = {i: (x, y, answers[thing] == word)
+             for i, (x, y, answers) in enumerate(villages) if answers[thing] not in SILENT}
+    heights = {i: factors["x"] * x + factors["y"] * y - int(constant) for i, (x, y, _) in votes.items()}
+    assert 0 not in heights.values(), section
 
-    if only := re.search(r"every village on the side of (\w+)", report):
-        assert len({height > 0 for height, _ in heights.values()}) == 1, report
-        wrong = [name for name, (_, word) in heights.items() if word != only[1]]
+    title = f"thing{thing}: {word} / {rival}"
+    expected = [title, f"{len(votes):,} of {counted(len(villages), 'village')} answered.",
+                f"Best line: {left} = {constant}"]
+    if len({height > 0 for height in heights.values()}) == 1:
+        seen["one side"] += 1
+        is_words = f"on the side of {word}." in section
+        sides = {i: is_words for i in votes}
+        expected.append(f"It leaves every village on the side of {word if is_words else rival}. "
+                        "No line between them does as well.")
     else:
-        above = re.search(r"(\w+) where .* > ", report)[1]
-        wrong = [name for name, (height, word) in heights.items() if (height > 0) != (word == above)]
-    assert re.findall(r"(V\d+) .* says", report) == wrong, report
-    assert ("No perfect straight division" in report) == bool(wrong), report
-    return len(wrong)
+        is_above = f"{word} where {left} > " in section
+        sides = {i: (height > 0) == is_above for i, height in heights.items()}
+        for label, side in ((word, True), (rival, False)):
+            size = counted(list(sides.values()).count(side), "village")
+            expected.append(f"{label} where {left} {'>' if side == is_above else '<'} {constant} ({size})")
+
+    wrong = [i for i, (_, _, says_word) in votes.items() if sides[i] != says_word]
+    seen["hulls" if wrong else "perfect"] += 1
+    if wrong:
+        expected.append(counted(len(wrong), "exception") + ":")
+        expected += [f"V{i} {villages[i][:2]} says {villages[i].answers[thing]}" for i in wrong]
+        expected.append("No perfect straight division exists, since the hulls with these corners overlap:")
+        for label, side in ((word, True), (rival, False)):
+            corners = wrapped({(x, y) for x, y, says_word in votes.values() if says_word == side})
+            seen[f"hull of {min(len(corners), 3)}"] += 1
+            expected.append(" ".join([label] + [str(corner) for corner in corners]))
+    else:
+        expected.append("No exceptions.")
+
+    assert rows_of(section) == expected, (section, expected)
+    return Boundary(title, votes, sides, len(wrong))
 
 
-def fewest_exceptions(villages):
+def rows_of(section):
+    """Leaves out the spacing and the map, which ends a section."""
+    return [" ".join(row.split()) for row in section.split("\n  +-")[0].splitlines()]
+
+
+def check_report(villages):
+    """Checks every section of a survey's report, and returns its boundaries."""
+    things = range(len(villages[0].answers))
+    rows = ["village,x,y," + ",".join(f"thing{thing}" for thing in things)]
+    rows += [f"V{i},{x},{y},{','.join(answers)}" for i, (x, y, answers) in enumerate(villages)]
+    sections = subprocess.run(
+        [os.environ["PROGRAM"], "-", "--svg", "maps.svg"],
+        input="\n".join(rows), stdout=subprocess.PIPE, text=True, check=True,
+    ).stdout.split("\n\n")
+    ElementTree.parse("maps.svg")
+
+    boundaries, undivided = [], []
+    for thing in things:
+        words = sorted({village.answers[thing] for village in villages} - set(SILENT))
+        seen[f"{min(len(words), 3)} words"] += 1
+        if len(words) < 2:
+            reason = f"Every village that answered says {words[0]}." if words else "No village answered."
+            undivided.append([f"thing{thing}: no boundary", reason])
+        else:
+            for word, rival in [words] if len(words) == 2 else [(word, "other words") for word in words]:
+                boundaries.append(check_boundary(sections.pop(0), villages, thing, word, rival))
+    for expected in undivided:
+        assert rows_of(sections.pop(0)) == expected, (rows, expected)
+    return boundaries
+
+
+def fewest_exceptions(votes):
     """Tries the line through every two positions, and every place to split the row that's on it."""
-    answered = [village for village in villages if village[2]]
-    fewest = min(sum(word == each for _, _, word in answered) for each in ("pail", "bucket"))
-    positions = {(x, y) for x, y, _ in answered}
+    fewest = min(sum(says_word == side for _, _, says_word in votes) for side in (True, False))
+    positions = {(x, y) for x, y, _ in votes}
     for px, py in positions:
         for qx, qy in positions - {(px, py)}:
             dx, dy = qx - px, qy - py
-            keys = [(dx * (y - py) - dy * (x - px), dx * (x - px) + dy * (y - py)) for x, y, _ in answered]
-            wrong = sum((key > (0, 0)) != (word == "pail") for key, (_, _, word) in zip(keys, answered))
-            mirrored = sum(((-side, along) > (0, 0)) != (word == "pail")
-                           for (side, along), (_, _, word) in zip(keys, answered))
-            fewest = min(fewest, wrong, len(answered) - wrong, mirrored, len(answered) - mirrored)
+            keys = [(dx * (y - py) - dy * (x - px), dx * (x - px) + dy * (y - py), says_word)
+                    for x, y, says_word in votes]
+            for sign in (1, -1):
+                wrong = sum(((sign * side, along) > (0, 0)) != says_word for side, along, says_word in keys)
+                fewest = min(fewest, wrong, len(votes) - wrong)
     return fewest
+
+
+def check_survey(villages):
+    for boundary in check_report(villages):
+        assert boundary.exceptions == fewest_exceptions(boundary.votes.values()), (boundary, villages)
 
 
 def village(reach, noise):
     x, y = rng.randint(-reach, reach), rng.randint(-reach, reach)
     word = "pail" if (3 * x > 2 * y) != (rng.random() < noise) else "bucket"
-    return x, y, "" if rng.random() < 0.1 else word
+    return Village(x, y, ["" if rng.random() < 0.1 else word])
+
+
+def drawn_column(positions, reach):
+    """Up to four words in bands. The bands' slopes are few and close, so that some lines are alike."""
+    words = rng.sample(["beck", "brook", "burn", "Burn", "mill race"], rng.choice((1, 2, 2, 2, 3, 4)))
+    a, b = rng.choice(((3, -2), (3, -1), (4, -2), (0, 4)))
+    edges = [rng.randint(-2 * reach, 2 * reach) for _ in words[1:]]
+    noise, silence = rng.choice((0, 0, 0.1, 0.5)), rng.choice((0, 0.1, 0.1, 0.3, 0.7))
+    return [
+        rng.choice(SILENT) if rng.random() < silence
+        else rng.choice(words) if rng.random() < noise
+        else words[sum(a * x + b * y > edge for edge in edges)]
+        for x, y in positions
+    ]
+
+
+def drawn_survey(size, reach):
+    positions = [(rng.randint(-reach, reach), rng.randint(-reach, reach)) for _ in range(size)]
+    if rng.random() < 0.2:
+        positions = [(x, -x) for x, _ in positions]
+    columns = [drawn_column(positions, reach) for _ in range(rng.randint(1, 8))]
+    return [Village(x, y, answers) for (x, y), answers in zip(positions, zip(*columns))]
 
 
 for reach in (1, 3, 10, 1000, 10**18):
     for noise in (0, 0.1, 0.5):
         for _ in range(4):
-            villages = [village(reach, noise) for _ in range(40)]
-            assert reported_exceptions(villages) == fewest_exceptions(villages), villages
+            check_survey([village(reach, noise) for _ in range(40)])
+    for size in (1, 2, 3, 6, 12, 24):
+        for _ in range(8):
+            check_survey(drawn_survey(size, reach))
 
 # A survey far larger than any atlas: the line that it was made from is one to beat.
 large = [village(10**18, 0.05) for _ in range(10_000)]
-planted = sum((3 * x > 2 * y) != (word == "pail") for x, y, word in large if word)
-assert reported_exceptions(large) <= planted
+planted = sum((3 * x > 2 * y) != (word == "pail") for x, y, [word] in large if word)
+assert check_report(large)[0].exceptions <= planted
 
 # Every village is a corner of its hull.
-assert reported_exceptions([(x, x * x, "pail" if x < 1500 else "bucket") for x in range(3000)]) == 0
+parabola = [Village(x, x * x, ["pail" if x < 1500 else "bucket"]) for x in range(3000)]
+assert check_report(parabola)[0].exceptions == 0
+
+kinds = ["0 words", "1 words", "2 words", "3 words", "one side", "perfect", "hulls",
+         "hull of 1", "hull of 2", "hull of 3"]
+assert all(seen[kind] >= 10 for kind in kinds), seen
