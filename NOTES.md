@@ -25,8 +25,9 @@
 - If every line between the villages does worse than putting them all on one side, the best line runs
   just west of them. It isn't drawn, and its word joins no group.
 - A village with no answer may lie on a line. It's still drawn, so it can widen a map.
-- The most alike pairs are grouped first, and a tie goes to the earlier column. A word can be left out
-  of a group though it's like some of the members. Words for the same thing can share a group.
+- The most alike pairs are grouped first, by whole percents, and a tie goes to the earlier column. A
+  word can be left out of a group though it's like some of the members. Words for the same thing can
+  share a group.
 - Case matters in a word. Extra spaces, control characters and the way that an accent is encoded don't.
 - Cells can be separated by commas, semicolons, tabs or bars. Empty rows are skipped, and any other
   row needs as many cells as the header. Two villages can have the same name, but two things can't.

@@ -5,6 +5,7 @@ import random
 import re
 import subprocess
 from collections import Counter, namedtuple
+from itertools import combinations
 from xml.etree import ElementTree
 
 rng = random.Random(1)
@@ -15,7 +16,7 @@ Village = namedtuple("Village", "x y answers")
 
 # `votes` has (x, y, says the word) for each village that answered, and `sides` has whether the
 # printed line gives it to the word. Both are keyed by the village's row.
-Boundary = namedtuple("Boundary", "title votes sides exceptions")
+Boundary = namedtuple("Boundary", "title equation votes sides exceptions")
 
 # How often each kind of section was checked, so that none is left out by the luck of the draw.
 seen = Counter()
@@ -85,7 +86,7 @@ def check_boundary(section, villages, thing, word, rival):
         expected.append("No exceptions.")
 
     assert rows_of(section) == expected, (section, expected)
-    return Boundary(title, votes, sides, len(wrong))
+    return Boundary(title, f"{left} = {constant}", votes, sides, len(wrong))
 
 
 def rows_of(section):
@@ -93,16 +94,78 @@ def rows_of(section):
     return [" ".join(row.split()) for row in section.split("\n  +-")[0].splitlines()]
 
 
-def check_report(villages):
+def likeness(one, other):
+    """The whole percent by which two printed lines are alike, and how many villages were compared."""
+    compared = one.sides.keys() & other.sides.keys()
+
+    def share(side, other_side):
+        here = {i for i in compared if one.sides[i] == side}
+        there = {i for i in compared if other.sides[i] == other_side}
+        return 100 * len(here & there) // len(here | there) if here & there else 0
+
+    return max(min(share(True, side), share(False, not side)) for side in (True, False)), len(compared)
+
+
+def check_groups(sections, boundaries, threshold):
+    """Groups the printed lines as NOTES.md says, and returns each group's boundaries by index."""
+    everyone = range(len(boundaries))
+    figures = {(a, b): likeness(boundaries[a], boundaries[b]) for a, b in combinations(everyone, 2)}
+    group_of = {a: (a,) for a in everyone}
+    for a, b in sorted(figures, key=lambda pair: (-figures[pair][0], pair)):
+        joined = tuple(sorted({*group_of[a], *group_of[b]}))
+        if all(figures[pair][0] >= threshold for pair in combinations(joined, 2)):
+            group_of.update(dict.fromkeys(joined, joined))
+        elif figures[a, b][0] >= threshold:
+            seen["alike but apart"] += 1
+
+    groups = sorted({group for group in group_of.values() if len(group) > 1})
+    expected = []
+    for number, group in enumerate(groups, 1):
+        percents, sizes = zip(*(figures[pair] for pair in combinations(group, 2)))
+        seen["uneven group" if len(set(percents)) > 1 and len(set(sizes)) > 1 else "even group"] += 1
+        heading = (f"Group {number}: at least {min(percents)}% alike, "
+                   f"compared in at least {counted(min(sizes), 'village')}")
+        expected.append([heading] + [boundaries[a].title for a in group])
+    alone = [boundaries[a].title for a in everyone if len(group_of[a]) == 1]
+    if groups and alone:
+        expected.append(["In no group:"] + alone)
+    if not groups and len(boundaries) > 1:
+        seen["no groups"] += 1
+        expected.append(["No two words split the villages nearly alike."])
+
+    assert [rows_of(section) for section in sections] == expected, (sections, expected)
+    return groups
+
+
+def check_sheet(boundaries, groups):
+    """Each boundary's panel in the SVG has to say what the report does."""
+    _, *panels = ElementTree.parse("maps.svg").findall("{*}g")
+    assert len(panels) == len(boundaries)
+    for index, (panel, boundary) in enumerate(zip(panels, boundaries)):
+        is_drawn = len(set(boundary.sides.values())) == 2
+        facts = [counted(boundary.exceptions, "exception")]
+        facts += [f"group {number}" for number, group in enumerate(groups, 1) if index in group]
+        facts.append(boundary.equation if is_drawn else "the best line misses the region")
+        title, caption = (text.text for text in panel.findall("{*}text")[:2])
+        assert title == boundary.title, (title, boundary)
+
+        # A long caption is cut short.
+        whole = " · ".join(facts)
+        assert caption == (whole if len(whole) <= 70 else whole[:69] + "…"), (caption, whole)
+        assert len(panel.findall("{*}line")) == is_drawn, boundary
+        assert len(panel.findall("{*}path")) == (3 if boundary.exceptions else 0), boundary
+
+
+def check_report(villages, threshold=None):
     """Checks every section of a survey's report, and returns its boundaries."""
     things = range(len(villages[0].answers))
     rows = ["village,x,y," + ",".join(f"thing{thing}" for thing in things)]
     rows += [f"V{i},{x},{y},{','.join(answers)}" for i, (x, y, answers) in enumerate(villages)]
+    options = ["--alike", str(threshold)] if threshold else []
     sections = subprocess.run(
-        [os.environ["PROGRAM"], "-", "--svg", "maps.svg"],
+        [os.environ["PROGRAM"], "-", "--svg", "maps.svg", *options],
         input="\n".join(rows), stdout=subprocess.PIPE, text=True, check=True,
     ).stdout.split("\n\n")
-    ElementTree.parse("maps.svg")
 
     boundaries, undivided = [], []
     for thing in things:
@@ -116,6 +179,7 @@ def check_report(villages):
                 boundaries.append(check_boundary(sections.pop(0), villages, thing, word, rival))
     for expected in undivided:
         assert rows_of(sections.pop(0)) == expected, (rows, expected)
+    check_sheet(boundaries, check_groups(sections, boundaries, threshold or 80))
     return boundaries
 
 
@@ -134,8 +198,8 @@ def fewest_exceptions(votes):
     return fewest
 
 
-def check_survey(villages):
-    for boundary in check_report(villages):
+def check_survey(villages, threshold=None):
+    for boundary in check_report(villages, threshold):
         assert boundary.exceptions == fewest_exceptions(boundary.votes.values()), (boundary, villages)
 
 
@@ -172,8 +236,8 @@ for reach in (1, 3, 10, 1000, 10**18):
         for _ in range(4):
             check_survey([village(reach, noise) for _ in range(40)])
     for size in (1, 2, 3, 6, 12, 24):
-        for _ in range(8):
-            check_survey(drawn_survey(size, reach))
+        for threshold in (None, None, None, 1, 50, 66, 90, 100):
+            check_survey(drawn_survey(size, reach), threshold)
 
 # A survey far larger than any atlas: the line that it was made from is one to beat.
 large = [village(10**18, 0.05) for _ in range(10_000)]
@@ -185,5 +249,6 @@ parabola = [Village(x, x * x, ["pail" if x < 1500 else "bucket"]) for x in range
 assert check_report(parabola)[0].exceptions == 0
 
 kinds = ["0 words", "1 words", "2 words", "3 words", "one side", "perfect", "hulls",
-         "hull of 1", "hull of 2", "hull of 3"]
+         "hull of 1", "hull of 2", "hull of 3",
+         "no groups", "even group", "uneven group", "alike but apart"]
 assert all(seen[kind] >= 10 for kind in kinds), seen
