@@ -93,6 +93,9 @@ fn tidied(cell: Str) -> Text {
     if not char.is_unsafe_to_print() { printable.push_char(char) }
   }
 
+  // Invisible characters can be part of a spelling, but they don't make a word by themselves.
+  if printable.chars.all(char => char == ' ' or unicode.is_default_ignorable(char)) { return "" }
+
   unicode.nfc(unicode.words(printable).join(" "))
 }
 

@@ -28,6 +28,15 @@ test "a blank, a dash and a question mark are no answer" {
   expect survey.questions[0].answers == [none, none, none, "na"]
 }
 
+test "a cell that only looks blank is no answer" {
+  cell = each("\u{a0}", "\u{200b}", "\u{feff}", "\u{ad}", "\u{2060} \u{200d}", "\u{200c}")
+  expect parse("v,x,y,w\nA,0,0,{cell}\n").questions[0].answers == [none]
+}
+
+test "a joiner in a word is kept, since some scripts spell with them" {
+  expect tidied("a\u{200c}b") == "a\u{200c}b"
+}
+
 test "words that look the same are the same" {
   expect tidied("cafe\u{301}") == "caf\u{e9}"
   expect tidied("\u{a0}hay \n rick\u{200f} ") == "hay rick"
