@@ -1,8 +1,8 @@
 // The best straight boundary between two words, and the villages that are exceptions to it.
-import ./geometry { Point }
+import ./geometry { AnyLine, Point }
 import ./hull { Hull }
 import ./line { Line }
-import ./sweep { AnyLine, Division, Side, Vote, exceptions_to }
+import ./sweep { Division, Side, Vote, exceptions_to }
 
 // What one village said. `side` is none if it gave no answer.
 pub data Reply { at: Point, side: Side? }

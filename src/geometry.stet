@@ -30,3 +30,32 @@ pub fn dot(first: Vector, second: Vector) -> i128 {
 
 // Positive if `point` is to the left of the way from `from` to `to`, and zero if it's in line.
 pub fn turn(from: Point, to: Point, point: Point) -> i128 { cross(from.to(to), from.to(point)) }
+
+// Any straight line at all: a proof's integers have no limit, so these have every rational slope
+// and position.
+pub spec data AnyLine { a: Int, b: Int, c: Int }
+
+pub spec fn AnyLine.has_above(self, point: Point) -> Bool { @a * point.x + @b * point.y > @c }
+
+// What claims use in place of `turn`, so that a slip in that can't hide in both.
+pub spec fn bend(from: Point, to: Point, point: Point) -> Int {
+  (to.x - from.x) * (point.y - from.y) - (to.y - from.y) * (point.x - from.x)
+}
+
+pub spec data AnyVector { x: Int, y: Int }
+
+// Whether a vector is in the half circle that begins just past south and ends at north.
+pub spec fn AnyVector.is_eastward(self) -> Bool { @x > 0 or (@x == 0 and @y > 0) }
+
+// Positive if `other` points to the left of this one.
+pub spec fn AnyVector.cross(self, other: AnyVector) -> Int { @x * other.y - @y * other.x }
+
+// Within a half circle, two turns to the left make a turn to the left.
+pub proof fn left_turns_add_up(u: AnyVector, v: AnyVector, w: AnyVector) {
+  require u.is_eastward(), v.is_eastward(), w.is_eastward(), u.cross(v) >= 0, v.cross(w) >= 0
+  claim u.cross(w) >= 0
+  claim u.cross(w) > 0 or (u.cross(v) == 0 and v.cross(w) == 0)
+
+  prove u.cross(w) * v.x == u.cross(v) * w.x + v.cross(w) * u.x
+  prove u.cross(w) * v.y == u.cross(v) * w.y + v.cross(w) * u.y
+}

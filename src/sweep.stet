@@ -6,7 +6,7 @@
 part proofs/sweep
 
 import parallel
-import ./geometry { Point, Vector, cross, dot }
+import ./geometry { AnyLine, Point, Vector, cross, dot }
 
 // Which of a boundary's two words a village uses, or which word a side of it belongs to.
 pub type Side = first | second
@@ -14,11 +14,8 @@ pub type Side = first | second
 // A village that answered.
 pub data Vote { at: Point, side: Side }
 
-// Any straight line at all: a proof's integers have no limit, so these have every rational slope
-// and position. The first word's side is where ax + by > c. Villages on the line itself go to the
-// second word, and the opposite line gives them to the first.
-pub spec data AnyLine { a: Int, b: Int, c: Int }
-
+// The first word's side is above the line. Villages on the line itself go to the second word, and
+// the opposite line gives them to the first.
 pub spec fn exceptions_to(line: AnyLine, votes: [Vote]) -> Int {
   votes.count(vote => (line.a * vote.at.x + line.b * vote.at.y > line.c) != (vote.side == :first))
 }
