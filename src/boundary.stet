@@ -50,7 +50,7 @@ pub fn best_boundary(replies: [Reply]) -> Boundary {
     if reply.side is some(side) and side != side_of(best, reply.at) { exceptions.push(index) }
   }
 
-  proof only_votes_count(replies, as_any(best))
+  proof only_votes_count(replies, best.as_any())
   prove every rival: AnyLine {
     exceptions.size <= replies.count(reply => is_exception(reply, rival.a, rival.b, rival.c))
   } by {
@@ -90,7 +90,7 @@ fn best_line(votes: [Vote]) -> Line {
   require not votes.is_empty()
   claim every vote in votes { result.height(vote.at) != 0 }
   claim every rival: AnyLine {
-    exceptions_to(as_any(result), votes) <= exceptions_to(rival, votes)
+    exceptions_to(result.as_any(), votes) <= exceptions_to(rival, votes)
   }
 
   // With the pivots in order of position, the order of the survey's rows can't decide a tie.
@@ -98,14 +98,7 @@ fn best_line(votes: [Vote]) -> Line {
   division = sweep.best_division(sorted)
   placed = place(division, votes)
 
-  // The placing isn't proved, so it's checked.
-  if not votes.all(
-    vote => placed.height(vote.at) != 0 and side_of(placed, vote.at) == division.side_of(vote.at)
-  ) {
-    panic("the line makes the division that it was placed for")
-  }
-
-  prove exceptions_to(as_any(placed), votes)
+  prove exceptions_to(placed.as_any(), votes)
     == votes.count(vote => division.side_of(vote.at) != vote.side)
   prove every rival: AnyLine { exceptions_to(rival, sorted) == exceptions_to(rival, votes) }
   placed
@@ -113,14 +106,20 @@ fn best_line(votes: [Vote]) -> Line {
 
 // The sweep's cut runs through a village. This is a line well clear of them that parts them alike.
 fn place(division: Division, votes: [Vote]) -> Line {
+  claim every vote in votes {
+    result.height(vote.at) != 0 and side_of(result, vote.at) == division.side_of(vote.at)
+  }
+
   positions = votes.map(vote => vote.at)
-  held = Hull.of(positions.filter(point => division.cut.holds(point)))
-  others = Hull.of(positions.filter(point => not division.cut.holds(point)))
-  middle = line.between(held, others) else panic("the two sides of a cut don't touch")
+  held = positions.filter(point => division.cut.holds(point))
+  others = positions.filter(point => not division.cut.holds(point))
+  middle =
+    line.between(Hull.of(held), Hull.of(others)) else panic("the two sides of a cut don't touch")
+  prove hull.is_all_above(middle.as_any(), held)
+  prove hull.is_all_above(middle.flipped().as_any(), others)
+  prove every vote in votes { positions.has(vote.at) }
   if division.held == :first { middle } else { middle.flipped() }
 }
-
-spec fn as_any(known: Line) -> AnyLine { AnyLine { a: known.a, b: known.b, c: known.c } }
 
 proof fn only_votes_count(replies: [Reply], rival: AnyLine) {
   claim exceptions_to(rival, votes_in(replies))

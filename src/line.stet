@@ -1,12 +1,25 @@
 // Straight lines with whole coefficients, and where to put one between two sets of villages.
-import ./geometry { Point, Vector, dot, max_coordinate }
+import ./geometry { AnyLine, Point, Vector, dot, max_coordinate }
 import ./hull { Hull }
 
 // A line that runs midway between two villages has twice their offset in its coefficients.
 type Coefficient = Int where -4 * max_coordinate <= it <= 4 * max_coordinate
 
+// ax + by is never farther from 0 than this, so a height can't overflow.
+const max_constant: i128 = 8 * i128(max_coordinate) * max_coordinate
+
+type Constant = i128 where -max_constant <= it <= max_constant
+
 // The points where ax + by = c. Those where ax + by > c are above it.
-pub data Line { a: Coefficient, b: Coefficient, c: i128 }
+pub data Line { a: Coefficient, b: Coefficient, c: Constant }
+
+pub spec fn Line.as_any(self) -> AnyLine { AnyLine { a: @a, b: @b, c: @c } }
+
+// Whether the line runs between two sets of points, and through none of them.
+pub spec fn Line.parts(self, above: [Point], below: [Point]) -> Bool {
+  (every point in above { @a * point.x + @b * point.y > @c })
+    and every point in below { @a * point.x + @b * point.y < @c }
+}
 
 // Positive above the line, negative below it, and zero on it.
 pub fn Line.height(self, point: Point) -> i128 { i128(@a) * point.x + i128(@b) * point.y - @c }
@@ -46,6 +59,13 @@ data Gap { normal: Vector, low: i128, high: i128 }
 // Rounding here only chooses between gaps, each of which parts the villages exactly.
 fn Gap.width(self) -> F64 { F64(@high - @low) / F64(dot(@normal, @normal)).sqrt() }
 
+// Whether the strip isn't empty, and has each set of points on its own side.
+spec fn Gap.parts(self, above: [Point], below: [Point]) -> Bool {
+  @low < @high
+    and (every point in above { @normal.x * point.x + @normal.y * point.y >= @high })
+    and every point in below { @normal.x * point.x + @normal.y * point.y <= @low }
+}
+
 fn Gap.middle(self) -> Line {
   sum = @low + @high
   if sum % 2 == 0 { return Line { a: @normal.x, b: @normal.y, c: sum / 2 } }
@@ -55,6 +75,8 @@ fn Gap.middle(self) -> Line {
 // The line down the middle of the widest gap between two hulls, or none if they touch. If one hull
 // is empty, the line runs just west of the other.
 pub fn between(above: Hull, below: Hull) -> Line? {
+  claim if result is some(line) { line.parts(above.corners, below.corners) }
+
   if below.corners.is_empty() { return west_of(above) }
   if above.corners.is_empty() { return (try west_of(below)).flipped() }
 
@@ -84,6 +106,8 @@ fn shortest_way(from: Hull, to: Hull) -> Vector {
 }
 
 fn gap_across(direction: Vector, above: Hull, below: Hull) -> Gap? {
+  claim if result is some(gap) { gap.parts(above.corners, below.corners) }
+
   common = direction.x.gcd(direction.y)
   if common == 0 { return none }
 
