@@ -1,5 +1,5 @@
 // The best straight boundary between two words, and the villages that are exceptions to it.
-import ./geometry { AnyLine, Point }
+import ./geometry { AnyLine, AnyVector, Point }
 import ./hull { Hull }
 import ./line { Line }
 import ./sweep { Division, Side, Vote, exceptions_to }
@@ -18,6 +18,10 @@ spec fn is_exception(reply: Reply, a: Int, b: Int, c: Int) -> Bool {
 
 pub fn best_boundary(replies: [Reply]) -> Boundary {
   require replies.any(reply => reply.side is not none)
+
+  // A line can always be placed.
+  claim never panics
+  claim terminates
 
   // No straight line has fewer exceptions.
   claim every rival: AnyLine {
@@ -106,6 +110,7 @@ fn best_line(votes: [Vote]) -> Line {
 
 // The sweep's cut runs through a village. This is a line well clear of them that parts them alike.
 fn place(division: Division, votes: [Vote]) -> Line {
+  require not votes.is_empty()
   claim every vote in votes {
     result.height(vote.at) != 0 and side_of(result, vote.at) == division.side_of(vote.at)
   }
@@ -113,8 +118,13 @@ fn place(division: Division, votes: [Vote]) -> Line {
   positions = votes.map(vote => vote.at)
   held = positions.filter(point => division.cut.holds(point))
   others = positions.filter(point => not division.cut.holds(point))
-  middle =
-    line.between(Hull.of(held), Hull.of(others)) else panic("the two sides of a cut don't touch")
+  spec heading = AnyVector { x: division.cut.heading.x, y: division.cut.heading.y }
+  prove line.are_apart(heading, held, others)
+  prove held.has(votes[0].at) or others.has(votes[0].at)
+  (above, below) = (Hull.of(held), Hull.of(others))
+  prove line.are_apart(heading, above.corners, below.corners)
+  prove above.corners.size > 0 or below.corners.size > 0
+  middle = line.between(above, below) else panic("the two sides of a cut don't touch")
   prove hull.is_all_above(middle.as_any(), held)
   prove hull.is_all_above(middle.flipped().as_any(), others)
   prove every vote in votes { positions.has(vote.at) }

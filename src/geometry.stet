@@ -50,6 +50,8 @@ pub spec fn AnyVector.is_eastward(self) -> Bool { @x > 0 or (@x == 0 and @y > 0)
 // Positive if `other` points to the left of this one.
 pub spec fn AnyVector.cross(self, other: AnyVector) -> Int { @x * other.y - @y * other.x }
 
+pub spec fn AnyVector.dot(self, other: AnyVector) -> Int { @x * other.x + @y * other.y }
+
 // Within a half circle, two turns to the left make a turn to the left.
 pub proof fn left_turns_add_up(u: AnyVector, v: AnyVector, w: AnyVector) {
   require u.is_eastward(), v.is_eastward(), w.is_eastward(), u.cross(v) >= 0, v.cross(w) >= 0

@@ -38,6 +38,7 @@ pub spec fn is_all_above(line: AnyLine, points: [Point]) -> Bool {
 // Andrew's monotone chain.
 pub fn Hull.of(points: [Point]) -> Hull {
   claim result.is_around(points)
+  claim result.corners.is_empty() == points.is_empty()
 
   var sorted = points.sorted_by(point => (point.x, point.y))
   sorted.dedup()
@@ -96,6 +97,11 @@ fn half_hull(points: [Point]) -> List<Point> {
 
 // Each corner with the next one.
 pub fn Hull.edges(self) -> List<(Point, Point)> {
+  claim result.size == @corners.size
+  claim every at, edge in result {
+    edge == (@corners[at], @corners[next_corner(at, @corners.size)])
+  }
+
   List.filled_by(@corners.size, at => (@corners[at], @corners[(at + 1) % @corners.size]))
 }
 

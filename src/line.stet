@@ -1,6 +1,8 @@
 // Straight lines with whole coefficients, and where to put one between two sets of villages.
-import ./geometry { AnyLine, Point, Vector, dot, max_coordinate }
-import ./hull { Hull }
+part proofs/line
+
+import ./geometry { AnyLine, AnyVector, Point, Vector, dot, left_turns_add_up, max_coordinate }
+import ./hull { Hull, next_corner }
 
 // A line that runs midway between two villages has twice their offset in its coefficients.
 type Coefficient = Int where -4 * max_coordinate <= it <= 4 * max_coordinate
@@ -54,7 +56,8 @@ fn term(factor: Int, name: Str) -> Text {
 }
 
 // The empty strip where low < normal · point < high.
-data Gap { normal: Vector, low: i128, high: i128 }
+data Gap { normal: Vector, low: Level, high: Level }
+type Level = i128 where -max_constant / 2 <= it <= max_constant / 2
 
 // Rounding here only chooses between gaps, each of which parts the villages exactly.
 fn Gap.width(self) -> F64 { F64(@high - @low) / F64(dot(@normal, @normal)).sqrt() }
@@ -72,20 +75,61 @@ fn Gap.middle(self) -> Line {
   Line { a: 2 * @normal.x, b: 2 * @normal.y, c: sum }
 }
 
+pub spec fn offset(from: Point, to: Point) -> AnyVector {
+  AnyVector { x: to.x - from.x, y: to.y - from.y }
+}
+
+// Whether a vector points to the left of `heading`, or straight ahead.
+pub spec fn is_beyond(heading: AnyVector, vector: AnyVector) -> Bool {
+  heading.cross(vector) > 0 or (heading.cross(vector) == 0 and heading.dot(vector) > 0)
+}
+
+// Whether a line with this heading can part two sets, if it may be tilted by a hair.
+pub spec fn are_apart(heading: AnyVector, above: [Point], below: [Point]) -> Bool {
+  every high in above {
+    every low in below { is_beyond(heading, offset(low, high)) }
+  }
+}
+
 // The line down the middle of the widest gap between two hulls, or none if they touch. If one hull
 // is empty, the line runs just west of the other.
 pub fn between(above: Hull, below: Hull) -> Line? {
   claim if result is some(line) { line.parts(above.corners, below.corners) }
+  claim every heading: AnyVector {
+    if are_apart(heading, above.corners, below.corners) {
+      result is not none or (above.corners.is_empty() and below.corners.is_empty())
+    }
+  }
 
   if below.corners.is_empty() { return west_of(above) }
   if above.corners.is_empty() { return (try west_of(below)).flipped() }
 
-  // The widest gap runs along an edge of one hull, or else across the way between nearest corners.
-  normals = [shortest_way(below, above)]
-    + above.edges().map(((from, to)) => from.to(to).turned_left())
-    + below.edges().map(((from, to)) => to.to(from).turned_left())
-  gaps = normals.filter_map(normal => gap_across(normal, above, below))
+  gaps = normals_to_try(above, below).filter_map(normal => gap_across(normal, above, below))
   (try gaps.max_by(gap => gap.width())).middle()
+}
+
+// The widest gap runs along an edge of one hull, or else across the way between nearest corners.
+fn normals_to_try(above: Hull, below: Hull) -> List<Vector> {
+  claim every heading: AnyVector {
+    if are_apart(heading, above.corners, below.corners) {
+      any normal in result { has_gap(normal.x, normal.y, above.corners, below.corners) }
+    }
+  }
+
+  shortest = shortest_way(below, above)
+  upper = above.edges().map(((from, to)) => from.to(to).turned_left())
+  lower = below.edges().map(((from, to)) => to.to(from).turned_left())
+  prove every heading: AnyVector {
+    if are_apart(heading, above.corners, below.corners) {
+      any normal in [shortest] + upper + lower {
+        has_gap(normal.x, normal.y, above.corners, below.corners)
+      }
+    }
+  } by {
+    some_normal_has_a_gap(heading, above.corners, below.corners, shortest, upper, lower)
+  }
+
+  [shortest] + upper + lower
 }
 
 fn west_of(hull: Hull) -> Line? {
@@ -94,6 +138,8 @@ fn west_of(hull: Hull) -> Line? {
 }
 
 fn shortest_way(from: Hull, to: Hull) -> Vector {
+  claim joins_corners(result, from.corners, to.corners)
+
   var shortest = from.corners[0].to(to.corners[0])
   for start in from.corners {
     for end in to.corners {
@@ -107,6 +153,9 @@ fn shortest_way(from: Hull, to: Hull) -> Vector {
 
 fn gap_across(direction: Vector, above: Hull, below: Hull) -> Gap? {
   claim if result is some(gap) { gap.parts(above.corners, below.corners) }
+  claim if has_gap(direction.x, direction.y, above.corners, below.corners) {
+    result is not none or above.corners.is_empty() or below.corners.is_empty()
+  }
 
   common = direction.x.gcd(direction.y)
   if common == 0 { return none }
@@ -115,5 +164,12 @@ fn gap_across(direction: Vector, above: Hull, below: Hull) -> Gap? {
   axis = Line { a: normal.x, b: normal.y, c: 0 }
   low = try below.corners.map(corner => axis.height(corner)).max()
   high = try above.corners.map(corner => axis.height(corner)).min()
+  prove direction.x == common * normal.x and direction.y == common * normal.y
+  prove if has_gap(direction.x, direction.y, above.corners, below.corners) {
+    has_gap(normal.x, normal.y, above.corners, below.corners)
+  } by {
+    scale_keeps_a_gap(normal.x, normal.y, common, above.corners, below.corners)
+  }
+
   if low < high { Gap { normal, low, high } } else { none }
 }
