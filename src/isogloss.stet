@@ -1,5 +1,6 @@
 // Turns a survey's questions into isoglosses: boundaries with the words on each side of them.
 import ./boundary { Boundary, Reply }
+import ./geometry { AnyLine }
 import ./hull { Hull }
 import ./survey { Question, Village }
 import ./sweep { Side }
@@ -12,8 +13,80 @@ pub data Isogloss {
   boundary: Boundary,
 }
 
+// Whether a village answered, and a line has it on the wrong side. Those who say `word` belong
+// above.
+pub spec fn is_misplaced(village: Village, answer: Text?, word: Str, line: AnyLine) -> Bool {
+  answer is some(said) and (said == word) != line.has_above(village.at)
+}
+
+// The indexes of the villages that `line` would make exceptions, going by the answers themselves.
+pub spec fn Isogloss.misplaced_by(self, line: AnyLine, villages: [Village]) -> [Int] {
+  range_list(0, min(villages.size, @question.answers.size))
+    .filter(i => is_misplaced(villages[i], @question.answers[i], @word, line))
+}
+
+// A village is silent just if it gave no answer, and is on the word's side just if it said the
+// word.
+pub spec fn Isogloss.has_replies_of(self, villages: [Village]) -> Bool {
+  @replies.size == villages.size
+    and @question.answers.size == villages.size
+    and every i, reply in @replies {
+      reply.at == villages[i].at
+        and (reply.side is none) == (@question.answers[i] is none)
+        and (reply.side == :first) == (@question.answers[i] == @word)
+    }
+}
+
+// The exceptions are just the misplaced villages, no line has fewer, and nobody who answered is on
+// it.
+pub spec fn Isogloss.has_best_line(self, villages: [Village]) -> Bool {
+  line = @boundary.line
+  @boundary.exceptions == @misplaced_by(line.as_any(), villages)
+    and (every other: AnyLine {
+      @boundary.exceptions.size <= @misplaced_by(other, villages).size
+    })
+    and every i, village in villages {
+      if @question.answers.get(i) is some(some(_)) {
+        line.a * village.at.x + line.b * village.at.y != line.c
+      }
+    }
+}
+
+// Somebody said the word and somebody said another. If a rival is named, all of those said that.
+pub spec fn Isogloss.has_right_words(self) -> Bool {
+  @question.answers.has(@word)
+    and (any answer in @question.answers { answer is some(said) and said != @word })
+    and every answer in @question.answers {
+      answer is none or answer == @word or @rival is none or answer == @rival
+    }
+}
+
+pub spec fn Isogloss.is_right_for(self, villages: [Village]) -> Bool {
+  @has_replies_of(villages) and @has_best_line(villages) and @has_right_words()
+}
+
+pub spec fn has_two_words(question: Question) -> Bool {
+  any one in question.answers {
+    any other in question.answers { one is not none and other is not none and one != other }
+  }
+}
+
+// Whether each word that was given for a thing is named by one of the isoglosses.
+pub spec fn covers_words(isoglosses: [Isogloss], question: Question) -> Bool {
+  every answer in question.answers {
+    answer is none or any each in isoglosses {
+      each.question == question and (answer == each.word or answer == each.rival)
+    }
+  }
+}
+
 // Two words share one isogloss. Of three or more, each has its own, against all the others.
 pub fn isoglosses_of(question: Question, villages: [Village]) -> List<Isogloss> {
+  require question.answers.size == villages.size
+  claim never panics
+  claim every each in result { each.question == question and each.is_right_for(villages) }
+  claim if has_two_words(question) { covers_words(result, question) } else { result.is_empty() }
+
   match question.words() {
     [] | [_] => []
     [word, rival] => [isogloss_of(question, villages, word, rival)]
@@ -22,6 +95,11 @@ pub fn isoglosses_of(question: Question, villages: [Village]) -> List<Isogloss> 
 }
 
 fn isogloss_of(question: Question, villages: [Village], word: Str, rival: Str?) -> Isogloss {
+  proved require question.answers.size == villages.size, question.answers.has(word)
+  claim result.question == question and result.word == word and result.rival == rival
+  claim result.has_replies_of(villages)
+  claim result.has_best_line(villages)
+
   replies = List.filled_by(villages.size, index => Reply {
     at: villages[index].at,
     side: question.answers[index].map(said => if said == word { Side.first } else { Side.second }),

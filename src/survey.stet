@@ -10,6 +10,15 @@ pub data Question { thing: Text, answers: List<Text?> }
 
 // The different words that were given, in sorted order.
 pub fn Question.words(self) -> List<Text> {
+  claim every word in result { @answers.has(word) }
+  claim every answer in @answers {
+    if answer is some(word) { result.has(word) }
+  }
+
+  claim every j in 0..result.size {
+    every i in 0..j { result[i] != result[j] }
+  }
+
   var words = @answers.filter_map(answer => answer).sorted()
   words.dedup()
   words
