@@ -24,7 +24,9 @@ pub fn Question.words(self) -> List<Text> {
   words
 }
 
-pub data Survey { villages: List<Village>, questions: List<Question> }
+pub type Survey { pub readonly villages: List<Village>, pub readonly questions: List<Question> }
+  claim not @villages.is_empty()
+  claim every question in @questions { question.answers.size == @villages.size }
 
 pub data Mistake { line: Int, problem: Problem }
 
@@ -63,24 +65,67 @@ data Row { line: Int, cells: List<Text> }
 
 fn Row.mistake(self, take problem: Problem) -> Mistake { Mistake { line: @line, problem } }
 
+// A blank, a dash and a question mark are no answer, and any other cell is a word.
+spec fn is_answer_in(cell: Text, answer: Text?) -> Bool {
+  if cell == "" or cell == "-" or cell == "?" { answer is none } else { answer == cell }
+}
+
+spec fn is_village_in(row: Row, village: Village) -> Bool {
+  row.cells.size >= 3
+    and village.name == row.cells[0]
+    and parsed_int(row.cells[1]) == village.at.x
+    and parsed_int(row.cells[2]) == village.at.y
+}
+
+// Whether the question has the heading and the answers of a column, counted from the first thing's.
+spec fn is_question_in(rows: [Row], column: Int, question: Question) -> Bool {
+  rows.size == question.answers.size + 1
+    and rows[0].cells.get(3 + column) == question.thing
+    and every index, answer in question.answers {
+      rows[index + 1].cells.get(3 + column) is some(cell) and is_answer_in(cell, answer)
+    }
+}
+
+// Each row below the header is a village, and each column after the third is a question.
+spec fn Survey.is_read_from(self, rows: [Row]) -> Bool {
+  rows.size == @villages.size + 1
+    and (every row in rows { row.cells.size == 3 + @questions.size })
+    and (every index, village in @villages { is_village_in(rows[index + 1], village) })
+    and every column, question in @questions { is_question_in(rows, column, question) }
+}
+
 pub fn parse(text: Str) -> Survey {
+  claim if succeeds { read_rows(text) returns rows and result.is_read_from(rows) }
+
   rows = read_rows(text) catch e { fail Mistake { line: e.line, problem: :not_csv(e.kind) } }
   header = rows.first() else fail Mistake { line: 1, problem: :bad_header }
-  var survey = Survey { villages: [], questions: read_header(header) }
+  var questions = read_header(header), villages = List<Village>()
   if rows.size == 1 { fail header.mistake(:no_villages) }
 
-  for row in rows[1..] {
+  for done, row in rows[1..] {
+    invariant villages.size == done and header.cells.size == 3 + questions.size
+    invariant every each in rows[..done + 1] { each.cells.size == header.cells.size }
+    invariant every index, village in villages { is_village_in(rows[index + 1], village) }
+    invariant every column, question in questions {
+      is_question_in(rows[..done + 1], column, question)
+    }
+
     if row.cells.size != header.cells.size {
       fail row.mistake(:wrong_cell_count(row.cells.size, header.cells.size))
     }
 
-    survey.villages.push(read_village(row))
+    villages.push(read_village(row))
     for index, cell in row.cells[village_columns..] {
-      survey.questions[index].answers.push(if marks_for_no_answer.has(cell) { none } else { cell })
+      invariant header.cells.size == 3 + questions.size
+      invariant every column, question in questions {
+        is_question_in(rows[..done + if column < index { 2 } else { 1 }], column, question)
+      }
+
+      questions[index].answers.push(if marks_for_no_answer.has(cell) { none } else { cell })
     }
   }
 
-  survey
+  Survey { villages, questions }
 }
 
 // Leaves out rows of empty cells, which spreadsheets write.
@@ -109,6 +154,12 @@ fn tidied(cell: Str) -> Text {
 }
 
 fn read_header(header: Row) -> List<Question> {
+  claim if succeeds {
+    header.cells.size == 3 + result.size and every column, question in result {
+      question.thing == header.cells[3 + column] and question.answers.is_empty()
+    }
+  }
+
   [_, x, y, _, ..] = header.cells else fail header.mistake(:bad_header)
   if x.lower_ascii() != "x" or y.lower_ascii() != "y" { fail header.mistake(:bad_header) }
 
@@ -129,6 +180,8 @@ fn read_header(header: Row) -> List<Question> {
 }
 
 fn read_village(row: Row) -> Village {
+  claim if succeeds { is_village_in(row, result) }
+
   name = row.cells[0]
   if name.is_empty() { fail row.mistake(:unnamed_village) }
   x = coordinate(row.cells[1]) else fail row.mistake(:bad_coordinate("x", row.cells[1]))
