@@ -16,6 +16,14 @@ spec fn is_exception(reply: Reply, a: Int, b: Int, c: Int) -> Bool {
   (reply.side == :first and not is_above) or (reply.side == :second and is_above)
 }
 
+pub spec fn is_perfect(line: AnyLine, replies: [Reply]) -> Bool {
+  every reply in replies { not is_exception(reply, line.a, line.b, line.c) }
+}
+
+pub spec fn has_perfect_division(replies: [Reply]) -> Bool {
+  any line: AnyLine { is_perfect(line, replies) }
+}
+
 pub fn best_boundary(replies: [Reply]) -> Boundary {
   require replies.any(reply => reply.side is not none)
 
@@ -31,6 +39,9 @@ pub fn best_boundary(replies: [Reply]) -> Boundary {
   // The exceptions are just the villages on the wrong side, each listed once.
   claim result.exceptions == range_list(0, replies.size)
     .filter(i => is_exception(replies[i], result.line.a, result.line.b, result.line.c))
+
+  // There are exceptions exactly when no perfect straight division exists.
+  claim result.exceptions.is_empty() == has_perfect_division(replies)
 
   // No village that answered is on the line.
   claim every reply in replies {
@@ -61,6 +72,7 @@ pub fn best_boundary(replies: [Reply]) -> Boundary {
     only_votes_count(replies, rival)
   }
 
+  prove if exceptions.is_empty() { is_perfect(best.as_any(), replies) }
   Boundary { line: best, exceptions }
 }
 

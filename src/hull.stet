@@ -35,6 +35,13 @@ pub spec fn is_all_above(line: AnyLine, points: [Point]) -> Bool {
   every point in points { line.has_above(point) }
 }
 
+// Two hulls overlap, if only at a point, when no straight line has one on each side.
+pub spec fn Hull.overlaps(self, other: Hull) -> Bool {
+  every line: AnyLine {
+    not is_all_above(line, @corners) or any corner in other.corners { line.has_above(corner) }
+  }
+}
+
 // Andrew's monotone chain.
 pub fn Hull.of(points: [Point]) -> Hull {
   claim result.is_around(points)

@@ -1,17 +1,18 @@
 // Turns a survey's questions into isoglosses: boundaries with the words on each side of them.
 import ./boundary { Boundary, Reply }
-import ./geometry { AnyLine }
+import ./geometry { AnyLine, Point }
 import ./hull { Hull }
 import ./survey { Question, Village }
 import ./sweep { Side }
 
-pub data Isogloss {
-  question: Question,
-  word: Text,
-  rival: Text?,          // This is none if `word` stands against several others.
-  replies: List<Reply>,  // There's one for each village.
-  boundary: Boundary,
+pub type Isogloss {
+  pub readonly question: Question,
+  pub readonly word: Text,
+  pub readonly rival: Text?,          // This is none if `word` stands against several others.
+  pub readonly replies: List<Reply>,  // There's one for each village.
+  pub readonly boundary: Boundary,
 }
+  claim @boundary.exceptions.is_empty() == boundary.has_perfect_division(@replies)
 
 // Whether a village answered, and a line has it on the wrong side. Those who say `word` belong
 // above.
@@ -117,8 +118,36 @@ pub fn Isogloss.label(self, side: Side) -> Str {
 
 pub fn Isogloss.title(self) -> Text { "{@question.thing}: {@label(:first)} / {@label(:second)}" }
 
-// The hull of the villages that use one of the two words, wherever the line puts them.
-pub fn Isogloss.hull(self, side: Side) -> Hull {
+// Where the villages that use one of the two words are, wherever the line puts them.
+pub spec fn Isogloss.positions(self, side: Side) -> [Point] {
+  @replies.filter(reply => reply.side == side).map(reply => reply.at)
+}
+
+// The hulls to show, which are the first word's and then the second's.
+pub fn Isogloss.overlapping_hulls(self) -> [Hull; 2]? {
+  claim (result is none) == boundary.has_perfect_division(@replies)
+  claim if result is some(hulls) {
+    hulls[0].is_around(@positions(:first))
+      and hulls[1].is_around(@positions(:second))
+      and hulls[0].overlaps(hulls[1])
+  }
+
+  if @boundary.exceptions.is_empty() { return none }
+
+  (first, second) = (@hull(:first), @hull(:second))
+  prove every line: AnyLine {
+    not hull.is_all_above(line, first.corners)
+      or any corner in second.corners { line.has_above(corner) }
+  } by {
+    parted_hulls_part_the_words(self, first, second, line)
+  }
+
+  [first, second]
+}
+
+fn Isogloss.hull(self, side: Side) -> Hull {
+  claim result.is_around(@positions(side))
+
   Hull.of(@replies.filter(reply => reply.side == side).map(reply => reply.at))
 }
 
@@ -131,4 +160,17 @@ pub fn Isogloss.sides(self) -> List<Side?> {
 pub fn Isogloss.only_side(self) -> Side? {
   sides = @sides()
   if not sides.has(:second) { :first } else if not sides.has(:first) { :second } else { none }
+}
+
+proof fn parted_hulls_part_the_words(isogloss: Isogloss, first: Hull, second: Hull, line: AnyLine) {
+  require first.is_around(isogloss.positions(:first)), second.is_around(isogloss.positions(:second))
+
+  spec opposite = AnyLine { a: -line.a, b: -line.b, c: -line.c - 1 }
+  claim if hull.is_all_above(line, first.corners) and hull.is_all_above(opposite, second.corners) {
+    boundary.is_perfect(line, isogloss.replies)
+  }
+
+  prove every reply in isogloss.replies {
+    if reply.side is some(side) { isogloss.positions(side).has(reply.at) }
+  }
 }

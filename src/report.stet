@@ -1,6 +1,8 @@
 // The report that's printed in the terminal.
 import unicode
 import ./atlas { Atlas }
+import ./boundary
+import ./hull { Hull }
 import ./isogloss { Isogloss }
 import ./line { Relation }
 import ./survey { Question, Village }
@@ -96,15 +98,16 @@ fn exception_row(village: Village, answer: Text?) -> List<Text> {
 
 // If there are exceptions, these show why: no line can part two hulls that touch.
 fn hulls(isogloss: Isogloss) -> Text {
-  if isogloss.boundary.exceptions.is_empty() { return "" }
+  claim result.is_empty() == boundary.has_perfect_division(isogloss.replies)
 
-  rows = Side.all.map(side => hull_row(isogloss, side))
+  overlapping = isogloss.overlapping_hulls() else return ""
+  rows = Side.all.map(side => hull_row(isogloss.label(side), overlapping[Int(side)]))
   "No perfect straight division exists, since the hulls with these corners overlap:\n"
     + indented(unicode.format_table(rows, []))
 }
 
-fn hull_row(isogloss: Isogloss, side: Side) -> List<Text> {
-  [isogloss.label(side), isogloss.hull(side).corners.map(corner => corner.text()).join(" ")]
+fn hull_row(label: Str, hull: Hull) -> List<Text> {
+  [label, hull.corners.map(corner => corner.text()).join(" ")]
 }
 
 fn village_count(count: Int) -> Text { count.with_noun("village", "villages") }

@@ -82,8 +82,7 @@ fn isogloss_panel(atlas: Atlas, view: View, index: Int) -> Html {
   isogloss = atlas.isoglosses[index]
   var parts = List<Html>()
   var key = Side.all.map(side => key_entry(isogloss.label(side), color_of(side)))
-  if not isogloss.boundary.exceptions.is_empty() {
-    hulls = Side.all.map(side => isogloss.hull(side))
+  if isogloss.overlapping_hulls() is some(hulls) {
     for side in Side.all {
       parts.push(view.area(view.frame.place_hull(hulls[Int(side)]), color_of(side), 0.1))
     }

@@ -37,8 +37,7 @@ table word_at(mark: Mark) -> Side? {
 // A word's villages and its line, and the two hulls if they overlap.
 pub fn of_isogloss(frame: Frame, isogloss: Isogloss) -> Text {
   var grid = Grid.covering(frame)
-  if not isogloss.boundary.exceptions.is_empty() {
-    hulls = Side.all.map(side => isogloss.hull(side))
+  if isogloss.overlapping_hulls() is some(hulls) {
     for hull in hulls { grid.outline(frame.place_hull(hull), :hull_edge) }
     grid.fill(frame.overlap(hulls[0], hulls[1]), :overlap)
   }
