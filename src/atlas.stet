@@ -15,6 +15,8 @@ pub data Atlas {
 pub fn Atlas.of(survey: Survey, threshold: Percent) -> Atlas {
   var isoglosses = List<Isogloss>(), undivided = List<Question>()
   for question in survey.questions {
+    invariant every each in isoglosses { each.is_right_for(survey.villages) }
+
     found = isogloss.isoglosses_of(question, survey.villages)
     if found.is_empty() { undivided.push(question) } else { isoglosses.append(found) }
   }

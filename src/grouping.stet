@@ -1,4 +1,6 @@
 // Groups the boundaries that split the villages nearly alike.
+part proofs/grouping
+
 import parallel
 import ./sweep { Side }
 
@@ -93,8 +95,31 @@ fn share(agreed: Int, disputed: Int) -> Int {
 // The members are indexes of splits, in order. `weakest` has the lowest figures of any two of them.
 pub data Group { members: List<Int>, weakest: Likeness }
 
+spec fn are_together(groups: [Group], a: Int, b: Int) -> Bool {
+  a == b or any group in groups { group.members.has(a) and group.members.has(b) }
+}
+
+// Two splits are only apart if one of them, or a member of its group, isn't like the other or a
+// member of the other's. So no two groups could be joined, and no split that's left over added.
+pub spec fn are_complete(groups: [Group], splits: [Split], threshold: Int) -> Bool {
+  every other in 0..splits.size {
+    every one in 0..other {
+      are_together(groups, one, other) or any a in 0..splits.size {
+        any b in 0..splits.size {
+          are_together(groups, one, a)
+            and are_together(groups, other, b)
+            and not are_alike(splits[a], splits[b], threshold)
+        }
+      }
+    }
+  }
+}
+
 // Returns the groups of two or more, in the order of their first members.
 pub fn groups_of(splits: [Split], threshold: Percent) -> List<Group> {
+  proved require every split in splits { split.size == splits[0].size }
+  claim are_complete(result, splits, threshold)
+
   // Every two members of a group are alike.
   claim every group in result {
     every a in group.members {
@@ -117,23 +142,41 @@ pub fn groups_of(splits: [Split], threshold: Percent) -> List<Group> {
       every a in group.members { 0 <= a < leaders.size and leaders[a] < leader }
     }
 
+    invariant every group in groups { is_led(group, leaders) }
+    invariant every a in 0..leaders.size {
+      every b in 0..leaders.size {
+        if leaders[a] == leaders[b] and leaders[a] < leader { are_together(groups, a, b) }
+      }
+    }
+
     members = led_by(leaders, leader)
     if members.size >= 2 {
       groups.push(Group { members, weakest: weakest(likenesses, members) })
     }
   }
 
+  proof settled_groups_are_complete(groups, splits, leaders, likenesses, threshold)
   groups
 }
 
 // Returns the first member of each split's group. Two groups are joined only if all their members
 // are alike, or a fan of lines would link the first to a last one that's nothing like it.
 fn join_alike(likenesses: [List<Likeness>], threshold: Percent) -> List<Int> {
+  proved require is_square(likenesses)
   claim result.size == likenesses.size and is_close_knit(result, likenesses, threshold)
+  claim every leader in result { 0 <= leader < result.size }
+  claim every b in 0..result.size {
+    every a in 0..b { is_settled(result, likenesses, threshold, a, b) }
+  }
 
   var leaders = List.filled_by(likenesses.size, index => index)
-  for (one, other) in closest_pairs_first(likenesses, threshold) {
+  pairs = closest_pairs_first(likenesses, threshold)
+  for done, (one, other) in pairs {
     invariant leaders.size == likenesses.size and is_close_knit(leaders, likenesses, threshold)
+    invariant every leader in leaders { 0 <= leader < leaders.size }
+    invariant every pair in pairs[..done] {
+      is_settled(leaders, likenesses, threshold, pair.0, pair.1)
+    }
 
     kept = min(leaders[one], leaders[other])
     dropped = max(leaders[one], leaders[other])
@@ -142,7 +185,13 @@ fn join_alike(likenesses: [List<Likeness>], threshold: Percent) -> List<Int> {
     joining = led_by(leaders, dropped)
     if led_by(leaders, kept)
         .all(a => joining.all(b => likenesses[min(a, b)][max(a, b)].percent >= threshold)) {
+      spec before = leaders
       leaders = leaders.map(leader => if leader == dropped { kept } else { leader })
+      prove every pair in pairs[..done] {
+        is_settled(leaders, likenesses, threshold, pair.0, pair.1)
+      } by {
+        joining_keeps_settled(before, leaders, likenesses, threshold, pair.0, pair.1)
+      }
     }
   }
 
@@ -160,9 +209,21 @@ spec fn is_close_knit(leaders: [Int], likenesses: [List<Likeness>], threshold: I
 }
 
 fn closest_pairs_first(likenesses: [List<Likeness>], threshold: Percent) -> List<(Int, Int)> {
+  proved require is_square(likenesses)
+  claim every pair in result { 0 <= pair.0 < pair.1 < likenesses.size }
+  claim every b in 0..likenesses.size {
+    every a in 0..b {
+      if likenesses[a][b].percent >= threshold { result.has((a, b)) }
+    }
+  }
+
   var pairs = List<(Int, Int)>()
   for one in 0..likenesses.size {
+    invariant has_pairs_before(pairs, likenesses, threshold, one, 0)
+
     for other in one + 1..likenesses.size {
+      invariant has_pairs_before(pairs, likenesses, threshold, one, other)
+
       if likenesses[one][other].percent >= threshold { pairs.push((one, other)) }
     }
   }
@@ -175,6 +236,10 @@ fn led_by(leaders: [Int], leader: Int) -> List<Int> {
   claim every member in result { 0 <= member < leaders.size and leaders[member] == leader }
   claim every index, each in leaders {
     if each == leader { result.has(index) }
+  }
+
+  claim every j in 0..result.size {
+    every i in 0..j { result[i] < result[j] }
   }
 
   var members = List<Int>()
@@ -195,15 +260,4 @@ fn weakest(likenesses: [List<Likeness>], members: [Int]) -> Likeness {
   }
 
   lowest
-}
-
-proof fn either_adds_up(one: [Side?], other: [Side?]) {
-  spec ff = on_both(one, :first, other, :first)
-  spec fs = on_both(one, :first, other, :second)
-  spec sf = on_both(one, :second, other, :first)
-  spec ss = on_both(one, :second, other, :second)
-  claim on_either(one, :first, other, :first) == ff + fs + sf
-  claim on_either(one, :second, other, :second) == ss + fs + sf
-  claim on_either(one, :first, other, :second) == fs + ff + ss
-  claim on_either(one, :second, other, :first) == sf + ff + ss
 }

@@ -153,6 +153,8 @@ fn Isogloss.hull(self, side: Side) -> Hull {
 
 // The side of the line that each village is on, or none for one that gave no answer.
 pub fn Isogloss.sides(self) -> List<Side?> {
+  claim result.size == @replies.size
+
   @replies.map(reply => reply.side.map(_ => boundary.side_of(@boundary.line, reply.at)))
 }
 

@@ -1,0 +1,130 @@
+// Lemmas about likeness, and what stays true as groups are joined.
+part of grouping
+
+proof fn either_adds_up(one: [Side?], other: [Side?]) {
+  spec ff = on_both(one, :first, other, :first)
+  spec fs = on_both(one, :first, other, :second)
+  spec sf = on_both(one, :second, other, :first)
+  spec ss = on_both(one, :second, other, :second)
+  claim on_either(one, :first, other, :first) == ff + fs + sf
+  claim on_either(one, :second, other, :second) == ss + fs + sf
+  claim on_either(one, :first, other, :second) == fs + ff + ss
+  claim on_either(one, :second, other, :first) == sf + ff + ss
+}
+
+proof fn likeness_is_mutual(one: [Side?], other: [Side?], percent: Int) {
+  require one.size == other.size
+  claim are_alike(one, other, percent) == are_alike(other, one, percent)
+
+  either_adds_up(one, other)
+  either_adds_up(other, one)
+  prove on_both(one, :first, other, :first) == on_both(other, :first, one, :first)
+  prove on_both(one, :first, other, :second) == on_both(other, :second, one, :first)
+  prove on_both(one, :second, other, :first) == on_both(other, :first, one, :second)
+  prove on_both(one, :second, other, :second) == on_both(other, :second, one, :second)
+}
+
+spec fn is_square(likenesses: [List<Likeness>]) -> Bool {
+  every row in likenesses { row.size == likenesses.size }
+}
+
+spec fn are_close(likenesses: [List<Likeness>], a: Int, b: Int, threshold: Int) -> Bool {
+  likenesses.get(min(a, b)) is some(row)
+    and row.get(max(a, b)) is some(found)
+    and found.percent >= threshold
+}
+
+// Whether every close pair that comes before (one, other) is listed.
+spec fn has_pairs_before(
+  pairs: [(Int, Int)],
+  likenesses: [List<Likeness>],
+  threshold: Int,
+  one: Int,
+  other: Int,
+) -> Bool {
+  every b in 0..likenesses.size {
+    every a in 0..b {
+      if (a < one or (a == one and b < other)) and are_close(likenesses, a, b, threshold) {
+        pairs.has((a, b))
+      }
+    }
+  }
+}
+
+// Whether two splits have one leader, or a pair that isn't alike keeps their groups apart.
+spec fn is_settled(
+  leaders: [Int],
+  likenesses: [List<Likeness>],
+  threshold: Int,
+  one: Int,
+  other: Int,
+) -> Bool {
+  leaders.get(one) == leaders.get(other) or any a in 0..leaders.size {
+    any b in 0..leaders.size {
+      leaders[a] == leaders.get(one)
+        and leaders[b] == leaders.get(other)
+        and not are_close(likenesses, a, b, threshold)
+    }
+  }
+}
+
+proof fn joining_keeps_settled(
+  leaders: [Int],
+  joined: [Int],
+  likenesses: [List<Likeness>],
+  threshold: Int,
+  one: Int,
+  other: Int,
+) {
+  require 0 <= one < leaders.size, 0 <= other < leaders.size, joined.size == leaders.size
+  require every a in 0..leaders.size {
+    every b in 0..leaders.size {
+      if leaders[a] == leaders[b] { joined[a] == joined[b] }
+    }
+  }
+
+  require is_settled(leaders, likenesses, threshold, one, other)
+  claim is_settled(joined, likenesses, threshold, one, other)
+}
+
+// Whether a group has just the splits that have one leader.
+spec fn is_led(group: Group, leaders: [Int]) -> Bool {
+  group.members.size >= 2
+    and (every a in group.members { 0 <= a < leaders.size })
+    and every a in group.members {
+      every b in 0..leaders.size { group.members.has(b) == (leaders[a] == leaders[b]) }
+    }
+}
+
+proof fn settled_groups_are_complete(
+  groups: [Group],
+  splits: [Split],
+  leaders: [Int],
+  likenesses: [List<Likeness>],
+  threshold: Int,
+) {
+  require leaders.size == splits.size, every split in splits { split.size == splits[0].size }
+  require every b in 0..splits.size {
+    every a in 0..b {
+      are_close(likenesses, a, b, threshold) == are_alike(splits[a], splits[b], threshold)
+    }
+  }
+
+  require every a in 0..splits.size {
+    every b in 0..splits.size { are_together(groups, a, b) == (leaders[a] == leaders[b]) }
+  }
+
+  require every b in 0..splits.size {
+    every a in 0..b { is_settled(leaders, likenesses, threshold, a, b) }
+  }
+
+  claim are_complete(groups, splits, threshold)
+
+  prove every a in 0..splits.size {
+    every b in 0..splits.size {
+      a == b or are_close(likenesses, a, b, threshold) == are_alike(splits[a], splits[b], threshold)
+    }
+  } by {
+    likeness_is_mutual(splits[a], splits[b], threshold)
+  }
+}
