@@ -49,6 +49,10 @@ spec fn are_alike(one: [Side?], other: [Side?], percent: Int) -> Bool {
       and sides_match(one, :second, other, :first, percent))
 }
 
+spec fn answered_both(one: [Side?], other: [Side?]) -> Int {
+  range_list(0, one.size).count(i => side_at(one, i) is not none and side_at(other, i) is not none)
+}
+
 // Of the villages that either line puts on a side, the share that both put there. It's taken for
 // the side where it's lower, so two lines that cut off different corners aren't alike. Which word
 // happens to be first doesn't matter.
@@ -57,6 +61,8 @@ pub fn likeness(one: [Side?], other: [Side?]) -> Likeness {
   claim every percent in 1..=100 {
     (result.percent >= percent) == are_alike(one, other, percent)
   }
+
+  claim 0 <= result.percent <= 100 and result.compared == answered_both(one, other)
 
   both_first = count_on(one, :first, other, :first)
   both_second = count_on(one, :second, other, :second)
@@ -85,6 +91,7 @@ fn count_on(one: [Side?], side: Side, other: [Side?], other_side: Side) -> Size 
 
 fn share(agreed: Int, disputed: Int) -> Int {
   require agreed >= 0, disputed >= 0
+  claim 0 <= result <= 100
   claim every percent in 1..=100 {
     (result >= percent) == (agreed > 0 and 100 * agreed >= percent * (agreed + disputed))
   }
@@ -94,6 +101,35 @@ fn share(agreed: Int, disputed: Int) -> Int {
 
 // The members are indexes of splits, in order. `weakest` has the lowest figures of any two of them.
 pub data Group { members: List<Int>, weakest: Likeness }
+
+// The members are two or more different splits, in order.
+pub spec fn Group.is_drawn_from(self, splits: [Split]) -> Bool {
+  @members.size >= 2 and every j, member in @members {
+    0 <= member < splits.size and every i in 0..j { @members[i] < member }
+  }
+}
+
+// Every pair reaches both figures, and neither figure could be any higher.
+pub spec fn Group.has_right_figures(self, splits: [Split]) -> Bool {
+  @is_drawn_from(splits)
+    and (every a in @members {
+      every b in @members {
+        a == b
+          or (are_alike(splits[a], splits[b], @weakest.percent)
+            and answered_both(splits[a], splits[b]) >= @weakest.compared)
+      }
+    })
+    and (@weakest.percent == 100 or any a in @members {
+      any b in @members {
+        a != b and not are_alike(splits[a], splits[b], @weakest.percent + 1)
+      }
+    })
+    and any a in @members {
+      any b in @members {
+        a != b and answered_both(splits[a], splits[b]) == @weakest.compared
+      }
+    }
+}
 
 spec fn are_together(groups: [Group], a: Int, b: Int) -> Bool {
   a == b or any group in groups { group.members.has(a) and group.members.has(b) }
@@ -119,6 +155,9 @@ pub spec fn are_complete(groups: [Group], splits: [Split], threshold: Int) -> Bo
 pub fn groups_of(splits: [Split], threshold: Percent) -> List<Group> {
   proved require every split in splits { split.size == splits[0].size }
   claim are_complete(result, splits, threshold)
+  claim every group in result {
+    group.has_right_figures(splits) and threshold <= group.weakest.percent <= 100
+  }
 
   // Every two members of a group are alike.
   claim every group in result {
@@ -135,6 +174,7 @@ pub fn groups_of(splits: [Split], threshold: Percent) -> List<Group> {
   }
 
   likenesses = parallel.map(splits, one => splits.map(other => likeness(one, other)))
+  prove is_table_of(likenesses, splits)
   leaders = join_alike(likenesses, threshold)
   var groups = List<Group>()
   for leader in 0..leaders.size {
@@ -143,6 +183,10 @@ pub fn groups_of(splits: [Split], threshold: Percent) -> List<Group> {
     }
 
     invariant every group in groups { is_led(group, leaders) }
+    invariant every group in groups {
+      group.has_right_figures(splits) and threshold <= group.weakest.percent <= 100
+    }
+
     invariant every a in 0..leaders.size {
       every b in 0..leaders.size {
         if leaders[a] == leaders[b] and leaders[a] < leader { are_together(groups, a, b) }
@@ -151,7 +195,9 @@ pub fn groups_of(splits: [Split], threshold: Percent) -> List<Group> {
 
     members = led_by(leaders, leader)
     if members.size >= 2 {
-      groups.push(Group { members, weakest: weakest(likenesses, members) })
+      group = Group { weakest: weakest(likenesses, members), members }
+      proof lowest_figures_are_right(group, splits, likenesses, threshold)
+      groups.push(group)
     }
   }
 
@@ -251,9 +297,31 @@ fn led_by(leaders: [Int], leader: Int) -> List<Int> {
 }
 
 fn weakest(likenesses: [List<Likeness>], members: [Int]) -> Likeness {
+  proved require is_square(likenesses), members.size >= 2
+  proved require every j, member in members {
+    0 <= member < likenesses.size and every i in 0..j { members[i] < member }
+  }
+
+  claim is_reached(result, likenesses, members)
+  claim every at, one in members {
+    every other in members[..at] { is_at_most(result, likenesses[one][other]) }
+  }
+
   var lowest = likenesses[members[0]][members[1]]
   for at, one in members {
-    for other in members[..at] {
+    invariant is_reached(lowest, likenesses, members)
+    invariant every j in 0..at {
+      every i in 0..j { is_at_most(lowest, likenesses[members[j]][members[i]]) }
+    }
+
+    for done, other in members[..at] {
+      invariant is_reached(lowest, likenesses, members)
+      invariant every j in 0..at {
+        every i in 0..j { is_at_most(lowest, likenesses[members[j]][members[i]]) }
+      }
+
+      invariant every i in 0..done { is_at_most(lowest, likenesses[one][members[i]]) }
+
       lowest.percent = min(lowest.percent, likenesses[one][other].percent)
       lowest.compared = min(lowest.compared, likenesses[one][other].compared)
     }

@@ -10,11 +10,13 @@ proof fn either_adds_up(one: [Side?], other: [Side?]) {
   claim on_either(one, :second, other, :second) == ss + fs + sf
   claim on_either(one, :first, other, :second) == fs + ff + ss
   claim on_either(one, :second, other, :first) == sf + ff + ss
+  claim answered_both(one, other) == ff + fs + sf + ss
 }
 
 proof fn likeness_is_mutual(one: [Side?], other: [Side?], percent: Int) {
   require one.size == other.size
   claim are_alike(one, other, percent) == are_alike(other, one, percent)
+  claim answered_both(one, other) == answered_both(other, one)
 
   either_adds_up(one, other)
   either_adds_up(other, one)
@@ -127,4 +129,81 @@ proof fn settled_groups_are_complete(
   } by {
     likeness_is_mutual(splits[a], splits[b], threshold)
   }
+}
+
+// A group's figures
+
+spec fn is_table_of(likenesses: [List<Likeness>], splits: [Split]) -> Bool {
+  likenesses.size == splits.size and is_square(likenesses) and every a, row in likenesses {
+    every b, found in row {
+      0 <= found.percent <= 100
+        and found.compared == answered_both(splits[a], splits[b])
+        and every percent in 1..=100 {
+          (found.percent >= percent) == are_alike(splits[a], splits[b], percent)
+        }
+    }
+  }
+}
+
+spec fn is_at_most(lowest: Likeness, found: Likeness) -> Bool {
+  lowest.percent <= found.percent and lowest.compared <= found.compared
+}
+
+spec fn entry(likenesses: [List<Likeness>], a: Int, b: Int) -> Likeness? {
+  (try likenesses.get(a)).get(b)
+}
+
+// Whether each figure is that of some two members.
+spec fn is_reached(lowest: Likeness, likenesses: [List<Likeness>], members: [Int]) -> Bool {
+  (any a in members {
+    any b in members {
+      a != b and entry(likenesses, a, b)?.percent == lowest.percent
+    }
+  })
+    and any a in members {
+      any b in members {
+        a != b and entry(likenesses, a, b)?.compared == lowest.compared
+      }
+    }
+}
+
+proof fn table_is_mutual(likenesses: [List<Likeness>], splits: [Split], a: Int, b: Int) {
+  require is_table_of(likenesses, splits), 0 <= a < splits.size, 0 <= b < splits.size
+  require splits[a].size == splits[b].size
+  claim likenesses[a][b] == likenesses[b][a]
+
+  likeness_is_mutual(splits[a], splits[b], likenesses[a][b].percent)
+  likeness_is_mutual(splits[a], splits[b], likenesses[b][a].percent)
+}
+
+proof fn lowest_figures_are_right(
+  group: Group,
+  splits: [Split],
+  likenesses: [List<Likeness>],
+  threshold: Int,
+) {
+  require is_table_of(likenesses, splits), every split in splits { split.size == splits[0].size }
+  require group.is_drawn_from(splits), threshold >= 1
+  require every a in group.members {
+    every b in group.members { a >= b or likenesses[a][b].percent >= threshold }
+  }
+
+  require is_reached(group.weakest, likenesses, group.members)
+  require every at, one in group.members {
+    every other in group.members[..at] { is_at_most(group.weakest, likenesses[one][other]) }
+  }
+
+  claim threshold <= group.weakest.percent <= 100
+  claim group.has_right_figures(splits)
+
+  prove every a in group.members {
+    every b in group.members {
+      a == b
+        or (is_at_most(group.weakest, likenesses[a][b]) and likenesses[a][b].percent >= threshold)
+    }
+  } by {
+    table_is_mutual(likenesses, splits, a, b)
+  }
+
+  prove threshold <= group.weakest.percent <= 100
 }
