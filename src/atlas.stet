@@ -1,7 +1,7 @@
 // Everything that's worked out from a survey.
 import ./frame { Frame }
 import ./grouping { Group, Percent }
-import ./isogloss { Isogloss }
+import ./isogloss { Isogloss, covers_words, has_two_words }
 import ./survey { Question, Survey, Village }
 
 pub data Atlas {
@@ -13,20 +13,67 @@ pub data Atlas {
 }
 
 pub fn Atlas.of(survey: Survey, threshold: Percent) -> Atlas {
+  claim result.villages == survey.villages
+
+  // Every boundary is the best for its word, going by the survey's own answers.
+  claim every each in result.isoglosses {
+    survey.questions.has(each.question) and each.is_right_for(survey.villages)
+  }
+
+  // Every word gets a boundary, unless it's the only one for its thing.
+  claim every question in survey.questions {
+    if has_two_words(question) {
+      covers_words(result.isoglosses, question)
+    } else {
+      result.undivided.has(question)
+    }
+  }
+
+  claim every question in result.undivided { not has_two_words(question) }
+
+  // The groups compare the lines that are reported, in the villages that answered.
+  spec splits = result.isoglosses.map(each => each.split(survey.villages))
+  claim grouping.are_disjoint(result.groups)
+    and grouping.are_complete(result.groups, splits, threshold)
+  claim every group in result.groups {
+    group.is_alike_within(splits, threshold) and group.has_right_figures(splits)
+  }
+
+  // A group's map draws each member's line, so that has to run between villages.
+  claim every group in result.groups {
+    every member in group.members { result.isoglosses[member].only_side() is none }
+  }
+
   var isoglosses = List<Isogloss>(), undivided = List<Question>()
-  for question in survey.questions {
-    invariant every each in isoglosses { each.is_right_for(survey.villages) }
+  for done, question in survey.questions {
+    invariant every each in isoglosses {
+      survey.questions.has(each.question) and each.is_right_for(survey.villages)
+    }
+
+    invariant every asked in survey.questions[..done] {
+      if has_two_words(asked) { covers_words(isoglosses, asked) } else { undivided.has(asked) }
+    }
+
+    invariant every asked in undivided { not has_two_words(asked) }
 
     found = isogloss.isoglosses_of(question, survey.villages)
     if found.is_empty() { undivided.push(question) } else { isoglosses.append(found) }
   }
 
-  groups = grouping.groups_of(isoglosses.map(each => each.sides()), threshold)
+  sides = isoglosses.map(each => each.sides())
+  prove sides == isoglosses.map(each => each.split(survey.villages))
+  groups = grouping.groups_of(sides, threshold)
   frame = Frame.around(survey.villages.map(village => village.at))
   Atlas { villages: survey.villages, frame, isoglosses, undivided, groups }
 }
 
 // The index of the group that an isogloss is in.
 pub fn Atlas.group_of(self, index: Int) -> Int? {
+  claim if result is some(at) {
+    @groups[at].members.has(index)
+  } else {
+    every group in @groups { not group.members.has(index) }
+  }
+
   @groups.find_where(group => group.members.has(index))
 }

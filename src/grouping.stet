@@ -109,6 +109,12 @@ pub spec fn Group.is_drawn_from(self, splits: [Split]) -> Bool {
   }
 }
 
+pub spec fn Group.is_alike_within(self, splits: [Split], threshold: Int) -> Bool {
+  @is_drawn_from(splits) and every a in @members {
+    every b in @members { a >= b or are_alike(splits[a], splits[b], threshold) }
+  }
+}
+
 // Every pair reaches both figures, and neither figure could be any higher.
 pub spec fn Group.has_right_figures(self, splits: [Split]) -> Bool {
   @is_drawn_from(splits)
@@ -129,6 +135,15 @@ pub spec fn Group.has_right_figures(self, splits: [Split]) -> Bool {
         a != b and answered_both(splits[a], splits[b]) == @weakest.compared
       }
     }
+}
+
+// No split is in two groups.
+pub spec fn are_disjoint(groups: [Group]) -> Bool {
+  every i in 0..groups.size {
+    every j in 0..i {
+      every member in groups[i].members { not groups[j].members.has(member) }
+    }
+  }
 }
 
 spec fn are_together(groups: [Group], a: Int, b: Int) -> Bool {
@@ -159,18 +174,12 @@ pub fn groups_of(splits: [Split], threshold: Percent) -> List<Group> {
     group.has_right_figures(splits) and threshold <= group.weakest.percent <= 100
   }
 
-  // Every two members of a group are alike.
-  claim every group in result {
-    every a in group.members {
-      every b in group.members { a >= b or are_alike(splits[a], splits[b], threshold) }
-    }
-  }
+  claim every group in result { group.is_alike_within(splits, threshold) }
+  claim are_disjoint(result)
 
-  // No split is in two groups.
-  claim every i in 0..result.size {
-    every j in 0..i {
-      every member in result[i].members { not result[j].members.has(member) }
-    }
+  // A line that leaves every village on one side is like no other.
+  claim every group in result {
+    every member in group.members { splits[member].has(:first) and splits[member].has(:second) }
   }
 
   likenesses = parallel.map(splits, one => splits.map(other => likeness(one, other)))
@@ -202,6 +211,13 @@ pub fn groups_of(splits: [Split], threshold: Percent) -> List<Group> {
   }
 
   proof settled_groups_are_complete(groups, splits, leaders, likenesses, threshold)
+  prove every group in groups {
+    every member in group.members { splits[member].has(:first) and splits[member].has(:second) }
+  } by {
+    spec other = if member == group.members[0] { group.members[1] } else { group.members[0] }
+    alike_lines_part_villages(splits[member], splits[other], group.weakest.percent)
+  }
+
   groups
 }
 

@@ -151,9 +151,20 @@ fn Isogloss.hull(self, side: Side) -> Hull {
   Hull.of(@replies.filter(reply => reply.side == side).map(reply => reply.at))
 }
 
+// How the line that's reported splits the villages that answered, whatever they said.
+pub spec fn Isogloss.split(self, villages: [Village]) -> List<Side?> {
+  range_list(0, min(villages.size, @question.answers.size)).map(i => {
+    side: Side = if @boundary.line.as_any().has_above(villages[i].at) { :first } else { :second }
+    if @question.answers[i] is none { none } else { some(side) }
+  })
+}
+
 // The side of the line that each village is on, or none for one that gave no answer.
 pub fn Isogloss.sides(self) -> List<Side?> {
   claim result.size == @replies.size
+  claim every villages: List<Village> {
+    if @has_replies_of(villages) { result == @split(villages) }
+  }
 
   @replies.map(reply => reply.side.map(_ => boundary.side_of(@boundary.line, reply.at)))
 }

@@ -26,6 +26,11 @@ proof fn likeness_is_mutual(one: [Side?], other: [Side?], percent: Int) {
   prove on_both(one, :second, other, :second) == on_both(other, :second, one, :second)
 }
 
+proof fn alike_lines_part_villages(one: [Side?], other: [Side?], percent: Int) {
+  require are_alike(one, other, percent)
+  claim one.has(:first) and one.has(:second)
+}
+
 spec fn is_square(likenesses: [List<Likeness>]) -> Bool {
   every row in likenesses { row.size == likenesses.size }
 }
