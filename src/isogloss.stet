@@ -88,6 +88,13 @@ pub fn isoglosses_of(question: Question, villages: [Village]) -> List<Isogloss> 
   claim every each in result { each.question == question and each.is_right_for(villages) }
   claim if has_two_words(question) { covers_words(result, question) } else { result.is_empty() }
 
+  // No word gets two boundaries.
+  claim every j, later in result {
+    every earlier in result[..j] {
+      earlier.word != later.word and earlier.rival is none and later.rival is none
+    }
+  }
+
   match question.words() {
     [] | [_] => []
     [word, rival] => [isogloss_of(question, villages, word, rival)]
