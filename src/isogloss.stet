@@ -178,6 +178,12 @@ pub fn Isogloss.sides(self) -> List<Side?> {
 
 // The side that has every village that answered, if the line doesn't run between them.
 pub fn Isogloss.only_side(self) -> Side? {
+  claim if result is some(only) {
+    every side in @sides() { side is none or side == only }
+  } else {
+    @sides().has(:first) and @sides().has(:second)
+  }
+
   sides = @sides()
   if not sides.has(:second) { :first } else if not sides.has(:first) { :second } else { none }
 }

@@ -62,7 +62,7 @@ type Level = i128 where -max_constant / 2 <= it <= max_constant / 2
 // Rounding here only chooses between gaps, each of which parts the villages exactly.
 fn Gap.width(self) -> F64 { F64(@high - @low) / F64(dot(@normal, @normal)).sqrt() }
 
-// Whether the strip isn't empty, and has each set of points on its own side.
+// Whether the strip has some width, and has each set of points on its own side.
 spec fn Gap.parts(self, above: [Point], below: [Point]) -> Bool {
   @low < @high
     and (every point in above { @normal.x * point.x + @normal.y * point.y >= @high })
