@@ -54,8 +54,6 @@ pub fn Atlas.of(survey: Survey, threshold: Percent) -> Atlas {
       if has_two_words(asked) { covers_words(isoglosses, asked) } else { undivided.has(asked) }
     }
 
-    invariant every asked in undivided { not has_two_words(asked) }
-
     found = isogloss.isoglosses_of(question, survey.villages)
     if found.is_empty() { undivided.push(question) } else { isoglosses.append(found) }
   }

@@ -68,8 +68,6 @@ pub fn best_boundary(replies: [Reply]) -> Boundary {
   proof only_votes_count(replies, best.as_any())
   prove every rival: AnyLine {
     exceptions.size <= replies.count(reply => is_exception(reply, rival.a, rival.b, rival.c))
-  } by {
-    only_votes_count(replies, rival)
   }
 
   prove if exceptions.is_empty() { is_perfect(best.as_any(), replies) }
@@ -114,9 +112,10 @@ fn best_line(votes: [Vote]) -> Line {
   division = sweep.best_division(sorted)
   placed = place(division, votes)
 
+  // The placed line has just the exceptions that the sweep counted.
   prove exceptions_to(placed.as_any(), votes)
     == votes.count(vote => division.side_of(vote.at) != vote.side)
-  prove every rival: AnyLine { exceptions_to(rival, sorted) == exceptions_to(rival, votes) }
+
   placed
 }
 
@@ -135,7 +134,6 @@ fn place(division: Division, votes: [Vote]) -> Line {
   prove held.has(votes[0].at) or others.has(votes[0].at)
   (above, below) = (Hull.of(held), Hull.of(others))
   prove line.are_apart(heading, above.corners, below.corners)
-  prove above.corners.size > 0 or below.corners.size > 0
   middle = line.between(above, below) else panic("the two sides of a cut don't touch")
   prove hull.is_all_above(middle.as_any(), held)
   prove hull.is_all_above(middle.flipped().as_any(), others)

@@ -58,6 +58,9 @@ pub proof fn left_turns_add_up(u: AnyVector, v: AnyVector, w: AnyVector) {
   claim u.cross(w) >= 0
   claim u.cross(w) > 0 or (u.cross(v) == 0 and v.cross(w) == 0)
 
+  // A multiple of v is a sum of multiples of u and w.
   prove u.cross(w) * v.x == u.cross(v) * w.x + v.cross(w) * u.x
+
+  // That's so of y as well, which settles the case where all three point north.
   prove u.cross(w) * v.y == u.cross(v) * w.y + v.cross(w) * u.y
 }

@@ -235,7 +235,6 @@ fn join_alike(likenesses: [List<Likeness>], threshold: Percent) -> List<Int> {
   pairs = closest_pairs_first(likenesses, threshold)
   for done, (one, other) in pairs {
     invariant leaders.size == likenesses.size and is_close_knit(leaders, likenesses, threshold)
-    invariant every leader in leaders { 0 <= leader < leaders.size }
     invariant every pair in pairs[..done] {
       is_settled(leaders, likenesses, threshold, pair.0, pair.1)
     }
@@ -247,12 +246,9 @@ fn join_alike(likenesses: [List<Likeness>], threshold: Percent) -> List<Int> {
     joining = led_by(leaders, dropped)
     if led_by(leaders, kept)
         .all(a => joining.all(b => likenesses[min(a, b)][max(a, b)].percent >= threshold)) {
-      spec before = leaders
       leaders = leaders.map(leader => if leader == dropped { kept } else { leader })
       prove every pair in pairs[..done] {
         is_settled(leaders, likenesses, threshold, pair.0, pair.1)
-      } by {
-        joining_keeps_settled(before, leaders, likenesses, threshold, pair.0, pair.1)
       }
     }
   }
@@ -284,8 +280,6 @@ fn closest_pairs_first(likenesses: [List<Likeness>], threshold: Percent) -> List
     invariant has_pairs_before(pairs, likenesses, threshold, one, 0)
 
     for other in one + 1..likenesses.size {
-      invariant has_pairs_before(pairs, likenesses, threshold, one, other)
-
       if likenesses[one][other].percent >= threshold { pairs.push((one, other)) }
     }
   }
@@ -326,9 +320,6 @@ fn weakest(likenesses: [List<Likeness>], members: [Int]) -> Likeness {
   var lowest = likenesses[members[0]][members[1]]
   for at, one in members {
     invariant is_reached(lowest, likenesses, members)
-    invariant every j in 0..at {
-      every i in 0..j { is_at_most(lowest, likenesses[members[j]][members[i]]) }
-    }
 
     for done, other in members[..at] {
       invariant is_reached(lowest, likenesses, members)

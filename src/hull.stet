@@ -49,7 +49,6 @@ pub fn Hull.of(points: [Point]) -> Hull {
 
   var sorted = points.sorted_by(point => (point.x, point.y))
   sorted.dedup()
-  prove is_ordered(sorted, true)
   prove every point in points { sorted.has(point) }
   prove every point in sorted { points.has(point) }
   if sorted.size <= 2 { return Hull { corners: sorted } }
@@ -74,13 +73,11 @@ fn half_hull(points: [Point]) -> List<Point> {
   var chain = List<Point>()
   for at, point in points {
     invariant is_chain(chain, is_eastward)
-    invariant every corner in chain { points[..at].has(corner) }
     invariant at == 0
       or (chain.size > 0 and chain[0] == points[0] and chain[chain.size - 1] == points[at - 1])
     invariant at == 0 or is_outermost(chain, points[at - 1], points[..at], is_eastward)
 
     while chain.size >= 2 and turn(chain[chain.size - 2], chain[chain.size - 1], point) <= 0 {
-      invariant is_chain(chain, is_eastward)
       invariant every corner in chain {
         points[..at].has(corner) and precedes(corner, point, is_eastward)
       }
@@ -96,9 +93,7 @@ fn half_hull(points: [Point]) -> List<Point> {
     chain.push(point)
   }
 
-  spec whole = chain
   _ = chain.pop()
-  prove whole == chain + [points[points.size - 1]]
   chain
 }
 

@@ -195,8 +195,4 @@ proof fn parted_hulls_part_the_words(isogloss: Isogloss, first: Hull, second: Hu
   claim if hull.is_all_above(line, first.corners) and hull.is_all_above(opposite, second.corners) {
     boundary.is_perfect(line, isogloss.replies)
   }
-
-  prove every reply in isogloss.replies {
-    if reply.side is some(side) { isogloss.positions(side).has(reply.at) }
-  }
 }

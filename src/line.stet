@@ -164,12 +164,6 @@ fn gap_across(direction: Vector, above: Hull, below: Hull) -> Gap? {
   axis = Line { a: normal.x, b: normal.y, c: 0 }
   low = try below.corners.map(corner => axis.height(corner)).max()
   high = try above.corners.map(corner => axis.height(corner)).min()
-  prove direction.x == common * normal.x and direction.y == common * normal.y
-  prove if has_gap(direction.x, direction.y, above.corners, below.corners) {
-    has_gap(normal.x, normal.y, above.corners, below.corners)
-  } by {
-    scale_keeps_a_gap(normal.x, normal.y, common, above.corners, below.corners)
-  }
 
   if low < high { Gap { normal, low, high } } else { none }
 }

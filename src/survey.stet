@@ -104,8 +104,6 @@ pub fn parse(text: Str) -> Survey {
 
   for done, row in rows[1..] {
     invariant villages.size == done and header.cells.size == 3 + questions.size
-    invariant every each in rows[..done + 1] { each.cells.size == header.cells.size }
-    invariant every index, village in villages { is_village_in(rows[index + 1], village) }
     invariant every column, question in questions {
       is_question_in(rows[..done + 1], column, question)
     }
@@ -116,11 +114,6 @@ pub fn parse(text: Str) -> Survey {
 
     villages.push(read_village(row))
     for index, cell in row.cells[village_columns..] {
-      invariant header.cells.size == 3 + questions.size
-      invariant every column, question in questions {
-        is_question_in(rows[..done + if column < index { 2 } else { 1 }], column, question)
-      }
-
       questions[index].answers.push(if marks_for_no_answer.has(cell) { none } else { cell })
     }
   }

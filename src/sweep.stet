@@ -64,6 +64,7 @@ pub fn best_division(votes: [Vote]) -> Division {
     if division.beats(best) { best = division }
   }
 
+  // No cut through any village does better, and every line parts the villages as some cut does.
   prove every i in 0..votes.size { is_floor_around(divisions[i].exceptions, votes[i].at, votes) }
   prove every line: AnyLine { best.exceptions <= exceptions_to(line, votes) } by {
     pivots_cover_every_line(best.exceptions, votes, line)

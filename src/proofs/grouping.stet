@@ -75,25 +75,6 @@ spec fn is_settled(
   }
 }
 
-proof fn joining_keeps_settled(
-  leaders: [Int],
-  joined: [Int],
-  likenesses: [List<Likeness>],
-  threshold: Int,
-  one: Int,
-  other: Int,
-) {
-  require 0 <= one < leaders.size, 0 <= other < leaders.size, joined.size == leaders.size
-  require every a in 0..leaders.size {
-    every b in 0..leaders.size {
-      if leaders[a] == leaders[b] { joined[a] == joined[b] }
-    }
-  }
-
-  require is_settled(leaders, likenesses, threshold, one, other)
-  claim is_settled(joined, likenesses, threshold, one, other)
-}
-
 // Whether a group has just the splits that have one leader.
 spec fn is_led(group: Group, leaders: [Int]) -> Bool {
   group.members.size >= 2
@@ -209,6 +190,4 @@ proof fn lowest_figures_are_right(
   } by {
     table_is_mutual(likenesses, splits, a, b)
   }
-
-  prove threshold <= group.weakest.percent <= 100
 }

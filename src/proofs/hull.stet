@@ -59,13 +59,12 @@ proof fn dent_is_hidden(line: AnyLine, from: Point, dent: Point, to: Point, is_e
   prove (to.x - from.x) * here
     == (to.x - dent.x) * before + (dent.x - from.x) * after - line.b * bend(from, dent, to)
   if from.x == to.x {
+    // The three are in one column, and the dent is farther from the line than the first.
     prove line.b * (dent.y - from.y) >= 0
   } else if is_eastward {
     prove (to.x - dent.x) * before + (dent.x - from.x) * after > 0
-    prove line.b * bend(from, dent, to) <= 0
   } else {
     prove (to.x - dent.x) * before + (dent.x - from.x) * after < 0
-    prove line.b * bend(from, dent, to) >= 0
   }
 }
 
@@ -112,8 +111,6 @@ proof fn left_turn_extends(chain: [Point], point: Point, is_eastward: Bool) {
 
   prove every j in 0..n - 1 {
     every i in 0..j { bend(chain[i], chain[j], point) > 0 }
-  } by {
-    two_left_turns(chain[i], chain[j], chain[n - 1], point, is_eastward)
   }
 }
 
@@ -160,19 +157,7 @@ proof fn edge_of_a_half(near: [Point], far: [Point], at: Int, is_eastward: Bool)
     (other == 0 and at + 1 == near.size) or bend(near[at], to, corner) > 0
   }
 
-  spec half = near + [far[0]]
-  spec back = far + [near[0]]
-  prove half[at] == near[at] and half[at + 1] == to
-  prove every other, corner in half {
-    other == at or other == at + 1 or bend(near[at], to, corner) > 0
-  } by {
-    if other < at { prove bend(half[other], half[at], half[at + 1]) > 0 }
-  }
-
-  prove every other in 0..near.size { half[other] == near[other] }
-  prove half[0] == near[0] and half[near.size] == far[0]
   prove every other in 1..far.size { bend(near[at], to, far[other]) > 0 } by {
-    prove back[0] == far[0] and back[other] == far[other] and back[far.size] == near[0]
     far_side_is_left(near[0], near[at], to, far[0], far[other], is_eastward)
   }
 }

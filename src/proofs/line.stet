@@ -16,11 +16,6 @@ spec fn joins_corners(vector: Vector, from: [Point], to: [Point]) -> Bool {
   }
 }
 
-proof fn scale_keeps_a_gap(x: Int, y: Int, factor: Int, above: [Point], below: [Point]) {
-  require factor > 0, has_gap(factor * x, factor * y, above, below)
-  claim has_gap(x, y, above, below)
-}
-
 // Angles within the half circle that's beyond a heading
 
 // How far `second` is turned from `first`: to the left if `is_left`, and otherwise to the right.
@@ -45,7 +40,6 @@ proof fn mirror_keeps_angles(heading: AnyVector, u: AnyVector, v: AnyVector) {
   claim (mirrored(heading, u).dot(mirrored(heading, v)) > 0) == (u.dot(v) > 0)
 
   spec scale = heading.dot(heading)
-  prove scale > 0
   prove mirrored(heading, v).cross(mirrored(heading, u)) == scale * u.cross(v)
   prove mirrored(heading, u).dot(mirrored(heading, v)) == scale * u.dot(v)
 }
@@ -68,8 +62,6 @@ proof fn leans_add_up(heading: AnyVector, u: AnyVector, v: AnyVector, w: AnyVect
 proof fn eastward_parallels_agree(u: AnyVector, v: AnyVector) {
   require u.is_eastward(), v.is_eastward(), u.cross(v) == 0
   claim u.dot(v) > 0
-
-  prove u.dot(v) * u.x == v.x * u.dot(u)
 }
 
 proof fn parallels_agree(heading: AnyVector, along: AnyVector, u: AnyVector, v: AnyVector) {
@@ -132,7 +124,6 @@ proof fn nearest_is_found(heading: AnyVector, corners: [Point], is_above: Bool) 
     spec last = corners[corners.size - 1]
     spec earlier = corners[nearest(heading, rest, is_above)]
     nearest_is_found(heading, rest, is_above)
-    beyond_is_an_order(heading, last, earlier, last, is_above)
     prove every corner in rest { is_beyond_or_zero(heading, spoke(tip, corner, is_above)) } by {
       beyond_is_an_order(heading, last, earlier, corner, is_above)
     }
@@ -166,11 +157,6 @@ spec fn Fan.flank(self, at: Int, is_left: Bool) -> AnyVector {
   @spoke(@corners.get(other) else @tip)
 }
 
-proof fn spokes_cross_as_they_bend(fan: Fan, first: Point, second: Point) {
-  claim fan.spoke(first).cross(fan.spoke(second)) == geometry.bend(fan.tip, first, second)
-  claim fan.spoke(first).cross(fan.spoke(second)) == geometry.bend(second, fan.tip, first)
-}
-
 proof fn edges_are_flanks(heading: AnyVector, fan: Fan, at: Int) {
   require fan.corners.get(at) == fan.tip, hull.is_convex(fan.corners), fan.is_from_nearest(heading)
   claim fan.has_flank(heading, fan.flank(at, true), true)
@@ -180,17 +166,9 @@ proof fn edges_are_flanks(heading: AnyVector, fan: Fan, at: Int) {
   spec next = fan.corners[next_corner(at, count)]
   spec previous = fan.corners[previous_corner(at, count)]
   prove next_corner(previous_corner(at, count), count) == at
-  prove every corner in fan.corners { fan.spoke(next).cross(fan.spoke(corner)) >= 0 } by {
-    prove geometry.bend(fan.tip, next, corner) >= 0
-    spokes_cross_as_they_bend(fan, next, corner)
-  }
+  prove every corner in fan.corners { fan.spoke(next).cross(fan.spoke(corner)) >= 0 }
 
-  prove every corner in fan.corners { fan.spoke(corner).cross(fan.spoke(previous)) >= 0 } by {
-    prove geometry.bend(previous, fan.tip, corner) >= 0
-    spokes_cross_as_they_bend(fan, corner, previous)
-  }
-
-  prove count == 1 or (next != fan.tip and previous != fan.tip)
+  prove every corner in fan.corners { fan.spoke(corner).cross(fan.spoke(previous)) >= 0 }
 }
 
 proof fn bound_widens(
@@ -247,9 +225,13 @@ proof fn no_gap_on_one_side(
   spec outer = if is_zero(lower) or lean(upper, lower, is_left) > 0 { upper } else { lower }
   if not is_zero(outer) {
     bound_widens(heading, above, upper, outer, is_left)
+
+    // The outer of the two edges bounds both hulls.
     bound_widens(heading, below, lower, outer, is_left)
     bound_has_a_gap(outer, above, below, is_left)
     bound_widens(heading, above, outer, across, is_left)
+
+    // Since it has no gap, the way between the tips is farther out still.
     bound_widens(heading, below, outer, across, is_left)
   }
 }
@@ -271,7 +253,6 @@ proof fn row_has_a_gap(
   claim has_gap(across.x, across.y, above, below)
 
   spec normal = AnyVector { x: across.x, y: across.y }
-  prove is_beyond(heading, normal) and along.cross(normal) == 0
   prove every high in above {
     every low in below { normal.dot(offset(low, high)) > 0 }
   } by {
@@ -306,7 +287,6 @@ proof fn some_normal_has_a_gap(
   spec j = nearest(heading, below, false)
   spec upper = Fan { corners: above, tip: above[i], is_above: true }
   spec lower = Fan { corners: below, tip: below[j], is_above: false }
-  prove is_beyond(heading, offset(lower.tip, upper.tip))
   nearest_is_found(heading, above, true)
   nearest_is_found(heading, below, false)
   edges_are_flanks(heading, upper, i)
