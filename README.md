@@ -56,26 +56,54 @@ cores, about 20 ms for 1,000 and 10 s for 20,000.
 
 ## What's proved
 
-For every survey, including those with villages in a row or at the same position:
+The proofs begin with the survey's cells, once they've been split and tidied. They end with the lines,
+exceptions, hulls and groups that are handed to the report and the maps. They hold for every survey,
+including those with villages in a row or at the same position.
 
-- No straight line has fewer exceptions than the division that's found for a word. That covers every
-  line with rational coefficients, however large, whichever word gets the villages that are on it.
-- The exceptions that are found are exactly the villages that answered and are on the wrong side.
+**Answers**
+
+- If a survey is accepted, each row's village has its own name, position and answers. A blank, `-` or
+  `?` is no answer, and any other cell is a word.
+- Every word gets a boundary, unless it's the only word for its thing. Those who say it belong on one
+  side, and those who say anything else on the other. If one rival word is named, they all say that.
+
+**Lines**
+
+- No straight line has fewer exceptions than the one that's found for a word. That covers every line
+  with rational coefficients, however large, whichever word gets the villages that are on it.
+- That line can always be placed, and runs through no village that answered. Finding it always ends,
+  and never crashes, short of running out of memory.
+- The exceptions are exactly the villages that answered and are on the wrong side of that line.
 - A village with no answer is never an exception, and taking it out doesn't move the line.
-- Every two words in a group are alike in the sense above, and no word is in two groups.
 
-## What's checked on every run
+**Hulls**
 
-The reported line is placed midway between the two sides of the division. The program checks that it
-makes just that division and runs through no village that answered, and stops if it doesn't. That
-this check never fails is only tested.
+- The report and the maps are given a word's two hulls exactly when no perfect straight division
+  exists. The two then overlap, in that no straight line has one on each side.
+- Each is the convex hull of the villages that say the word, or of those that say another. Its corners
+  are some of those villages, they run counterclockwise, and no three are in line.
+
+**Groups**
+
+- Groups compare how the lines that were found split the villages that answered both questions.
+- Every two boundaries in a group are alike in the sense above, and none is in two groups.
+- No two groups could be joined, no boundary that's left over could be added to one, and no two that
+  are left over are alike.
+- A group's two figures are exactly the lowest percent, rounded down, and the fewest villages
+  compared, of any two of its members.
+- A line that leaves every village on one side is in no group.
 
 ## What's only tested
 
-- Reading the survey, sorting its answers into two sides, and writing the report. A script recounts
-  the printed exceptions from the printed line, and compares their number with a brute-force search.
-- That the most even division wins a tie, and that the order of the rows doesn't move a line.
-- Passing each line's sides to the grouping, that words which could be grouped are, and the figures
-  in a group's heading.
-- The hulls, that they overlap exactly when there are exceptions, and the maps. Maps are rounded to
-  their characters or pixels, so trust the text where a village is very near a line.
+- Reading the file and the options, splitting and tidying the cells, that a good survey is accepted,
+  and the message for a bad one.
+- Writing the report. test/recount.py draws surveys of up to eight things and four words, and works
+  out each row of the report's text from the survey and the printed lines: the villages on each side,
+  the exceptions, the hulls' corners, the groups and their headings. It also compares the number of
+  exceptions with a brute-force search, and the SVG's captions with the report.
+- That the most even division wins a tie, that the line runs midway between the sides, and that the
+  order of the rows doesn't move it.
+- That the most alike pairs are grouped first.
+- The maps, including the area where hulls overlap. Maps are rounded to their characters or pixels,
+  so trust the text where a village is very near a line.
+- That grouping, writing and drawing never crash. Their indexes and sums are checked as they run.
