@@ -33,6 +33,15 @@ test "a cell that only looks blank is no answer" {
   expect parse("v,x,y,w\nA,0,0,{cell}\n").questions[0].answers == [none]
 }
 
+test "a zero-width space doesn't make a second word" {
+  survey = parse("v,x,y,w\nA,0,0,beck\nB,1,0,beck\u{200b}\nC,2,0,brook\n")
+  expect survey.questions[0].words() == ["beck", "brook"]
+}
+
+test "a dash with a zero-width space is still no answer" {
+  expect parse("v,x,y,w\nA,0,0,-\u{200b}\n").questions[0].answers == [none]
+}
+
 test "a joiner in a word is kept, since some scripts spell with them" {
   expect tidied("a\u{200c}b") == "a\u{200c}b"
 }
