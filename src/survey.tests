@@ -42,6 +42,33 @@ test "a dash with a zero-width space is still no answer" {
   expect parse("v,x,y,w\nA,0,0,-\u{200b}\n").questions[0].answers == [none]
 }
 
+test "no invisible character makes an answer of a mark for none" {
+  mark = each("", "-", "?")
+  for code in 0..=0x10ffff {
+    char = Char.of(u32(code)) else continue
+    if not unicode.is_default_ignorable(char) { continue }
+    expect parse("v,x,y,w\nA,0,0,{char}{mark} {char}\n").questions[0].answers == [none]
+  }
+}
+
+// What editors and web pages leave in text, and no script spells with.
+table Stray        | char: Char {
+  soft_hyphen      | '\u{ad}'
+  zero_width_space | '\u{200b}'
+  direction_mark   | '\u{200e}'
+  word_joiner      | '\u{2060}'
+  invisible_comma  | '\u{2063}'
+  byte_order_mark  | '\u{feff}'
+  control          | '\u{1}'
+}
+
+test "stray characters change nothing, wherever they are" (strays: List<(u8, Stray)>) {
+  clean = "v,x,y,hay rick\nAsh,-10,2,cafe\u{301}\n,,,\nElm,3,45,-\nFir,6,7,hay mow\n"
+  var chars = clean.char_list()
+  for (place, stray) in strays { chars.insert(Int(place) % (chars.size + 1), stray.char) }
+  expect parse(chars.map(char => "{char}").join("")) == parse(clean)
+}
+
 test "a joiner in a word is kept, since some scripts spell with them" {
   expect tidied("a\u{200c}b") == "a\u{200c}b"
 }
