@@ -28,8 +28,9 @@
 - The most alike pairs are grouped first, by whole percents, and a tie goes to the earlier column. A
   word can be left out of a group though it's like some of the members. Words for the same thing can
   share a group.
-- Case matters in a word. Extra spaces, control characters and the way that an accent is encoded don't.
-  A cell with nothing but invisible characters is blank. Beside letters, they're part of the word.
+- Case matters in a word. Extra spaces, control characters, zero-width spaces, soft hyphens and the way
+  that an accent is encoded don't. Invisible characters that can shape letters, such as a zero-width
+  joiner, are part of the word. A cell that looks blank, or like `-` or `?`, is always no answer.
 - Cells can be separated by commas, semicolons, tabs or bars. Empty rows are skipped, and any other
   row needs as many cells as the header. Two villages can have the same name, but two things can't.
 - Where marks share a cell of a terminal map, `*` stands for both words, and otherwise an exception

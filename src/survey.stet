@@ -135,15 +135,23 @@ fn read_rows(text: Str) -> List<Row> {
 // Removes differences that nobody can see, so that they don't make two words of one. That also
 // makes every cell safe to print. Case is kept, since it matters in phonetic spellings.
 fn tidied(cell: Str) -> Text {
-  var printable = ""
+  var printable = "", visible = ""
   for char in unicode.words(cell).join(" ").chars {
-    if not char.is_unsafe_to_print() { printable.push_char(char) }
+    if char.is_unsafe_to_print() or is_layout_hint(char) { continue }
+    printable.push_char(char)
+    if char != ' ' and not unicode.is_default_ignorable(char) { visible.push_char(char) }
   }
 
-  // Invisible characters can be part of a spelling, but they don't make a word by themselves.
-  if printable.chars.all(char => char == ' ' or unicode.is_default_ignorable(char)) { return "" }
+  // A joiner or the like can be part of a spelling, but it doesn't make a word of no answer.
+  if marks_for_no_answer.has(visible) { return visible }
 
   unicode.nfc(unicode.words(printable).join(" "))
+}
+
+// The soft hyphen, the zero-width space, the word joiner's block and the byte-order mark are
+// invisible, and don't shape the letters beside them.
+fn is_layout_hint(char: Char) -> Bool {
+  char is '\u{ad}' | '\u{200b}' | '\u{2060}'..='\u{206f}' | '\u{feff}'
 }
 
 fn read_header(header: Row) -> List<Question> {
