@@ -23,6 +23,15 @@ test "a spreadsheet's separators, line endings and empty rows are read" {
   expect parse("village\tx\ty\tw\nAsh\t1\t2\ta") == plain
 }
 
+test "commas in a heading and its words don't hide the separator" {
+  survey = parse("v;x;y;stream, small, fast, cold, wet\nAsh;1;2;beck, burn\n")
+  expect survey.questions[0].answers == ["beck, burn"]
+}
+
+test "a row of spaces doesn't hide the separator" {
+  expect parse(" \nv|x|y|w\nAsh|1|2|a\n") == parse("v,x,y,w\nAsh,1,2,a\n")
+}
+
 test "a blank, a dash and a question mark are no answer" {
   survey = parse("v,x,y,w\nA,0,0, \nB,0,0,-\nC,0,0,?\nD,0,0,na\n")
   expect survey.questions[0].answers == [none, none, none, "na"]
