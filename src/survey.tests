@@ -32,6 +32,43 @@ test "a row of spaces doesn't hide the separator" {
   expect parse(" \nv|x|y|w\nAsh|1|2|a\n") == parse("v,x,y,w\nAsh,1,2,a\n")
 }
 
+table Phrase | text: Str {
+  plain      | "beck"
+  commas     | "beck, burn, brook, rill, gill, sike"
+  semicolons | "beck; burn; brook; rill; gill; sike"
+  bars       | "beck | burn | brook | rill | gill | sike"
+  quoted     | "\"beck\""
+}
+
+table Filler  | cells: List<Text> {
+  empty_line  | []
+  spaces      | [" "]
+  empty_cells | ["", "", "", ""]
+}
+
+// The filler is an empty row that comes before this one.
+data DrawnRow { name: Phrase, at: Point, word: Phrase, filler: Filler? }
+
+test "a good survey is read, whatever its separator and its cells" (
+  heading: DrawnRow,
+  one: DrawnRow,
+  others: List<DrawnRow>,
+) {
+  rows = others + [one]
+  var writer = csv.Writer.for_programs(each(',', ';', '\t', '|'))
+  if heading.filler is some(filler) { writer.write_row(filler.cells) }
+  writer.write_row([heading.name.text, "x", "y", heading.word.text])
+  for row in rows {
+    if row.filler is some(filler) { writer.write_row(filler.cells) }
+    writer.write_row([row.name.text, "{row.at.x}", "{row.at.y}", row.word.text])
+  }
+
+  expect parse(writer.take_text()) == Survey {
+    villages: rows.map(row => Village { name: row.name.text, at: row.at }),
+    questions: [Question { thing: heading.word.text, answers: rows.map(row => row.word.text) }],
+  }
+}
+
 test "a blank, a dash and a question mark are no answer" {
   survey = parse("v,x,y,w\nA,0,0, \nB,0,0,-\nC,0,0,?\nD,0,0,na\n")
   expect survey.questions[0].answers == [none, none, none, "na"]
