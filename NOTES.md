@@ -31,8 +31,9 @@
 - Case matters in a word. Extra spaces, control characters, zero-width spaces, soft hyphens and the way
   that an accent is encoded don't. Invisible characters that can shape letters, such as a zero-width
   joiner, are part of the word. A cell that looks blank, or like `-` or `?`, is always no answer.
-- Cells can be separated by commas, semicolons, tabs or bars. Empty rows are skipped, and any other
-  row needs as many cells as the header. Two villages can have the same name, but two things can't.
+- Cells can be separated by commas, semicolons, tabs or bars, and the header's `x` and `y` show which.
+  Empty rows are skipped, and any other row needs as many cells as the header. Two villages can have
+  the same name, but two things can't.
 - Where marks share a cell of a terminal map, `*` stands for both words, and otherwise an exception
   hides the rest. An SVG map names its exceptions if it has at most 12.
 - `--svg` replaces its file, unless that's the survey.

@@ -59,11 +59,17 @@ pub fn Mistake.message(self) -> Text {
 // The name, x and y come before the answers.
 const village_columns = 3
 
+const separators: List<csv.Separator> = [',', ';', '\t', '|']
+
 const marks_for_no_answer: List<Text> = ["", "-", "?"]
 
 data Row { line: Int, cells: List<Text> }
 
 fn Row.mistake(self, take problem: Problem) -> Mistake { Mistake { line: @line, problem } }
+
+fn Row.is_header(self) -> Bool {
+  @cells is [_, x, y, _, ..] and x.lower_ascii() == "x" and y.lower_ascii() == "y"
+}
 
 // A blank, a dash and a question mark are no answer, and any other cell is a word.
 spec fn is_answer_in(cell: Text, answer: Text?) -> Bool {
@@ -121,15 +127,33 @@ pub fn parse(text: Str) -> Survey {
   Survey { villages, questions }
 }
 
-// Leaves out rows of empty cells, which spreadsheets write.
 fn read_rows(text: Str) -> List<Row> {
-  var reader = csv.reader(text, csv.guess_separator(text)), rows = List<Row>()
-  while reader.next() {
-    cells = reader.row.map(cell => tidied(cell))
-    if cells.any(cell => not cell.is_empty()) { rows.push(Row { line: reader.line, cells }) }
+  // A text with no header will be refused, so the guess only chooses the message.
+  separator = separator_in_header(text) else csv.guess_separator(text)
+  var reader = csv.reader(text, separator), rows = List<Row>()
+  while next_row(edit reader) is some(row) { rows.push(row) }
+  rows
+}
+
+// The separator that makes a header of the first row, if any does.
+fn separator_in_header(text: Str) -> csv.Separator? {
+  for separator in separators {
+    var reader = csv.reader(text, separator)
+    first = next_row(edit reader) catch _ { continue }
+    if first is some(row) and row.is_header() { return separator }
   }
 
-  rows
+  none
+}
+
+// Skips rows of empty cells, which spreadsheets write.
+fn next_row(edit reader: csv.Reader) -> Row? {
+  while reader.next() {
+    cells = reader.row.map(cell => tidied(cell))
+    if cells.any(cell => not cell.is_empty()) { return Row { line: reader.line, cells } }
+  }
+
+  none
 }
 
 // Removes differences that nobody can see, so that they don't make two words of one. That also
@@ -161,8 +185,7 @@ fn read_header(header: Row) -> List<Question> {
     }
   }
 
-  [_, x, y, _, ..] = header.cells else fail header.mistake(:bad_header)
-  if x.lower_ascii() != "x" or y.lower_ascii() != "y" { fail header.mistake(:bad_header) }
+  if not header.is_header() { fail header.mistake(:bad_header) }
 
   var questions = List<Question>()
   for index, thing in header.cells[village_columns..] {
