@@ -115,6 +115,13 @@ test "the maps never replace the survey" with scenarios {
   })
 }
 
+test "the maps don't replace a survey that's piped in" with scenarios {
+  with_tool(() => {
+    _ = run_command("- --svg in", input: row_of_villages)
+    expect read_file("in") == row_of_villages
+  })
+}
+
 test "each failure has its message and exit code" with scenarios {
   with_tool(() => {
     expect run_command("-", input: "v,x,y,w\nAsh,1,2\n")
