@@ -122,6 +122,26 @@ test "the maps don't replace a survey that's piped in" with scenarios {
   })
 }
 
+test "no run replaces a survey, wherever its input comes from" with scenarios {
+  kept = "\u{feff}" + row_of_villages.replace(",", each(",", ";"))
+  source = each("kept", "in", "-")
+  with_tool(() => {
+    write_file("kept", kept)
+    expect run_command("{source} --svg kept", input: row_of_villages).exit_code == 2
+    expect read_file("kept") == kept
+  })
+}
+
+test "the maps replace a file that isn't a survey" with scenarios {
+  with_tool(() => {
+    _ = run_command("in --svg first.svg")
+    maps = read_file("first.svg") else panic("the maps were saved")
+    write_file("out", each(concat([""]), concat([maps]), concat(["a,b,c,d\n"]), [0xff, '"']))
+    expect run_command("in --svg out").exit_code == 0
+    expect read_file("out") == maps
+  })
+}
+
 test "each failure has its message and exit code" with scenarios {
   with_tool(() => {
     expect run_command("-", input: "v,x,y,w\nAsh,1,2\n")
