@@ -36,4 +36,4 @@
   the same name, but two things can't.
 - Where marks share a cell of a terminal map, `*` stands for both words, and otherwise an exception
   hides the rest. An SVG map names its exceptions if it has at most 12.
-- `--svg` replaces its file, unless that's the survey.
+- `--svg` replaces its file, unless that begins with a survey's header in UTF-8, or can't be read.

@@ -27,26 +27,24 @@ const bad_survey: u8 = 1
 const bad_arguments: u8 = 2
 const cannot_write: u8 = 3
 
-fn read_input(options: Options) -> List<u8> {
-  if options.survey.path() is some(path) {
-    refuse_to_overwrite(io.stat(path), options.svg)
-    return io.reader(path).read_all()
-  }
-
-  redirected = io.open_stdin() else return io.read_stdin()
-  refuse_to_overwrite(redirected.stat(), options.svg)
-  redirected.read_all()
+// A pipe doesn't say which file it came from, so this goes by what the file holds.
+fn holds_survey(path: Path) -> Bool {
+  stat = io.stat(path) else return false
+  stat.kind == :file and stat.size > 0 and survey.has_header(io.read(path).utf8_lossy())
 }
 
-fn refuse_to_overwrite(input: io.Stat?, svg: cli.File?) {
-  (some(read), some(file)) = (input, svg) else return
-  if io.stat(file.path()) is some(written) and written.is_same_file(read) {
-    fail Failure { exit_code: bad_arguments, message: "--svg names the survey itself" }
+fn refuse_to_replace_survey(svg: cli.File) {
+  is_survey = holds_survey(svg.path()) catch e {
+    fail Failure { exit_code: cannot_write, message: "{e}" }
+  }
+
+  if is_survey {
+    fail Failure { exit_code: bad_arguments, message: "--svg names a survey" }
   }
 }
 
 fn read_survey(options: Options) -> survey.Survey {
-  bytes = read_input(options) catch io.Error(e) {
+  bytes = io.reader_or_stdin(options.survey.path()).read_all() catch e {
     fail Failure { exit_code: bad_arguments, message: "{e}" }
   }
 
@@ -56,6 +54,7 @@ fn read_survey(options: Options) -> survey.Survey {
 }
 
 fn run(options: Options) {
+  if options.svg is some(file) { refuse_to_replace_survey(file) }
   atlas = Atlas.of(read_survey(options), options.alike)
 
   // The file comes first, so that it's saved even if the report's reader stops early.

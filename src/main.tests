@@ -110,7 +110,7 @@ test "the maps are saved beside the same report" with scenarios {
 test "the maps never replace the survey" with scenarios {
   with_tool(() => {
     expect run_command("in --svg ./in")
-      == CommandResult { exit_code: 2, stderr: "isogloss: --svg names the survey itself\n" }
+      == CommandResult { exit_code: 2, stderr: "isogloss: --svg names a survey\n" }
     expect read_file("in") == row_of_villages
   })
 }

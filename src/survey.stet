@@ -135,6 +135,9 @@ fn read_rows(text: Str) -> List<Row> {
   rows
 }
 
+// Whether a text begins as a survey does, whatever mistakes come later.
+pub fn has_header(text: Str) -> Bool { separator_in_header(text) is not none }
+
 // The separator that makes a header of the first row, if any does.
 fn separator_in_header(text: Str) -> csv.Separator? {
   for separator in separators {

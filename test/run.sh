@@ -30,8 +30,12 @@ expect_text out 'Best line: x = 2'
 expect_text maps.svg '<svg'
 
 expect_exit 2 "$PROGRAM" - --svg in < in
-expect_text err 'names the survey itself'
+expect_text err 'names a survey'
+cat in | expect_exit 2 "$PROGRAM" - --svg in
 expect_text in 'Ash,0,0,beck'
+
+expect_exit 0 "$PROGRAM" in --svg /dev/stdout
+expect_text out '<svg'
 
 expect_exit 2 "$PROGRAM" missing
 expect_text err 'no such file or folder'
