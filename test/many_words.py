@@ -35,4 +35,17 @@ def patches():
             for x, y in VILLAGES]
 
 
+def bundle():
+    """Lines so close that most are alike, though they can't all be in one group."""
+    slope, height = rng.gauss(0, 0.25), rng.gauss(500, 60)
+    return ["north" if y > height + slope * (x - 500) else "south" for x, y in VILLAGES]
+
+
+def scattered():
+    """Words with no region, most of which get a line that cuts off a corner, or none."""
+    return [f"w{rng.randrange(12)}" for _ in VILLAGES]
+
+
 check(patches, 1300)
+check(bundle, 4000)
+check(scattered, 600)
