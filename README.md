@@ -52,7 +52,8 @@ are at least as alike as `--alike` says, which is 80 by default.
 
 The exit code is 1 for a mistake in the survey, 2 for a wrong option or a file that can't be read,
 and 3 if output can't be written. A word takes time in proportion to n² log n for n villages: on four
-cores, about 20 ms for 1,000 and 10 s for 20,000.
+cores, about 20 ms for 1,000 and 10 s for 20,000. Every two words are then compared. A survey of 313
+villages and 13,000 words takes about 20 s in all, and 400 MB of memory without `--svg`.
 
 ## What's proved
 

@@ -2,24 +2,13 @@
 part proofs/grouping
 
 import parallel
+import ./packed { Packed, Split, on_both, side_at }
 import ./sweep { Side }
 
 pub type Percent = Int where 1 <= it <= 100
 
-// The side of a line that each village is on, or none for a village that gave no answer.
-pub type Split = List<Side?>
-
 // `percent` is rounded down. `compared` counts the villages that answered both questions.
 pub data Likeness { percent: Int, compared: Int }
-
-// The side that a village is on, if it answered.
-spec fn side_at(split: [Side?], village: Int) -> Side? {
-  if 0 <= village < split.size { split[village] } else { none }
-}
-
-spec fn on_both(one: [Side?], side: Side, other: [Side?], other_side: Side) -> Int {
-  range_list(0, one.size).count(i => side_at(one, i) == side and side_at(other, i) == other_side)
-}
 
 // Only villages that answered both questions count.
 spec fn on_either(one: [Side?], side: Side, other: [Side?], other_side: Side) -> Int {
@@ -56,37 +45,25 @@ spec fn answered_both(one: [Side?], other: [Side?]) -> Int {
 // Of the villages that either line puts on a side, the share that both put there. It's taken for
 // the side where it's lower, so two lines that cut off different corners aren't alike. Which word
 // happens to be first doesn't matter.
-pub fn likeness(one: [Side?], other: [Side?]) -> Likeness {
-  require one.size == other.size
+pub fn likeness(one: Packed, other: Packed) -> Likeness {
+  require one.split.size == other.split.size
   claim every percent in 1..=100 {
-    (result.percent >= percent) == are_alike(one, other, percent)
+    (result.percent >= percent) == are_alike(one.split, other.split, percent)
   }
 
-  claim 0 <= result.percent <= 100 and result.compared == answered_both(one, other)
+  claim 0 <= result.percent <= 100 and result.compared == answered_both(one.split, other.split)
 
-  both_first = count_on(one, :first, other, :first)
-  both_second = count_on(one, :second, other, :second)
-  only_one = count_on(one, :first, other, :second)
-  only_other = count_on(one, :second, other, :first)
+  both_first = one.count_on(:first, other, :first)
+  both_second = one.count_on(:second, other, :second)
+  only_one = one.count_on(:first, other, :second)
+  only_other = one.count_on(:second, other, :first)
   straight = share(min(both_first, both_second), only_one + only_other)
   crosswise = share(min(only_one, only_other), both_first + both_second)
-  proof either_adds_up(one, other)
+  proof either_adds_up(one.split, other.split)
   Likeness {
     percent: max(straight, crosswise),
     compared: both_first + both_second + only_one + only_other,
   }
-}
-
-fn count_on(one: [Side?], side: Side, other: [Side?], other_side: Side) -> Size {
-  require one.size == other.size
-  claim result == on_both(one, side, other, other_side)
-
-  var count: Size = 0
-  for index in 0..one.size {
-    if one[index] == side and other[index] == other_side { count += 1 }
-  }
-
-  count
 }
 
 fn share(agreed: Int, disputed: Int) -> Int {
@@ -182,9 +159,8 @@ pub fn groups_of(splits: [Split], threshold: Percent) -> List<Group> {
     every member in group.members { splits[member].has(:first) and splits[member].has(:second) }
   }
 
-  likenesses = parallel.map(splits, one => splits.map(other => likeness(one, other)))
-  prove is_table_of(likenesses, splits)
-  leaders = join_alike(likenesses, threshold)
+  lines = splits.map(split => Packed.of(split))
+  leaders = join_alike(lines, threshold)
   var groups = List<Group>()
   for leader in 0..leaders.size {
     invariant every group in groups {
@@ -204,13 +180,13 @@ pub fn groups_of(splits: [Split], threshold: Percent) -> List<Group> {
 
     members = led_by(leaders, leader)
     if members.size >= 2 {
-      group = Group { weakest: weakest(likenesses, members), members }
-      proof lowest_figures_are_right(group, splits, likenesses, threshold)
+      group = Group { weakest: weakest(lines, members), members }
+      proof lowest_figures_are_right(group, splits, lines, threshold)
       groups.push(group)
     }
   }
 
-  proof settled_groups_are_complete(groups, splits, leaders, likenesses, threshold)
+  proof settled_groups_are_complete(groups, splits, leaders, lines, threshold)
   prove every group in groups {
     every member in group.members { splits[member].has(:first) and splits[member].has(:second) }
   } by {
@@ -223,68 +199,107 @@ pub fn groups_of(splits: [Split], threshold: Percent) -> List<Group> {
 
 // Returns the first member of each split's group. Two groups are joined only if all their members
 // are alike, or a fan of lines would link the first to a last one that's nothing like it.
-fn join_alike(likenesses: [List<Likeness>], threshold: Percent) -> List<Int> {
-  proved require is_square(likenesses)
-  claim result.size == likenesses.size and is_close_knit(result, likenesses, threshold)
+fn join_alike(lines: [Packed], threshold: Percent) -> List<Int> {
+  proved require are_comparable(lines)
+  claim result.size == lines.size and is_close_knit(result, lines, threshold)
   claim every leader in result { 0 <= leader < result.size }
   claim every b in 0..result.size {
-    every a in 0..b { is_settled(result, likenesses, threshold, a, b) }
+    every a in 0..b { is_settled(result, lines, threshold, a, b) }
   }
 
-  var leaders = List.filled_by(likenesses.size, index => index)
-  pairs = closest_pairs_first(likenesses, threshold)
-  for done, (one, other) in pairs {
-    invariant leaders.size == likenesses.size and is_close_knit(leaders, likenesses, threshold)
-    invariant every pair in pairs[..done] {
-      is_settled(leaders, likenesses, threshold, pair.0, pair.1)
+  var leaders = List.filled_by(lines.size, index => index)
+
+  // Groups only grow, so two that can't be joined needn't be tried again.
+  var refused = Set<(Int, Int)>()
+  pairs = closest_pairs_first(lines, threshold)
+  for done, pair in pairs {
+    invariant leaders.size == lines.size and is_close_knit(leaders, lines, threshold)
+    invariant every leader in leaders { 0 <= leader < leaders.size and leaders[leader] == leader }
+    invariant every (a, b) in refused { is_settled(leaders, lines, threshold, a, b) }
+    invariant every tried in pairs[..done] {
+      is_settled(leaders, lines, threshold, tried.one, tried.other)
     }
 
-    kept = min(leaders[one], leaders[other])
-    dropped = max(leaders[one], leaders[other])
-    if kept == dropped { continue }
+    kept = min(leaders[pair.one], leaders[pair.other])
+    dropped = max(leaders[pair.one], leaders[pair.other])
+    if kept == dropped or refused.has((kept, dropped)) { continue }
 
-    joining = led_by(leaders, dropped)
-    if led_by(leaders, kept)
-        .all(a => joining.all(b => likenesses[min(a, b)][max(a, b)].percent >= threshold)) {
+    if can_join(lines, led_by(leaders, kept), led_by(leaders, dropped), threshold) {
       leaders = leaders.map(leader => if leader == dropped { kept } else { leader })
-      prove every pair in pairs[..done] {
-        is_settled(leaders, likenesses, threshold, pair.0, pair.1)
+      prove every tried in pairs[..done] {
+        is_settled(leaders, lines, threshold, tried.one, tried.other)
       }
+    } else {
+      refused.add((kept, dropped))
     }
   }
 
   leaders
 }
 
-spec fn is_close_knit(leaders: [Int], likenesses: [List<Likeness>], threshold: Int) -> Bool {
+fn can_join(lines: [Packed], members: [Int], joining: [Int], threshold: Percent) -> Bool {
+  proved require are_comparable(lines)
+  proved require (every a in members { 0 <= a < lines.size })
+    and every b in joining { 0 <= b < lines.size }
+  claim result == every a in members {
+    every b in joining { are_close(lines, a, b, threshold) }
+  }
+
+  members.all(
+    a => joining.all(b => likeness(lines[min(a, b)], lines[max(a, b)]).percent >= threshold)
+  )
+}
+
+spec fn is_close_knit(leaders: [Int], lines: [Packed], threshold: Int) -> Bool {
   every b in 0..leaders.size {
     every a in 0..b {
-      if leaders[a] == leaders[b] {
-        a < likenesses.size and b < likenesses[a].size and likenesses[a][b].percent >= threshold
-      }
+      if leaders[a] == leaders[b] { are_close(lines, a, b, threshold) }
     }
   }
 }
 
-fn closest_pairs_first(likenesses: [List<Likeness>], threshold: Percent) -> List<(Int, Int)> {
-  proved require is_square(likenesses)
-  claim every pair in result { 0 <= pair.0 < pair.1 < likenesses.size }
-  claim every b in 0..likenesses.size {
+// Two splits, by their indexes, and how alike they are.
+data Pair { one: Int, other: Int, percent: Int }
+
+fn closest_pairs_first(lines: [Packed], threshold: Percent) -> List<Pair> {
+  proved require are_comparable(lines)
+  claim every pair in result { 0 <= pair.one < pair.other < lines.size }
+  claim every b in 0..lines.size {
     every a in 0..b {
-      if likenesses[a][b].percent >= threshold { result.has((a, b)) }
+      if are_close(lines, a, b, threshold) { has_pair(result, a, b) }
     }
   }
 
-  var pairs = List<(Int, Int)>()
-  for one in 0..likenesses.size {
-    invariant has_pairs_before(pairs, likenesses, threshold, one, 0)
-
-    for other in one + 1..likenesses.size {
-      if likenesses[one][other].percent >= threshold { pairs.push((one, other)) }
+  rows = parallel.filled_by(lines.size, one => pairs_with_later(lines, one, threshold))
+  var pairs = List<Pair>()
+  for done, row in rows {
+    invariant every pair in pairs { 0 <= pair.one < pair.other < lines.size }
+    invariant every a in 0..done {
+      every b in a + 1..lines.size {
+        if are_close(lines, a, b, threshold) { has_pair(pairs, a, b) }
+      }
     }
+
+    pairs.extend(row)
   }
 
-  pairs.sort_by_int(((one, other)) => -likenesses[one][other].percent)
+  pairs.sort_by_int(pair => -pair.percent)
+  pairs
+}
+
+fn pairs_with_later(lines: [Packed], one: Int, threshold: Percent) -> List<Pair> {
+  proved require are_comparable(lines), 0 <= one < lines.size
+  claim every pair in result { pair.one == one and one < pair.other < lines.size }
+  claim every b in one + 1..lines.size {
+    if are_close(lines, one, b, threshold) { has_pair(result, one, b) }
+  }
+
+  var pairs = List<Pair>()
+  for other in one + 1..lines.size {
+    percent = likeness(lines[one], lines[other]).percent
+    if percent >= threshold { pairs.push(Pair { one, other, percent }) }
+  }
+
   pairs
 }
 
@@ -306,31 +321,35 @@ fn led_by(leaders: [Int], leader: Int) -> List<Int> {
   members
 }
 
-fn weakest(likenesses: [List<Likeness>], members: [Int]) -> Likeness {
-  proved require is_square(likenesses), members.size >= 2
+fn weakest(lines: [Packed], members: [Int]) -> Likeness {
+  proved require are_comparable(lines), members.size >= 2
   proved require every j, member in members {
-    0 <= member < likenesses.size and every i in 0..j { members[i] < member }
+    0 <= member < lines.size and every i in 0..j { members[i] < member }
   }
 
-  claim is_reached(result, likenesses, members)
-  claim every at, one in members {
-    every other in members[..at] { is_at_most(result, likenesses[one][other]) }
+  claim is_reached(result, lines, members)
+  claim every j in 0..members.size {
+    every i in 0..j { is_floor_for(result, lines, members[i], members[j]) }
   }
 
-  var lowest = likenesses[members[0]][members[1]]
-  for at, one in members {
-    invariant is_reached(lowest, likenesses, members)
+  var lowest = likeness(lines[members[0]], lines[members[1]])
+  for at, other in members {
+    invariant is_reached(lowest, lines, members)
+    invariant every j in 0..at {
+      every i in 0..j { is_floor_for(lowest, lines, members[i], members[j]) }
+    }
 
-    for done, other in members[..at] {
-      invariant is_reached(lowest, likenesses, members)
+    for done, one in members[..at] {
+      invariant is_reached(lowest, lines, members)
       invariant every j in 0..at {
-        every i in 0..j { is_at_most(lowest, likenesses[members[j]][members[i]]) }
+        every i in 0..j { is_floor_for(lowest, lines, members[i], members[j]) }
       }
 
-      invariant every i in 0..done { is_at_most(lowest, likenesses[one][members[i]]) }
+      invariant every i in 0..done { is_floor_for(lowest, lines, members[i], other) }
 
-      lowest.percent = min(lowest.percent, likenesses[one][other].percent)
-      lowest.compared = min(lowest.compared, likenesses[one][other].compared)
+      found = likeness(lines[one], lines[other])
+      lowest.percent = min(lowest.percent, found.percent)
+      lowest.compared = min(lowest.compared, found.compared)
     }
   }
 

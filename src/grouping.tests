@@ -7,7 +7,9 @@ fn split(picture: Str) -> Split {
   })
 }
 
-fn percent(one: Str, other: Str) -> Int { likeness(split(one), split(other)).percent }
+fn likeness_of(one: Split, other: Split) -> Likeness { likeness(Packed.of(one), Packed.of(other)) }
+
+fn percent(one: Str, other: Str) -> Int { likeness_of(split(one), split(other)).percent }
 
 fn members(pictures: [Str], threshold: Percent) -> List<List<Int>> {
   groups_of(pictures.map(picture => split(picture)), threshold).map(group => group.members)
@@ -31,8 +33,8 @@ test "lines that part none of the same villages aren't alike" {
 
 test "a village with no answer isn't compared" (pairs: List<(Side?, Side?)>) {
   answered = pairs.filter(pair => pair.0 is not none and pair.1 is not none)
-  found = likeness(pairs.map(pair => pair.0), pairs.map(pair => pair.1))
-  expect found == likeness(answered.map(pair => pair.0), answered.map(pair => pair.1))
+  found = likeness_of(pairs.map(pair => pair.0), pairs.map(pair => pair.1))
+  expect found == likeness_of(answered.map(pair => pair.0), answered.map(pair => pair.1))
   expect found.compared == answered.size
 }
 
@@ -64,7 +66,7 @@ test "groups are alike within, and none could be joined" (cuts: List<Place>, thr
   for i, one in all {
     for j, other in all {
       expect (i == j) == one.all(
-        a => other.all(b => a == b or likeness(splits[a], splits[b]).percent >= threshold)
+        a => other.all(b => a == b or likeness_of(splits[a], splits[b]).percent >= threshold)
       )
     }
   }

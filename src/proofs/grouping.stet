@@ -31,46 +31,32 @@ proof fn alike_lines_part_villages(one: [Side?], other: [Side?], percent: Int) {
   claim one.has(:first) and one.has(:second)
 }
 
-spec fn is_square(likenesses: [List<Likeness>]) -> Bool {
-  every row in likenesses { row.size == likenesses.size }
+spec fn are_comparable(lines: [Packed]) -> Bool {
+  every line in lines { line.split.size == lines[0].split.size }
 }
 
-spec fn are_close(likenesses: [List<Likeness>], a: Int, b: Int, threshold: Int) -> Bool {
-  likenesses.get(min(a, b)) is some(row)
-    and row.get(max(a, b)) is some(found)
-    and found.percent >= threshold
+spec fn are_packed_from(lines: [Packed], splits: [Split]) -> Bool {
+  lines.size == splits.size and every index, line in lines { line.split == splits[index] }
 }
 
-// Whether every close pair that comes before (one, other) is listed.
-spec fn has_pairs_before(
-  pairs: [(Int, Int)],
-  likenesses: [List<Likeness>],
-  threshold: Int,
-  one: Int,
-  other: Int,
-) -> Bool {
-  every b in 0..likenesses.size {
-    every a in 0..b {
-      if (a < one or (a == one and b < other)) and are_close(likenesses, a, b, threshold) {
-        pairs.has((a, b))
-      }
-    }
-  }
+spec fn are_close(lines: [Packed], a: Int, b: Int, percent: Int) -> Bool {
+  opaque
+  0 <= a < lines.size
+    and 0 <= b < lines.size
+    and are_alike(lines[min(a, b)].split, lines[max(a, b)].split, percent)
+}
+
+spec fn has_pair(pairs: [Pair], one: Int, other: Int) -> Bool {
+  any pair in pairs { pair.one == one and pair.other == other }
 }
 
 // Whether two splits have one leader, or a pair that isn't alike keeps their groups apart.
-spec fn is_settled(
-  leaders: [Int],
-  likenesses: [List<Likeness>],
-  threshold: Int,
-  one: Int,
-  other: Int,
-) -> Bool {
+spec fn is_settled(leaders: [Int], lines: [Packed], threshold: Int, one: Int, other: Int) -> Bool {
   leaders.get(one) == leaders.get(other) or any a in 0..leaders.size {
     any b in 0..leaders.size {
       leaders[a] == leaders.get(one)
         and leaders[b] == leaders.get(other)
-        and not are_close(likenesses, a, b, threshold)
+        and not are_close(lines, a, b, threshold)
     }
   }
 }
@@ -88,13 +74,13 @@ proof fn settled_groups_are_complete(
   groups: [Group],
   splits: [Split],
   leaders: [Int],
-  likenesses: [List<Likeness>],
+  lines: [Packed],
   threshold: Int,
 ) {
   require leaders.size == splits.size, every split in splits { split.size == splits[0].size }
   require every b in 0..splits.size {
     every a in 0..b {
-      are_close(likenesses, a, b, threshold) == are_alike(splits[a], splits[b], threshold)
+      are_close(lines, a, b, threshold) == are_alike(splits[a], splits[b], threshold)
     }
   }
 
@@ -103,14 +89,14 @@ proof fn settled_groups_are_complete(
   }
 
   require every b in 0..splits.size {
-    every a in 0..b { is_settled(leaders, likenesses, threshold, a, b) }
+    every a in 0..b { is_settled(leaders, lines, threshold, a, b) }
   }
 
   claim are_complete(groups, splits, threshold)
 
   prove every a in 0..splits.size {
     every b in 0..splits.size {
-      a == b or are_close(likenesses, a, b, threshold) == are_alike(splits[a], splits[b], threshold)
+      a == b or are_close(lines, a, b, threshold) == are_alike(splits[a], splits[b], threshold)
     }
   } by {
     likeness_is_mutual(splits[a], splits[b], threshold)
@@ -119,75 +105,56 @@ proof fn settled_groups_are_complete(
 
 // A group's figures
 
-spec fn is_table_of(likenesses: [List<Likeness>], splits: [Split]) -> Bool {
-  likenesses.size == splits.size and is_square(likenesses) and every a, row in likenesses {
-    every b, found in row {
-      0 <= found.percent <= 100
-        and found.compared == answered_both(splits[a], splits[b])
-        and every percent in 1..=100 {
-          (found.percent >= percent) == are_alike(splits[a], splits[b], percent)
-        }
-    }
+spec fn compared_in(lines: [Packed], a: Int, b: Int) -> Int {
+  if 0 <= a < lines.size and 0 <= b < lines.size {
+    answered_both(lines[a].split, lines[b].split)
+  } else {
+    0
   }
 }
 
-spec fn is_at_most(lowest: Likeness, found: Likeness) -> Bool {
-  lowest.percent <= found.percent and lowest.compared <= found.compared
+// Whether two splits reach both figures.
+spec fn is_floor_for(lowest: Likeness, lines: [Packed], a: Int, b: Int) -> Bool {
+  lowest.compared <= compared_in(lines, a, b)
+    and every percent in 1..=100 { percent > lowest.percent or are_close(lines, a, b, percent) }
 }
 
-spec fn entry(likenesses: [List<Likeness>], a: Int, b: Int) -> Likeness? {
-  (try likenesses.get(a)).get(b)
-}
-
-// Whether each figure is that of some two members.
-spec fn is_reached(lowest: Likeness, likenesses: [List<Likeness>], members: [Int]) -> Bool {
-  (any a in members {
-    any b in members {
-      a != b and entry(likenesses, a, b)?.percent == lowest.percent
-    }
-  })
+// Whether some two members keep each figure from being higher.
+spec fn is_reached(lowest: Likeness, lines: [Packed], members: [Int]) -> Bool {
+  0 <= lowest.percent <= 100
+    and (lowest.percent == 100 or any a in members {
+      any b in members { a < b and not are_close(lines, a, b, lowest.percent + 1) }
+    })
     and any a in members {
-      any b in members {
-        a != b and entry(likenesses, a, b)?.compared == lowest.compared
-      }
+      any b in members { a < b and compared_in(lines, a, b) == lowest.compared }
     }
 }
 
-proof fn table_is_mutual(likenesses: [List<Likeness>], splits: [Split], a: Int, b: Int) {
-  require is_table_of(likenesses, splits), 0 <= a < splits.size, 0 <= b < splits.size
-  require splits[a].size == splits[b].size
-  claim likenesses[a][b] == likenesses[b][a]
-
-  likeness_is_mutual(splits[a], splits[b], likenesses[a][b].percent)
-  likeness_is_mutual(splits[a], splits[b], likenesses[b][a].percent)
-}
-
-proof fn lowest_figures_are_right(
-  group: Group,
-  splits: [Split],
-  likenesses: [List<Likeness>],
-  threshold: Int,
-) {
-  require is_table_of(likenesses, splits), every split in splits { split.size == splits[0].size }
-  require group.is_drawn_from(splits), threshold >= 1
-  require every a in group.members {
-    every b in group.members { a >= b or likenesses[a][b].percent >= threshold }
-  }
-
-  require is_reached(group.weakest, likenesses, group.members)
-  require every at, one in group.members {
-    every other in group.members[..at] { is_at_most(group.weakest, likenesses[one][other]) }
+proof fn lowest_figures_are_right(group: Group, splits: [Split], lines: [Packed], threshold: Int) {
+  require are_packed_from(lines, splits), every split in splits { split.size == splits[0].size }
+  require group.is_alike_within(splits, threshold), 1 <= threshold <= 100
+  require is_reached(group.weakest, lines, group.members)
+  require every j in 0..group.members.size {
+    every i in 0..j {
+      is_floor_for(group.weakest, lines, group.members[i], group.members[j])
+    }
   }
 
   claim threshold <= group.weakest.percent <= 100
   claim group.has_right_figures(splits)
 
   prove every a in group.members {
+    every b in group.members { a >= b or is_floor_for(group.weakest, lines, a, b) }
+  }
+
+  prove threshold <= group.weakest.percent
+  prove every a in group.members {
     every b in group.members {
       a == b
-        or (is_at_most(group.weakest, likenesses[a][b]) and likenesses[a][b].percent >= threshold)
+        or (are_alike(splits[a], splits[b], group.weakest.percent)
+          and answered_both(splits[a], splits[b]) >= group.weakest.compared)
     }
   } by {
-    table_is_mutual(likenesses, splits, a, b)
+    likeness_is_mutual(splits[a], splits[b], group.weakest.percent)
   }
 }
