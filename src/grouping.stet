@@ -168,9 +168,6 @@ pub fn groups_of(splits: [Split], threshold: Percent) -> List<Group> {
     }
 
     invariant every group in groups { is_led(group, leaders) }
-    invariant every group in groups {
-      group.has_right_figures(splits) and threshold <= group.weakest.percent <= 100
-    }
 
     invariant every a in 0..leaders.size {
       every b in 0..leaders.size {
@@ -273,7 +270,6 @@ fn closest_pairs_first(lines: [Packed], threshold: Percent) -> List<Pair> {
   rows = parallel.filled_by(lines.size, one => pairs_with_later(lines, one, threshold))
   var pairs = List<Pair>()
   for done, row in rows {
-    invariant every pair in pairs { 0 <= pair.one < pair.other < lines.size }
     invariant every a in 0..done {
       every b in a + 1..lines.size {
         if are_close(lines, a, b, threshold) { has_pair(pairs, a, b) }

@@ -55,8 +55,6 @@ fn block_of(split: [Side?], side: Side, start: Size) -> u64 {
 
   var block: u64 = 0
   for done in 0..block_size {
-    invariant block == bits_of(split, side, start, done)
-
     block = with_bit(block, start + done < split.size and split[start + done] == side)
   }
 

@@ -148,6 +148,16 @@ proof fn lowest_figures_are_right(group: Group, splits: [Split], lines: [Packed]
   }
 
   prove threshold <= group.weakest.percent
+
+  // The pairs were compared in one order, and the figures are claimed for both.
+  prove every a in group.members {
+    every b in group.members {
+      a >= b or are_alike(splits[a], splits[b], group.weakest.percent)
+    }
+  } by {
+    prove a >= b or are_close(lines, a, b, group.weakest.percent)
+  }
+
   prove every a in group.members {
     every b in group.members {
       a == b
