@@ -6,6 +6,17 @@
 - **How alike is "nearly alike"?** The user can set it. By default, two boundaries have to share 80%
   of the villages on each side. Both sides count, so lines that cut off different corners aren't
   alike, though they agree about most villages.
+- **How many villages should it take to call two words alike?** Two are enough now. So a word with
+  only two answers can be 100% like another, be grouped with it first, and keep out a word that's 90%
+  like it in 399 villages. The group's heading gives the count. There could be a minimum.
+- **Should the order of the columns ever decide a group?** Pairs are ranked by whole percents, so 80.9%
+  and 80.1% tie, and the earlier column wins. Ranking exactly would leave only the true ties.
+- **What else means no answer?** Only a blank, `-` and `?` do. `NA` and a long dash (–) are words, so
+  they get a boundary of their own and count against the others. But `NA` could be a real word.
+- **Should a zero-width joiner or non-joiner make a different word?** It does, since Persian and
+  Indic scripts spell with them. A stray one in Latin letters gives two words that look the same.
+- **Should a cell be allowed to span lines?** It can if it's quoted, as CSV allows. So if `"` is typed
+  as a ditto mark in two rows running, the second village is read as part of the first's answer.
 - **How large is the grid?** Coordinates run from -10^18 to 10^18, the range in which the arithmetic
   stays exact. A survey with any other coordinate is refused.
 
@@ -21,9 +32,10 @@
 
 ## Other rules
 - Of equally good divisions, the one with the most even sides is reported. A further tie is settled
-  by position, so neither the order of the rows nor the spelling of two words decides it.
-- If every line between the villages does worse than putting them all on one side, the best line runs
-  just west of them. It isn't drawn, and its word joins no group.
+  by position, so neither the order of the rows nor the spelling of two words moves the line. If every
+  position has as many of one word as of the other, spelling decides which side is whose.
+- If every line between the villages that answered does worse than putting them all on one side, the
+  best line runs just west of them. It isn't drawn, and its word joins no group.
 - A village with no answer may lie on a line. It's still drawn, so it can widen a map.
 - The most alike pairs are grouped first, by whole percents, and a tie goes to the earlier column. A
   word can be left out of a group though it's like some of the members. Words for the same thing can
@@ -35,5 +47,6 @@
   Empty rows are skipped, and any other row needs as many cells as the header. Two villages can have
   the same name, but two things can't.
 - Where marks share a cell of a terminal map, `*` stands for both words, and otherwise an exception
-  hides the rest. An SVG map names its exceptions if it has at most 12.
+  hides the rest. An SVG map names its exceptions if it has at most 12, and cuts long titles, words and
+  names short.
 - `--svg` replaces its file, unless that begins with a survey's header in UTF-8, or can't be read.

@@ -50,7 +50,7 @@ Two words are 80% alike if, on each side, 80% of the villages that either line p
 there by both. Only villages that answered both questions are compared. Every two words in a group
 are at least as alike as `--alike` says, which is 80 by default.
 
-The exit code is 1 for a mistake in the survey, 2 for a wrong option or a file that can't be read,
+The exit code is 1 for a mistake in the survey, 2 for a wrong option or a survey that can't be read,
 and 3 if output can't be written. A word takes time in proportion to n² log n for n villages: on four
 cores, about 20 ms for 1,000 and 10 s for 20,000. Every two words are then compared. A survey of 313
 villages and 13,000 words takes about 20 s in all, and 400 MB of memory without `--svg`.
@@ -92,7 +92,7 @@ including those with villages in a row or at the same position.
   are left over are alike.
 - A group's two figures are exactly the lowest percent, rounded down, and the fewest villages
   compared, of any two of its members.
-- A line that leaves every village on one side is in no group.
+- A line that leaves every village that answered on one side is in no group.
 
 ## What's only tested
 
@@ -102,9 +102,11 @@ including those with villages in a row or at the same position.
   out each row of the report's text from the survey and the printed lines: the villages on each side,
   the exceptions, the hulls' corners, the groups and their headings. It also compares the number of
   exceptions with a brute-force search, and the SVG's captions with the report.
-- That the most even division wins a tie, that the line runs midway between the sides, and that the
-  order of the rows doesn't move it.
-- That the most alike pairs are grouped first.
+- That the most even division wins a tie, which the report relies on when it says "No line between them
+  does as well". Also that the line runs midway between the sides, and that the order of the rows
+  doesn't move it.
+- That no boundary is listed twice, and that `--svg` doesn't replace a survey.
+- That the most alike pairs are grouped first, and that grouping stays quick with thousands of words.
 - The maps, including the area where hulls overlap. Maps are rounded to their characters or pixels,
   so trust the text where a village is very near a line.
 - That grouping, writing and drawing never crash. Their indexes and sums are checked as they run.
