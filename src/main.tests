@@ -82,6 +82,83 @@ test "words that split the villages alike are grouped" with scenarios {
   })
 }
 
+// Ten villages in a row, in which container and stream are 80% alike. `cowshed` has the answers for
+// a third thing, with a comma between each village's and the next's.
+fn with_cowshed(cowshed: Str) -> Text {
+  var survey = "village,x,y,container,stream,cowshed\n"
+  for i, answer in cowshed.split(',').list() {
+    container = if i < 5 { "pail" } else { "bucket" }
+    stream = if i < 6 { "beck" } else { "brook" }
+    survey.add("V{i},{2 * i},0,{container},{stream},{answer}\n")
+  }
+
+  survey
+}
+
+test "a word with two answers doesn't break up a well-attested group" with scenarios {
+  expected = """
+    container: bucket / pail
+      10 of 10 villages answered.
+      Best line: x = 9
+        bucket where x > 9 (5 villages)
+        pail where x < 9 (5 villages)
+      No exceptions.
+
+    stream: beck / brook
+      10 of 10 villages answered.
+      Best line: x = 11
+        beck where x < 11 (6 villages)
+        brook where x > 11 (4 villages)
+      No exceptions.
+
+    cowshed: byre / shippon
+      2 of 10 villages answered.
+      Best line: x = 9
+        byre where x < 9 (1 village)
+        shippon where x > 9 (1 village)
+      No exceptions.
+
+    Group 1: at least 80% alike, compared in at least 10 villages
+      container: bucket / pail
+      stream: beck / brook
+
+    In no group:
+      cowshed: byre / shippon
+
+    """
+  with_tool(() => {
+    expect run_command("- --no-maps", input: with_cowshed(",,,,byre,shippon,,,,"))
+      == CommandResult { stdout: expected }
+  })
+}
+
+test "a word with fewer answers still wins if its pair is stronger" with scenarios {
+  input = with_cowshed(",,byre,byre,byre,shippon,shippon,shippon,,")
+  with_tool(() => {
+    expect run_command("- --no-maps", input: input).stdout.ends_with("""
+      Group 1: at least 100% alike, compared in at least 6 villages
+        container: bucket / pail
+        cowshed: byre / shippon
+
+      In no group:
+        stream: beck / brook
+
+      """)
+  })
+}
+
+test "two villages are enough for a group" with scenarios {
+  input = with_cowshed(",,,,byre,shippon,,,,").replace("beck", "").replace("brook", "")
+  with_tool(() => {
+    expect run_command("- --no-maps", input: input).stdout.ends_with("""
+      Group 1: at least 100% alike, compared in at least 2 villages
+        container: bucket / pail
+        cowshed: byre / shippon
+
+      """)
+  })
+}
+
 test "each of three words stands against the others" with scenarios {
   input = "v,x,y,w\nA,0,0,a\nB,2,0,a\nC,4,0,b\nD,6,0,c\nE,8,0,c\n"
   with_tool(() => {
