@@ -35,6 +35,7 @@ pub fn Atlas.of(survey: Survey, threshold: Percent) -> Atlas {
   spec splits = result.isoglosses.map(each => each.split(survey.villages))
   claim grouping.are_disjoint(result.groups)
     and grouping.are_complete(result.groups, splits, threshold)
+  claim grouping.favor_strong_pairs(result.groups, splits, threshold)
   claim every group in result.groups {
     group.is_alike_within(splits, threshold) and group.has_right_figures(splits)
   }

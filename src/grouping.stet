@@ -38,6 +38,18 @@ spec fn are_alike(one: [Side?], other: [Side?], percent: Int) -> Bool {
       and sides_match(one, :second, other, :first, percent))
 }
 
+// The percent of a side that's shared, as if the lines disagreed on one more village.
+spec fn side_strength(one: [Side?], side: Side, other: [Side?], other_side: Side) -> Int {
+  100 * on_both(one, side, other, other_side) / (on_either(one, side, other, other_side) + 1)
+}
+
+spec fn strength_of(one: [Side?], other: [Side?]) -> Int {
+  max(
+    min(side_strength(one, :first, other, :first), side_strength(one, :second, other, :second)),
+    min(side_strength(one, :first, other, :second), side_strength(one, :second, other, :first)),
+  )
+}
+
 spec fn answered_both(one: [Side?], other: [Side?]) -> Int {
   range_list(0, one.size).count(i => side_at(one, i) is not none and side_at(other, i) is not none)
 }
@@ -143,10 +155,33 @@ pub spec fn are_complete(groups: [Group], splits: [Split], threshold: Int) -> Bo
   }
 }
 
+// Whether a split is grouped with another, as a pair that has at least this strength.
+spec fn is_held(groups: [Group], splits: [Split], one: Int, strength: Int) -> Bool {
+  0 <= one < splits.size and any other in 0..splits.size {
+    other != one
+      and are_together(groups, one, other)
+      and strength_of(splits[min(one, other)], splits[max(one, other)]) >= strength
+  }
+}
+
+// Weaker pairs never part a stronger one. Two splits that are alike are either together, or one of
+// them has a partner in its group that makes as strong a pair.
+pub spec fn favor_strong_pairs(groups: [Group], splits: [Split], threshold: Int) -> Bool {
+  every b in 0..splits.size {
+    every a in 0..b {
+      strength = strength_of(splits[a], splits[b])
+      not are_alike(splits[a], splits[b], threshold)
+        or is_held(groups, splits, a, strength)
+        or is_held(groups, splits, b, strength)
+    }
+  }
+}
+
 // Returns the groups of two or more, in the order of their first members.
 pub fn groups_of(splits: [Split], threshold: Percent) -> List<Group> {
   proved require every split in splits { split.size == splits[0].size }
   claim are_complete(result, splits, threshold)
+  claim favor_strong_pairs(result, splits, threshold)
   claim every group in result {
     group.has_right_figures(splits) and threshold <= group.weakest.percent <= 100
   }

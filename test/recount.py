@@ -94,14 +94,16 @@ def rows_of(section):
     return [" ".join(row.split()) for row in section.split("\n  +-")[0].splitlines()]
 
 
-def likeness(one, other):
-    """The whole percent by which two printed lines are alike, and how many villages were compared."""
+def likeness(one, other, doubted=0):
+    """The whole percent by which two printed lines are alike, and how many villages were compared.
+
+    It's worked out as if they disagreed on `doubted` more villages."""
     compared = one.sides.keys() & other.sides.keys()
 
     def share(side, other_side):
         here = {i for i in compared if one.sides[i] == side}
         there = {i for i in compared if other.sides[i] == other_side}
-        return 100 * len(here & there) // len(here | there) if here & there else 0
+        return 100 * len(here & there) // (len(here | there) + doubted) if here & there else 0
 
     return max(min(share(True, side), share(False, not side)) for side in (True, False)), len(compared)
 
@@ -110,8 +112,9 @@ def check_groups(sections, boundaries, threshold):
     """Groups the printed lines as NOTES.md says, and returns each group's boundaries by index."""
     everyone = range(len(boundaries))
     figures = {(a, b): likeness(boundaries[a], boundaries[b]) for a, b in combinations(everyone, 2)}
+    strengths = {(a, b): likeness(boundaries[a], boundaries[b], doubted=1)[0] for a, b in figures}
     group_of = {a: (a,) for a in everyone}
-    for a, b in sorted(figures, key=lambda pair: (-figures[pair][0], pair)):
+    for a, b in sorted(figures, key=lambda pair: (-strengths[pair], pair)):
         joined = tuple(sorted({*group_of[a], *group_of[b]}))
         if all(figures[pair][0] >= threshold for pair in combinations(joined, 2)):
             group_of.update(dict.fromkeys(joined, joined))
