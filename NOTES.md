@@ -6,9 +6,6 @@
 - **How alike is "nearly alike"?** The user can set it. By default, two boundaries have to share 80%
   of the villages on each side. Both sides count, so lines that cut off different corners aren't
   alike, though they agree about most villages.
-- **How many villages should it take to call two words alike?** Two are enough now. So a word with
-  only two answers can be 100% like another, be grouped with it first, and keep out a word that's 90%
-  like it in 399 villages. The group's heading gives the count. There could be a minimum.
 - **Should the order of the columns ever decide a group?** Pairs are ranked by whole percents, so 80.9%
   and 80.1% tie, and the earlier column wins. Ranking exactly would leave only the true ties.
 - **What else means no answer?** Only a blank, `-` and `?` do. `NA` and a long dash (–) are words, so
@@ -37,9 +34,9 @@
 - If every line between the villages that answered does worse than putting them all on one side, the
   best line runs just west of them. It isn't drawn, and its word joins no group.
 - A village with no answer may lie on a line. It's still drawn, so it can widen a map.
-- The most alike pairs are grouped first, by whole percents, and a tie goes to the earlier column. A
-  word can be left out of a group though it's like some of the members. Words for the same thing can
-  share a group.
+- The strongest pairs are grouped first, and a tie goes to the earlier column. A word can be left out
+  of a group though it's like some of the members. Words for the same thing can share a group. There's
+  no minimum number of villages, so two are enough.
 - Case matters in a word. Extra spaces, control characters, zero-width spaces, soft hyphens and the way
   that an accent is encoded don't. Invisible characters that can shape letters, such as a zero-width
   joiner, are part of the word. A cell that looks blank, or like `-` or `?`, is always no answer.

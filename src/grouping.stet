@@ -44,6 +44,7 @@ spec fn side_strength(one: [Side?], side: Side, other: [Side?], other_side: Side
 }
 
 spec fn strength_of(one: [Side?], other: [Side?]) -> Int {
+  opaque
   max(
     min(side_strength(one, :first, other, :first), side_strength(one, :second, other, :second)),
     min(side_strength(one, :first, other, :second), side_strength(one, :second, other, :first)),
@@ -65,17 +66,47 @@ pub fn likeness(one: Packed, other: Packed) -> Likeness {
 
   claim 0 <= result.percent <= 100 and result.compared == answered_both(one.split, other.split)
 
-  both_first = one.count_on(:first, other, :first)
-  both_second = one.count_on(:second, other, :second)
-  only_one = one.count_on(:first, other, :second)
-  only_other = one.count_on(:second, other, :first)
-  straight = share(min(both_first, both_second), only_one + only_other)
-  crosswise = share(min(only_one, only_other), both_first + both_second)
+  tally = Tally.of(one, other)
   proof either_adds_up(one.split, other.split)
-  Likeness {
-    percent: max(straight, crosswise),
-    compared: both_first + both_second + only_one + only_other,
+  Likeness { percent: tally.percent(doubted: 0), compared: tally.total() }
+}
+
+type Strength = Int where 0 <= it < 100
+
+// The percent alike, as if the lines disagreed on one more village. That costs a pair little if
+// many villages were compared, and a lot if few were.
+fn strength(one: Packed, other: Packed) -> Strength {
+  require one.split.size == other.split.size
+  claim result == strength_of(one.split, other.split)
+
+  tally = Tally.of(one, other)
+  proof either_adds_up(one.split, other.split)
+  spec straight = tally.both_first + tally.both_second
+  spec crosswise = tally.only_one + tally.only_other
+  proof lower_side_counts(tally.both_first, tally.both_second, crosswise + 1)
+  proof lower_side_counts(tally.only_one, tally.only_other, straight + 1)
+  tally.percent(doubted: 1)
+}
+
+// The villages that answered both questions, by which of the two lines put them on the first side.
+data Tally { both_first: Int, both_second: Int, only_one: Int, only_other: Int }
+
+fn Tally.of(one: Packed, other: Packed) -> Tally {
+  Tally {
+    both_first: one.count_on(:first, other, :first),
+    both_second: one.count_on(:second, other, :second),
+    only_one: one.count_on(:first, other, :second),
+    only_other: one.count_on(:second, other, :first),
   }
+}
+
+fn Tally.total(self) -> Int { @both_first + @both_second + @only_one + @only_other }
+
+// `doubted` is how many more villages the lines are taken to disagree on.
+fn Tally.percent(self, doubted: Size) -> Int {
+  straight = share(min(@both_first, @both_second), @only_one + @only_other + doubted)
+  crosswise = share(min(@only_one, @only_other), @both_first + @both_second + doubted)
+  max(straight, crosswise)
 }
 
 fn share(agreed: Int, disputed: Int) -> Int {
@@ -155,12 +186,12 @@ pub spec fn are_complete(groups: [Group], splits: [Split], threshold: Int) -> Bo
   }
 }
 
-// Whether a split is grouped with another, as a pair that has at least this strength.
-spec fn is_held(groups: [Group], splits: [Split], one: Int, strength: Int) -> Bool {
+// Whether a split is grouped with another, as a pair that has a strength of `floor` or more.
+spec fn is_held(groups: [Group], splits: [Split], one: Int, floor: Int) -> Bool {
   0 <= one < splits.size and any other in 0..splits.size {
     other != one
       and are_together(groups, one, other)
-      and strength_of(splits[min(one, other)], splits[max(one, other)]) >= strength
+      and strength_of(splits[min(one, other)], splits[max(one, other)]) >= floor
   }
 }
 
@@ -169,10 +200,10 @@ spec fn is_held(groups: [Group], splits: [Split], one: Int, strength: Int) -> Bo
 pub spec fn favor_strong_pairs(groups: [Group], splits: [Split], threshold: Int) -> Bool {
   every b in 0..splits.size {
     every a in 0..b {
-      strength = strength_of(splits[a], splits[b])
+      floor = strength_of(splits[a], splits[b])
       not are_alike(splits[a], splits[b], threshold)
-        or is_held(groups, splits, a, strength)
-        or is_held(groups, splits, b, strength)
+        or is_held(groups, splits, a, floor)
+        or is_held(groups, splits, b, floor)
     }
   }
 }
@@ -219,6 +250,7 @@ pub fn groups_of(splits: [Split], threshold: Percent) -> List<Group> {
   }
 
   proof settled_groups_are_complete(groups, splits, leaders, lines, threshold)
+  proof partners_hold(groups, splits, leaders, lines, threshold)
   prove every group in groups {
     every member in group.members { splits[member].has(:first) and splits[member].has(:second) }
   } by {
@@ -239,11 +271,17 @@ fn join_alike(lines: [Packed], threshold: Percent) -> List<Int> {
     every a in 0..b { is_settled(result, lines, threshold, a, b) }
   }
 
+  claim every b in 0..result.size {
+    every a in 0..b {
+      if are_close(lines, a, b, threshold) { is_matched(result, lines, a, b) }
+    }
+  }
+
   var leaders = List.filled_by(lines.size, index => index)
 
   // Groups only grow, so two that can't be joined needn't be tried again.
   var refused = Set<(Int, Int)>()
-  pairs = closest_pairs_first(lines, threshold)
+  pairs = strongest_pairs_first(lines, threshold)
   for done, pair in pairs {
     invariant leaders.size == lines.size and is_close_knit(leaders, lines, threshold)
     invariant every leader in leaders { 0 <= leader < leaders.size and leaders[leader] == leader }
@@ -252,16 +290,24 @@ fn join_alike(lines: [Packed], threshold: Percent) -> List<Int> {
       is_settled(leaders, lines, threshold, tried.one, tried.other)
     }
 
+    invariant are_partnered(leaders, lines, pairs, done)
+
     kept = min(leaders[pair.one], leaders[pair.other])
     dropped = max(leaders[pair.one], leaders[pair.other])
-    if kept == dropped or refused.has((kept, dropped)) { continue }
+    if kept == dropped or refused.has((kept, dropped)) {
+      proof passing_keeps_partners(leaders, lines, pairs, done, threshold)
+      continue
+    }
 
     if can_join(lines, led_by(leaders, kept), led_by(leaders, dropped), threshold) {
+      spec earlier = leaders
       leaders = leaders.map(leader => if leader == dropped { kept } else { leader })
+      proof joining_keeps_partners(earlier, leaders, lines, pairs, done, threshold)
       prove every tried in pairs[..done] {
         is_settled(leaders, lines, threshold, tried.one, tried.other)
       }
     } else {
+      proof passing_keeps_partners(leaders, lines, pairs, done, threshold)
       refused.add((kept, dropped))
     }
   }
@@ -290,12 +336,13 @@ spec fn is_close_knit(leaders: [Int], lines: [Packed], threshold: Int) -> Bool {
   }
 }
 
-// Two splits, by their indexes, and how alike they are.
-data Pair { one: Int, other: Int, percent: Int }
+// Two splits that are alike, by their indexes.
+data Pair { one: Int, other: Int, strength: Strength }
 
-fn closest_pairs_first(lines: [Packed], threshold: Percent) -> List<Pair> {
+fn strongest_pairs_first(lines: [Packed], threshold: Percent) -> List<Pair> {
   proved require are_comparable(lines)
   claim every pair in result { 0 <= pair.one < pair.other < lines.size }
+  claim are_strongest_first(result, lines, threshold)
   claim every b in 0..lines.size {
     every a in 0..b {
       if are_close(lines, a, b, threshold) { has_pair(result, a, b) }
@@ -314,21 +361,26 @@ fn closest_pairs_first(lines: [Packed], threshold: Percent) -> List<Pair> {
     pairs.extend(row)
   }
 
-  pairs.sort_by_int(pair => -pair.percent)
+  pairs.sort_by_int(pair => -pair.strength)
+  prove every j in 0..pairs.size {
+    every i in 0..j { pairs[i].strength >= pairs[j].strength }
+  }
+
   pairs
 }
 
 fn pairs_with_later(lines: [Packed], one: Int, threshold: Percent) -> List<Pair> {
   proved require are_comparable(lines), 0 <= one < lines.size
-  claim every pair in result { pair.one == one and one < pair.other < lines.size }
+  claim every pair in result { pair.is_from(lines, threshold) }
   claim every b in one + 1..lines.size {
     if are_close(lines, one, b, threshold) { has_pair(result, one, b) }
   }
 
   var pairs = List<Pair>()
   for other in one + 1..lines.size {
-    percent = likeness(lines[one], lines[other]).percent
-    if percent >= threshold { pairs.push(Pair { one, other, percent }) }
+    if likeness(lines[one], lines[other]).percent >= threshold {
+      pairs.push(Pair { one, other, strength: strength(lines[one], lines[other]) })
+    }
   }
 
   pairs

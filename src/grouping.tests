@@ -38,6 +38,17 @@ test "a village with no answer isn't compared" (pairs: List<(Side?, Side?)>) {
   expect found.compared == answered.size
 }
 
+fn strength_between(one: Str, other: Str) -> Int {
+  strength(Packed.of(split(one)), Packed.of(split(other)))
+}
+
+test "strength counts one more village against a pair" {
+  expect strength_between("<<<<<>>>>>", each("<<<<<<>>>>", ">>>>>><<<<")) == 66
+  expect strength_between("<<<<<>>>>>", "....<>....") == 50
+  expect strength_between("<<<<<>>>>>", "<<<<<>>>>>") == 83
+  expect strength_between("<>..", "..<>") == 0
+}
+
 test "a fan of lines isn't chained into one group" {
   expect members(["<<<<>>>>>>", "<<<<<>>>>>", "<<<<<<>>>>"], 80) == [[0, 1]]
   expect members(["<<<<>>>>>>", "<<<<<>>>>>", "<<<<<<>>>>"], 66) == [[0, 1, 2]]

@@ -103,6 +103,164 @@ proof fn settled_groups_are_complete(
   }
 }
 
+// The pairs' strengths
+
+proof fn lower_side_counts(first: Int, second: Int, disputed: Int) {
+  require first >= 0, second >= 0, disputed >= 1
+
+  spec fewer = min(first, second)
+  claim 100 * fewer / (fewer + disputed)
+    == min(100 * first / (first + disputed), 100 * second / (second + disputed))
+}
+
+spec fn strength_in(lines: [Packed], a: Int, b: Int) -> Int {
+  opaque
+  if 0 <= a < lines.size and 0 <= b < lines.size {
+    strength_of(lines[min(a, b)].split, lines[max(a, b)].split)
+  } else {
+    0
+  }
+}
+
+spec fn Pair.is_from(self, lines: [Packed], threshold: Int) -> Bool {
+  0 <= @one < @other < lines.size
+    and are_close(lines, @one, @other, threshold)
+    and @strength == strength_in(lines, @one, @other)
+}
+
+spec fn are_strongest_first(pairs: [Pair], lines: [Packed], threshold: Int) -> Bool {
+  opaque
+  (every pair in pairs { pair.is_from(lines, threshold) }) and every j in 0..pairs.size {
+    every i in 0..j { pairs[i].strength >= pairs[j].strength }
+  }
+}
+
+spec fn is_alone(leaders: [Int], one: Int) -> Bool {
+  every other in 0..leaders.size { other == one or leaders[other] != leaders.get(one) }
+}
+
+spec fn has_partner(leaders: [Int], lines: [Packed], one: Int, floor: Int) -> Bool {
+  any other in 0..leaders.size {
+    other != one and leaders[other] == leaders.get(one) and strength_in(lines, one, other) >= floor
+  }
+}
+
+// Whether one of two splits has a partner that makes as strong a pair as they do.
+spec fn is_matched(leaders: [Int], lines: [Packed], a: Int, b: Int) -> Bool {
+  floor = strength_in(lines, a, b)
+  has_partner(leaders, lines, a, floor) or has_partner(leaders, lines, b, floor)
+}
+
+// Each pair that's been tried is matched, since a split gets its first partner from a pair that's
+// as strong as any that's left.
+spec fn are_partnered(leaders: [Int], lines: [Packed], pairs: [Pair], done: Int) -> Bool {
+  opaque
+  0 <= done <= pairs.size
+    and (every tried in pairs[..done] { is_matched(leaders, lines, tried.one, tried.other) })
+    and (done == pairs.size or every a in 0..leaders.size {
+      is_alone(leaders, a) or has_partner(leaders, lines, a, pairs[done].strength)
+    })
+}
+
+proof fn passing_keeps_partners(
+  leaders: [Int],
+  lines: [Packed],
+  pairs: [Pair],
+  done: Int,
+  threshold: Int,
+) {
+  require leaders.size == lines.size, 0 <= done < pairs.size
+  require are_strongest_first(pairs, lines, threshold), are_partnered(leaders, lines, pairs, done)
+  require is_settled(leaders, lines, threshold, pairs[done].one, pairs[done].other)
+  claim are_partnered(leaders, lines, pairs, done + 1)
+
+  spec pair = pairs[done]
+  prove pair.is_from(lines, threshold)
+  prove not is_alone(leaders, pair.one) or not is_alone(leaders, pair.other)
+  prove is_matched(leaders, lines, pair.one, pair.other)
+}
+
+proof fn joining_keeps_partners(
+  earlier: [Int],
+  later: [Int],
+  lines: [Packed],
+  pairs: [Pair],
+  done: Int,
+  threshold: Int,
+) {
+  require earlier.size == lines.size, later.size == lines.size, 0 <= done < pairs.size
+  require are_strongest_first(pairs, lines, threshold), are_partnered(earlier, lines, pairs, done)
+
+  spec pair = pairs[done]
+
+  require 0 <= pair.one < pair.other < lines.size
+
+  spec kept = min(earlier[pair.one], earlier[pair.other])
+  spec dropped = max(earlier[pair.one], earlier[pair.other])
+
+  require every a, leader in earlier {
+    later[a] == if leader == dropped { kept } else { leader }
+  }
+
+  claim are_partnered(later, lines, pairs, done + 1)
+
+  prove pair.is_from(lines, threshold)
+  prove later[pair.one] == later[pair.other]
+  prove has_partner(later, lines, pair.one, pair.strength)
+  prove strength_in(lines, pair.other, pair.one) == pair.strength
+  prove has_partner(later, lines, pair.other, pair.strength)
+  prove every a in 0..later.size {
+    every floor: Int {
+      if has_partner(earlier, lines, a, floor) { has_partner(later, lines, a, floor) }
+    }
+  }
+
+  prove every a in 0..later.size {
+    if is_alone(earlier, a) and a != pair.one and a != pair.other { is_alone(later, a) }
+  }
+
+  prove every a in 0..later.size {
+    is_alone(later, a) or has_partner(later, lines, a, pair.strength)
+  }
+
+  prove every tried in pairs[..done] { is_matched(later, lines, tried.one, tried.other) }
+}
+
+proof fn partners_hold(
+  groups: [Group],
+  splits: [Split],
+  leaders: [Int],
+  lines: [Packed],
+  threshold: Int,
+) {
+  require leaders.size == splits.size, are_packed_from(lines, splits)
+  require every a in 0..splits.size {
+    every b in 0..splits.size { are_together(groups, a, b) == (leaders[a] == leaders[b]) }
+  }
+
+  require every b in 0..splits.size {
+    every a in 0..b {
+      if are_close(lines, a, b, threshold) { is_matched(leaders, lines, a, b) }
+    }
+  }
+
+  claim favor_strong_pairs(groups, splits, threshold)
+
+  prove every b in 0..splits.size {
+    every a in 0..b {
+      strength_in(lines, a, b) == strength_of(splits[a], splits[b])
+        and strength_in(lines, b, a) == strength_of(splits[a], splits[b])
+        and are_close(lines, a, b, threshold) == are_alike(splits[a], splits[b], threshold)
+    }
+  }
+
+  prove every a in 0..splits.size {
+    every floor: Int {
+      if has_partner(leaders, lines, a, floor) { is_held(groups, splits, a, floor) }
+    }
+  }
+}
+
 // A group's figures
 
 spec fn compared_in(lines: [Packed], a: Int, b: Int) -> Int {
