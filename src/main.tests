@@ -159,6 +159,35 @@ test "two villages are enough for a group" with scenarios {
   })
 }
 
+test "equal strengths are settled by name, and printed in the order of the columns" with scenarios {
+  input = """
+    village,x,y,stream,container,child
+    Ash,0,0,beck,pail,bairn
+    Birch,2,0,beck,pail,bairn
+    Cedar,4,0,beck,pail,bairn
+    Dale,6,0,beck,pail,bairn
+    Elm,8,0,beck,pail,child
+    Fir,10,0,beck,bucket,child
+    Glen,12,0,brook,bucket,child
+    Holt,14,0,brook,bucket,child
+    Ings,16,0,brook,bucket,child
+    Jura,18,0,brook,bucket,child
+    """
+  with_tool(() => {
+    printed = run_command("- --no-maps", input: input).stdout
+    expect printed.starts_with("stream: beck / brook\n")
+    expect printed.ends_with("""
+      Group 1: at least 80% alike, compared in at least 10 villages
+        container: bucket / pail
+        child: bairn / child
+
+      In no group:
+        stream: beck / brook
+
+      """)
+  })
+}
+
 test "each of three words stands against the others" with scenarios {
   input = "v,x,y,w\nA,0,0,a\nB,2,0,a\nC,4,0,b\nD,6,0,c\nE,8,0,c\n"
   with_tool(() => {
