@@ -11,12 +11,16 @@ from xml.etree import ElementTree
 rng = random.Random(1)
 SILENT = ("", " ", "-", "?")
 
+# The columns' headings. By code point, they sort in another order than by column, by a dictionary,
+# by UTF-16 or by a boundary's whole title.
+THINGS = ("stream", "\U0001d51e", "hay rick", "Yard", "\u00e9table", "hay", "\uff41", "child")
+
 # `answers` has a cell for each thing, as it's written in the survey.
 Village = namedtuple("Village", "x y answers")
 
 # `votes` has (x, y, says the word) for each village that answered, and `sides` has whether the
-# printed line gives it to the word. Both are keyed by the village's row.
-Boundary = namedtuple("Boundary", "title equation votes sides exceptions")
+# printed line gives it to the word. Both are keyed by the village's row. `name` is (thing, word).
+Boundary = namedtuple("Boundary", "name title equation votes sides exceptions")
 
 # How often each kind of section was checked, so that none is left out by the luck of the draw.
 seen = Counter()
@@ -56,7 +60,7 @@ def check_boundary(section, villages, thing, word, rival):
     heights = {i: factors["x"] * x + factors["y"] * y - int(constant) for i, (x, y, _) in votes.items()}
     assert 0 not in heights.values(), section
 
-    title = f"thing{thing}: {word} / {rival}"
+    title = f"{THINGS[thing]}: {word} / {rival}"
     expected = [title, f"{len(votes):,} of {counted(len(villages), 'village')} answered.",
                 f"Best line: {left} = {constant}"]
     if len({height > 0 for height in heights.values()}) == 1:
@@ -86,7 +90,7 @@ def check_boundary(section, villages, thing, word, rival):
         expected.append("No exceptions.")
 
     assert rows_of(section) == expected, (section, expected)
-    return Boundary(title, f"{left} = {constant}", votes, sides, len(wrong))
+    return Boundary((THINGS[thing], word), title, f"{left} = {constant}", votes, sides, len(wrong))
 
 
 def rows_of(section):
@@ -113,8 +117,9 @@ def check_groups(sections, boundaries, threshold):
     everyone = range(len(boundaries))
     figures = {(a, b): likeness(boundaries[a], boundaries[b]) for a, b in combinations(everyone, 2)}
     strengths = {(a, b): likeness(boundaries[a], boundaries[b], doubted=1)[0] for a, b in figures}
+    names = {(a, b): sorted((boundaries[a].name, boundaries[b].name)) for a, b in figures}
     group_of = {a: (a,) for a in everyone}
-    for a, b in sorted(figures, key=lambda pair: (-strengths[pair], pair)):
+    for a, b in sorted(figures, key=lambda pair: (-strengths[pair], names[pair])):
         joined = tuple(sorted({*group_of[a], *group_of[b]}))
         if all(figures[pair][0] >= threshold for pair in combinations(joined, 2)):
             group_of.update(dict.fromkeys(joined, joined))
@@ -162,12 +167,12 @@ def check_sheet(boundaries, groups):
 def check_report(villages, threshold=None):
     """Checks every section of a survey's report, and returns its boundaries."""
     things = range(len(villages[0].answers))
-    rows = ["village,x,y," + ",".join(f"thing{thing}" for thing in things)]
+    rows = ["village,x,y," + ",".join(THINGS[thing] for thing in things)]
     rows += [f"V{i},{x},{y},{','.join(answers)}" for i, (x, y, answers) in enumerate(villages)]
     options = ["--alike", str(threshold)] if threshold else []
     sections = subprocess.run(
         [os.environ["PROGRAM"], "-", "--svg", "maps.svg", *options],
-        input="\n".join(rows), stdout=subprocess.PIPE, text=True, check=True,
+        input="\n".join(rows), stdout=subprocess.PIPE, encoding="utf-8", check=True,
     ).stdout.split("\n\n")
 
     boundaries, undivided = [], []
@@ -176,7 +181,7 @@ def check_report(villages, threshold=None):
         seen[f"{min(len(words), 3)} words"] += 1
         if len(words) < 2:
             reason = f"Every village that answered says {words[0]}." if words else "No village answered."
-            undivided.append([f"thing{thing}: no boundary", reason])
+            undivided.append([f"{THINGS[thing]}: no boundary", reason])
         else:
             for word, rival in [words] if len(words) == 2 else [(word, "other words") for word in words]:
                 boundaries.append(check_boundary(sections.pop(0), villages, thing, word, rival))
