@@ -6,8 +6,6 @@
 - **How alike is "nearly alike"?** The user can set it. By default, two boundaries have to share 80%
   of the villages on each side. Both sides count, so lines that cut off different corners aren't
   alike, though they agree about most villages.
-- **Should the order of the columns ever decide a group?** Pairs are ranked by whole percents, so 80.9%
-  and 80.1% tie, and the earlier column wins. Ranking exactly would leave only the true ties.
 - **What else means no answer?** Only a blank, `-` and `?` do. `NA` and a long dash (–) are words, so
   they get a boundary of their own and count against the others. But `NA` could be a real word.
 - **Should a zero-width joiner or non-joiner make a different word?** It does, since Persian and
@@ -26,6 +24,7 @@
 4. A village with no answer never counts for or against a boundary, or a group.
 5. Every two words in a group split the villages nearly alike, and no word is in two groups.
 6. Overlapping hulls are shown exactly when no perfect straight division exists.
+7. The order of the columns never changes which words are grouped together.
 
 ## Other rules
 - Of equally good divisions, the one with the most even sides is reported. A further tie is settled
@@ -34,9 +33,11 @@
 - If every line between the villages that answered does worse than putting them all on one side, the
   best line runs just west of them. It isn't drawn, and its word joins no group.
 - A village with no answer may lie on a line. It's still drawn, so it can widen a map.
-- The strongest pairs are grouped first, and a tie goes to the earlier column. A word can be left out
-  of a group though it's like some of the members. Words for the same thing can share a group. There's
-  no minimum number of villages, so two are enough.
+- A word can be left out of a group though it's like some of the members. Words for the same thing can
+  share a group. There's no minimum number of villages, so two are enough.
+- To settle equal strengths, boundaries are ordered by their thing's name and then by their word,
+  comparing Unicode code points. The pair whose earlier boundary comes first wins, and then the pair
+  whose later one does. Boundaries, groups and their members are printed in the order of the columns.
 - Case matters in a word. Extra spaces, control characters, zero-width spaces, soft hyphens and the way
   that an accent is encoded don't. Invisible characters that can shape letters, such as a zero-width
   joiner, are part of the word. A cell that looks blank, or like `-` or `?`, is always no answer.

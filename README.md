@@ -52,7 +52,8 @@ are at least as alike as `--alike` says, which is 80 by default.
 
 Pairs are grouped in order of strength, so that a word with few answers doesn't break up a
 well-attested group. Strength is the percent alike, rounded down, as if the lines disagreed on one more
-village. It only sets the order, and isn't printed.
+village. It only sets the order, and isn't printed. Equal strengths are settled by the names of the
+things and words, so rearranging the columns doesn't change the groups.
 
 The exit code is 1 for a mistake in the survey, 2 for a wrong option or a survey that can't be read,
 and 3 if output can't be written. A word takes time in proportion to n² log n for n villages: on four
@@ -112,8 +113,8 @@ including those with villages in a row or at the same position.
   does as well". Also that the line runs midway between the sides, and that the order of the rows
   doesn't move it.
 - That no boundary is listed twice, and that `--svg` doesn't replace a survey.
-- That the groups are just those that come of taking the pairs in order of strength, and that grouping
-  stays quick with thousands of words.
+- That the groups are just those that come of taking the pairs in order of strength and name, that the
+  order of the columns doesn't change them, and that grouping stays quick with thousands of words.
 - The maps, including the area where hulls overlap. Maps are rounded to their characters or pixels,
   so trust the text where a village is very near a line.
 - That grouping, writing and drawing never crash. Their indexes and sums are checked as they run.

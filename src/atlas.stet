@@ -1,6 +1,6 @@
 // Everything that's worked out from a survey.
 import ./frame { Frame }
-import ./grouping { Group, Percent }
+import ./grouping { Group, Name, Percent }
 import ./isogloss { Isogloss, covers_words, has_two_words }
 import ./survey { Question, Survey, Village }
 
@@ -61,7 +61,8 @@ pub fn Atlas.of(survey: Survey, threshold: Percent) -> Atlas {
 
   sides = isoglosses.map(each => each.sides())
   prove sides == isoglosses.map(each => each.split(survey.villages))
-  groups = grouping.groups_of(sides, threshold)
+  names = isoglosses.map(each => Name { thing: each.question.thing, word: each.word })
+  groups = grouping.groups_of(sides, names, threshold)
   frame = Frame.around(survey.villages.map(village => village.at))
   Atlas { villages: survey.villages, frame, isoglosses, undivided, groups }
 }

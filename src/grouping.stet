@@ -208,8 +208,15 @@ pub spec fn favor_strong_pairs(groups: [Group], splits: [Split], threshold: Int)
   }
 }
 
-// Returns the groups of two or more, in the order of their first members.
-pub fn groups_of(splits: [Split], threshold: Percent) -> List<Group> {
+// What a split is called. Names are ordered by thing and then by word, comparing code points.
+pub data Name { thing: Text, word: Text }
+
+Name is Ordered
+
+// Returns the groups of two or more, in the order of their first members. Each split has a name of
+// its own, which settles ties, so the order of the splits doesn't change who's grouped.
+pub fn groups_of(splits: [Split], names: [Name], threshold: Percent) -> List<Group> {
+  require names.size == splits.size
   proved require every split in splits { split.size == splits[0].size }
   claim are_complete(result, splits, threshold)
   claim favor_strong_pairs(result, splits, threshold)
@@ -226,7 +233,7 @@ pub fn groups_of(splits: [Split], threshold: Percent) -> List<Group> {
   }
 
   lines = splits.map(split => Packed.of(split))
-  leaders = join_alike(lines, threshold)
+  leaders = join_alike(lines, names, threshold)
   var groups = List<Group>()
   for leader in 0..leaders.size {
     invariant every group in groups {
@@ -263,7 +270,7 @@ pub fn groups_of(splits: [Split], threshold: Percent) -> List<Group> {
 
 // Returns the first member of each split's group. Two groups are joined only if all their members
 // are alike, or a fan of lines would link the first to a last one that's nothing like it.
-fn join_alike(lines: [Packed], threshold: Percent) -> List<Int> {
+fn join_alike(lines: [Packed], names: [Name], threshold: Percent) -> List<Int> {
   proved require are_comparable(lines)
   claim result.size == lines.size and is_close_knit(result, lines, threshold)
   claim every leader in result { 0 <= leader < result.size }
@@ -281,7 +288,7 @@ fn join_alike(lines: [Packed], threshold: Percent) -> List<Int> {
 
   // Groups only grow, so two that can't be joined needn't be tried again.
   var refused = Set<(Int, Int)>()
-  pairs = strongest_pairs_first(lines, threshold)
+  pairs = strongest_pairs_first(lines, names, threshold)
   for done, pair in pairs {
     invariant leaders.size == lines.size and is_close_knit(leaders, lines, threshold)
     invariant every leader in leaders { 0 <= leader < leaders.size and leaders[leader] == leader }
@@ -339,7 +346,9 @@ spec fn is_close_knit(leaders: [Int], lines: [Packed], threshold: Int) -> Bool {
 // Two splits that are alike, by their indexes.
 data Pair { one: Int, other: Int, strength: Strength }
 
-fn strongest_pairs_first(lines: [Packed], threshold: Percent) -> List<Pair> {
+// Of equally strong pairs, the one whose earlier name comes first wins, and then the one whose
+// later name does.
+fn strongest_pairs_first(lines: [Packed], names: [Name], threshold: Percent) -> List<Pair> {
   proved require are_comparable(lines)
   claim every pair in result { 0 <= pair.one < pair.other < lines.size }
   claim are_strongest_first(result, lines, threshold)
@@ -361,12 +370,25 @@ fn strongest_pairs_first(lines: [Packed], threshold: Percent) -> List<Pair> {
     pairs.extend(row)
   }
 
+  // Sorts are stable, so the second leaves its ties as the first put them.
+  ranks = ranks_of(names)
+  pairs.sort_by_int(pair => pair.place_by(ranks))
   pairs.sort_by_int(pair => -pair.strength)
   prove every j in 0..pairs.size {
     every i in 0..j { pairs[i].strength >= pairs[j].strength }
   }
 
   pairs
+}
+
+// How many names come before each.
+fn ranks_of(names: [Name]) -> List<Int> {
+  sorted = names.sorted()
+  names.map(name => sorted.partition_point(each => each < name))
+}
+
+fn Pair.place_by(self, ranks: [Int]) -> Int {
+  min(ranks[@one], ranks[@other]) * ranks.size + max(ranks[@one], ranks[@other])
 }
 
 fn pairs_with_later(lines: [Packed], one: Int, threshold: Percent) -> List<Pair> {

@@ -11,8 +11,14 @@ fn likeness_of(one: Split, other: Split) -> Likeness { likeness(Packed.of(one), 
 
 fn percent(one: Str, other: Str) -> Int { likeness_of(split(one), split(other)).percent }
 
+// Groups splits whose names are in the same order as they are.
+fn groups_in_order(splits: [Split], threshold: Percent) -> List<Group> {
+  names = List.filled_by(splits.size, index => Name { thing: index.zero_pad(9), word: "" })
+  groups_of(splits, names, threshold)
+}
+
 fn members(pictures: [Str], threshold: Percent) -> List<List<Int>> {
-  groups_of(pictures.map(picture => split(picture)), threshold).map(group => group.members)
+  groups_in_order(pictures.map(picture => split(picture)), threshold).map(group => group.members)
 }
 
 test "lines are alike whichever word comes first" {
@@ -59,8 +65,20 @@ test "the closest lines are grouped first" {
   expect members(fan, 80) == [[1, 2]]
 }
 
+test "a tie goes to the pair whose earlier name comes first, and then whose later one does" {
+  fan = [split("<<<<>>>>>>"), split("<<<<<>>>>>"), split("<<<<<<>>>>")]
+  (first, second) = each(
+    (Name { thing: "hay", word: "z" }, Name { thing: "hay rick", word: "a" }),
+    (Name { thing: "hay", word: "Z" }, Name { thing: "hay", word: "a" }),
+    (Name { thing: "\u{ff41}", word: "a" }, Name { thing: "\u{1d51e}", word: "a" }),
+  )
+  middle = Name { thing: each("A", "\u{10ffff}"), word: "a" }
+  expect groups_of(fan, [first, middle, second], 80).map(group => group.members) == [[0, 1]]
+  expect groups_of(fan, [second, middle, first], 80).map(group => group.members) == [[1, 2]]
+}
+
 test "a group has the figures of its weakest pairs" {
-  expect groups_of([split("<<<<<>>>>>"), split("<<<<>>>>>>"), split("..<<<>>>>>")], 50)
+  expect groups_in_order([split("<<<<<>>>>>"), split("<<<<>>>>>>"), split("..<<<>>>>>")], 50)
     == [Group { members: [0, 1, 2], weakest: Likeness { percent: 66, compared: 8 } }]
 }
 
@@ -68,7 +86,7 @@ type Place = Int where 0 <= it <= 12
 
 test "groups are alike within, and none could be joined" (cuts: List<Place>, threshold: Percent) {
   splits = cuts.map(cut => split("<".repeat(cut) + ">".repeat(12 - cut)))
-  var all = groups_of(splits, threshold).map(group => group.members)
+  var all = groups_in_order(splits, threshold).map(group => group.members)
   for index in 0..splits.size {
     if not all.any(group => group.has(index)) { all.push([index]) }
   }
