@@ -262,6 +262,35 @@ test "each failure has its message and exit code" with scenarios {
   })
 }
 
+test "ditto marks in two rows running are refused" with scenarios {
+  input =
+    "village,x,y,stream\nAsh,0,0,beck\nBirch,2,0,\"\nCedar,4,0,\"\nDale,6,0,brook\nElm,8,0,brook\n"
+  with_tool(() => {
+    expect run_command("- --no-maps --svg maps.svg", input: input) == CommandResult {
+      exit_code: 1,
+      stderr: "isogloss: line 3: a cell runs over more than one line, perhaps from a stray quote\n",
+    }
+
+    expect read_file("maps.svg") is none
+  })
+}
+
+test "a heading may span lines, and a cell may be quoted" with scenarios {
+  input = "village,x,y,\"small\nstream\"\n\"Ash, Upper\",0,0,\"beck\"\nBirch,2,0,brook\n"
+  expected = """
+    small stream: beck / brook
+      2 of 2 villages answered.
+      Best line: x = 1
+        beck where x < 1 (1 village)
+        brook where x > 1 (1 village)
+      No exceptions.
+
+    """
+  with_tool(() => {
+    expect run_command("- --no-maps", input: input) == CommandResult { stdout: expected }
+  })
+}
+
 test "a reader that goes away ends the tool with 141" with scenarios {
   with_tool(() => {
     process = start_command("in")
