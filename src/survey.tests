@@ -69,6 +69,54 @@ test "a good survey is read, whatever its separator and its cells" (
   }
 }
 
+// What someone might type in a cell, with no thought for CSV.
+table Typed | text: Str {
+  word      | "beck"
+  blank     | ""
+  ditto     | "\""
+  quoted    | "\"beck\""
+  opened    | "\"beck"
+  closed    | "beck\""
+}
+
+table Ending | text: Str {
+  lf         | "\n"
+  crlf       | "\r\n"
+  cr         | "\r"
+  blank_line | "\n\n"
+  empty_row  | "\n,,,\n"
+}
+
+data TypedLine { answer: Typed, ending: Ending }
+
+test "every line below the header is a village, or the survey is refused" (lines: [TypedLine; 3]) {
+  heading = each("stream", "\"small\nstream\"")
+  var text = "v,x,y,{heading}\n", names = List<Text>()
+  for index, line in lines {
+    text.add("V{index},{index},0,{line.answer.text}{line.ending.text}")
+    names.push("V{index}")
+  }
+
+  survey = parse(text) catch _ { return }
+  expect survey.villages.map(village => village.name) == names
+}
+
+test "a line break is refused in any cell below the header, with the line where its row begins" {
+  var cells: List<Text> = if each(true, false) {
+    ["Elm", "3", "4", "beck"]
+  } else {
+    ["", "", "", ""]
+  }
+
+  cells[each(0..4)].add(each("\n", "\r\n", "\r"))
+  var writer = csv.Writer.for_programs(each(',', ';', '\t', '|'))
+  writer.write_row(["v", "x", "y", "small\nstream"])
+  writer.write_row(["Ash", "1", "2", "beck"])
+  writer.write_row(cells)
+  expect complaint(writer.take_text())
+    == "line 4: a cell runs over more than one line, perhaps from a stray quote"
+}
+
 test "a blank, a dash and a question mark are no answer" {
   survey = parse("v,x,y,w\nA,0,0, \nB,0,0,-\nC,0,0,?\nD,0,0,na\n")
   expect survey.questions[0].answers == [none, none, none, "na"]
