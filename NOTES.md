@@ -10,8 +10,6 @@
   they get a boundary of their own and count against the others. But `NA` could be a real word.
 - **Should a zero-width joiner or non-joiner make a different word?** It does, since Persian and
   Indic scripts spell with them. A stray one in Latin letters gives two words that look the same.
-- **Should a cell be allowed to span lines?** It can if it's quoted, as CSV allows. So if `"` is typed
-  as a ditto mark in two rows running, the second village is read as part of the first's answer.
 - **How large is the grid?** Coordinates run from -10^18 to 10^18, the range in which the arithmetic
   stays exact. A survey with any other coordinate is refused.
 
@@ -25,6 +23,8 @@
 5. Every two words in a group split the villages nearly alike, and no word is in two groups.
 6. Overlapping hulls are shown exactly when no perfect straight division exists.
 7. The order of the columns never changes which words are grouped together.
+8. Every line below the header, unless its cells are all empty, is a village of its own, or the survey
+   is refused.
 
 ## Other rules
 - Of equally good divisions, the one with the most even sides is reported. A further tie is settled
@@ -44,6 +44,9 @@
 - Cells can be separated by commas, semicolons, tabs or bars, and the header's `x` and `y` show which.
   Empty rows are skipped, and any other row needs as many cells as the header. Two villages can have
   the same name, but two things can't.
+- A line break is a line feed or a carriage return. One below the header is refused even in a row
+  that's otherwise empty, and is reported before any mistake in a heading or a village. Other spacing,
+  such as U+2028, ends no line of a CSV file, and is read as a space.
 - Where marks share a cell of a terminal map, `*` stands for both words, and otherwise an exception
   hides the rest. An SVG map names its exceptions if it has at most 12, and cuts long titles, words and
   names short.

@@ -15,6 +15,9 @@ A survey is a CSV file in UTF-8, or `-` for standard input. It has a row for eac
 x (east) and y (north), and then the word that it uses for each thing. A blank, `-` or `?` is no
 answer. If a thing has three or more words, each gets a boundary against all the others.
 
+A cell may be quoted, but only a heading may span lines. A survey with a line break in any cell below
+the header is refused, since a stray quote, or `"` as a ditto mark, could have swallowed a village.
+
     $ tmp/main - --no-maps <<END
     village,x,y,container,stream
     Ash,0,0,pail,beck
@@ -104,7 +107,8 @@ including those with villages in a row or at the same position.
 ## What's only tested
 
 - Reading the file and the options, splitting and tidying the cells, that a good survey is accepted,
-  and the message for a bad one.
+  and the message for a bad one. That includes that each line below the header is a village of its
+  own, unless it's empty or the survey is refused.
 - Writing the report. test/recount.py draws surveys of up to eight things and four words, and works
   out each row of the report's text from the survey and the printed lines: the villages on each side,
   the exceptions, the hulls' corners, the groups and their headings. It also compares the number of

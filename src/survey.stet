@@ -36,6 +36,7 @@ pub type Problem =
   | unnamed_thing(column: Int)
   | repeated_thing(Text)
   | no_villages
+  | line_break_in_cell
   | wrong_cell_count(found: Int, expected: Int)
   | unnamed_village
   | bad_coordinate(axis: Text, cell: Text)
@@ -47,6 +48,7 @@ pub fn Mistake.message(self) -> Text {
     :unnamed_thing(column) => "column {column} has no heading"
     :repeated_thing(thing) => "two columns are headed \"{thing}\""
     :no_villages => "there are no villages below the header"
+    :line_break_in_cell => "a cell runs over more than one line, perhaps from a stray quote"
     :wrong_cell_count(found, expected) => "expected {expected} cells, but found {found}"
     :unnamed_village => "the village has no name"
     :bad_coordinate(axis, cell) =>
@@ -103,7 +105,10 @@ spec fn Survey.is_read_from(self, rows: [Row]) -> Bool {
 pub fn parse(text: Str) -> Survey {
   claim if succeeds { read_rows(text) returns rows and result.is_read_from(rows) }
 
-  rows = read_rows(text) catch e { fail Mistake { line: e.line, problem: :not_csv(e.kind) } }
+  rows = read_rows(text) catch csv.ParseError(e) {
+    fail Mistake { line: e.line, problem: :not_csv(e.kind) }
+  }
+
   header = rows.first() else fail Mistake { line: 1, problem: :bad_header }
   var questions = read_header(header), villages = List<Village>()
   if rows.size == 1 { fail header.mistake(:no_villages) }
@@ -130,8 +135,18 @@ pub fn parse(text: Str) -> Survey {
 fn read_rows(text: Str) -> List<Row> {
   // A text with no header will be refused, so the guess only chooses the message.
   separator = separator_in_header(text) else csv.guess_separator(text)
-  var reader = csv.reader(text, separator), rows = List<Row>()
-  while next_row(edit reader) is some(row) { rows.push(row) }
+  var reader = csv.reader(text, separator), rows = List<Row>(), is_below_header = false
+  while reader.next() {
+    // Two stray quotes make one cell of all that's between them, and tidying would hide that.
+    if is_below_header and reader.row.any(cell => cell.has('\n') or cell.has('\r')) {
+      fail Mistake { line: reader.line, problem: :line_break_in_cell }
+    }
+
+    row = tidied_row(reader) else continue
+    if rows.is_empty() { is_below_header = row.is_header() }
+    rows.push(row)
+  }
+
   rows
 }
 
@@ -142,21 +157,25 @@ pub fn has_header(text: Str) -> Bool { separator_in_header(text) is not none }
 fn separator_in_header(text: Str) -> csv.Separator? {
   for separator in separators {
     var reader = csv.reader(text, separator)
-    first = next_row(edit reader) catch _ { continue }
+    first = first_row(edit reader) catch _ { continue }
     if first is some(row) and row.is_header() { return separator }
   }
 
   none
 }
 
-// Skips rows of empty cells, which spreadsheets write.
-fn next_row(edit reader: csv.Reader) -> Row? {
+fn first_row(edit reader: csv.Reader) -> Row? {
   while reader.next() {
-    cells = reader.row.map(cell => tidied(cell))
-    if cells.any(cell => not cell.is_empty()) { return Row { line: reader.line, cells } }
+    if tidied_row(reader) is some(row) { return row }
   }
 
   none
+}
+
+// The reader's current row, or none for a row of empty cells, which spreadsheets write.
+fn tidied_row(reader: csv.Reader) -> Row? {
+  cells = reader.row.map(cell => tidied(cell))
+  if cells.all(cell => cell.is_empty()) { none } else { Row { line: reader.line, cells } }
 }
 
 // Removes differences that nobody can see, so that they don't make two words of one. That also

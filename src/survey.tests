@@ -117,6 +117,18 @@ test "a line break is refused in any cell below the header, with the line where 
     == "line 4: a cell runs over more than one line, perhaps from a stray quote"
 }
 
+test "a run of ditto marks is reported where it begins, however long it is" {
+  dittos = "Elm,3,4,\"\n".repeat(each(2..6))
+  expect parse("v,x,y,w\nAsh,1,2,beck\n{dittos}") fails Mistake {
+    line: 3,
+    problem: :line_break_in_cell,
+  }
+}
+
+test "a text with no header is refused for that, though its cells span lines" {
+  expect parse("name,notes\nAsh,\"one\ntwo\"\n") fails Mistake { line: 1, problem: :bad_header }
+}
+
 test "a blank, a dash and a question mark are no answer" {
   survey = parse("v,x,y,w\nA,0,0, \nB,0,0,-\nC,0,0,?\nD,0,0,na\n")
   expect survey.questions[0].answers == [none, none, none, "na"]
