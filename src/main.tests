@@ -205,6 +205,50 @@ test "each of three words stands against the others" with scenarios {
   })
 }
 
+test "NA and long dashes are no answer" with scenarios {
+  input = """
+    village,x,y,stream
+    Ash,0,0,beck
+    Birch,2,0,NA
+    Cedar,4,0,N/A
+    Dale,6,0,beck
+    Elm,8,0,n/a
+    Fir,10,0,\u{2013}
+    Glen,12,0,brook
+    Holt,14,0,\u{2014}
+    Ings,16,0, \u{2212}\u{20}
+    Jura,18,0,brook
+    """
+  expected = """
+    stream: beck / brook
+      4 of 10 villages answered.
+      Best line: x = 9
+        beck where x < 9 (2 villages)
+        brook where x > 9 (2 villages)
+      No exceptions.
+
+    """
+  with_tool(() => {
+    expect run_command("- --no-maps", input: input) == CommandResult { stdout: expected }
+  })
+}
+
+test "a village or a thing may be called NA, and other spellings are words" with scenarios {
+  input = "village,x,y,NA\nNA,0,0,na\nBirch,2,0,na\nCedar,4,0,NA\nDale,6,0,no\u{2013}o\n"
+  expected = """
+    NA: na / no\u{2013}o
+      3 of 4 villages answered.
+      Best line: x = 4
+        na where x < 4 (2 villages)
+        no\u{2013}o where x > 4 (1 village)
+      No exceptions.
+
+    """
+  with_tool(() => {
+    expect run_command("- --no-maps", input: input) == CommandResult { stdout: expected }
+  })
+}
+
 test "the maps are saved beside the same report" with scenarios {
   with_tool(() => {
     expect run_command("in --svg maps.svg") == run_command("in")
