@@ -19,3 +19,13 @@ test "a village that answers nothing changes only the totals" (
   expect after.replace(" of {village_count(rows.size + 1)} ", " of {village_count(rows.size)} ")
     == before
 }
+
+test "every mark for no answer gives the same report as a blank" (sample: Sample) {
+  mark = each("-", "?", "NA", "N/A", "n/a", "\u{2013}", "\u{2014}", "\u{2212}")
+  rows = sample.rows()
+  marked = rows.map(
+    row => row.split(',').map(cell => if cell.is_empty() { " {mark} " } else { "{cell}" }).join(",")
+  )
+  expect text(samples.atlas_of(marked), with_maps: true)
+    == text(samples.atlas_of(rows), with_maps: true)
+}

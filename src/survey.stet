@@ -73,9 +73,16 @@ fn Row.is_header(self) -> Bool {
   @cells is [_, x, y, _, ..] and x.lower_ascii() == "x" and y.lower_ascii() == "y"
 }
 
-// A blank, a dash and a question mark are no answer, and any other cell is a word.
+// A blank, a dash, a question mark and the usual ways to write "not available" are no answer, and
+// any other cell is a word.
 spec fn is_answer_in(cell: Text, answer: Text?) -> Bool {
-  if cell == "" or cell == "-" or cell == "?" { answer is none } else { answer == cell }
+  is_dash = cell == "-" or cell == "\u{2013}" or cell == "\u{2014}" or cell == "\u{2212}"
+  is_unavailable = cell == "NA" or cell == "N/A" or cell == "n/a"
+  if cell == "" or cell == "?" or is_dash or is_unavailable {
+    answer is none
+  } else {
+    answer == cell
+  }
 }
 
 spec fn is_village_in(row: Row, village: Village) -> Bool {

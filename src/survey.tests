@@ -134,6 +134,24 @@ test "a blank, a dash and a question mark are no answer" {
   expect survey.questions[0].answers == [none, none, none, "na"]
 }
 
+test "what's only like a mark for no answer is a word, and keeps its spelling" {
+  word = each(
+    "na",
+    "Na",
+    "N/a",
+    "N A",
+    "n / a",
+    "NA?",
+    "--",
+    "\u{2013}\u{2013}",
+    "\u{2013}ing",
+    "\u{2012}",
+  )
+  survey = parse("v,x,y,{word}\n{word},0,0,{word}\n")
+  expect survey.villages[0].name == word
+  expect survey.questions == [Question { thing: word, answers: [word] }]
+}
+
 test "a cell that only looks blank is no answer" {
   cell = each("\u{a0}", "\u{200b}", "\u{feff}", "\u{ad}", "\u{2060} \u{200d}", "\u{200c}")
   expect parse("v,x,y,w\nA,0,0,{cell}\n").questions[0].answers == [none]
@@ -149,7 +167,7 @@ test "a dash with a zero-width space is still no answer" {
 }
 
 test "no invisible character makes an answer of a mark for none" {
-  mark = each("", "-", "?")
+  mark = each("", "-", "?", "NA", "N/A", "n/a", "\u{2013}", "\u{2014}", "\u{2212}")
   for code in 0..=0x10ffff {
     char = Char.of(u32(code)) else continue
     if not unicode.is_default_ignorable(char) { continue }

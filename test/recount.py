@@ -9,7 +9,7 @@ from itertools import combinations
 from xml.etree import ElementTree
 
 rng = random.Random(1)
-SILENT = ("", " ", "-", "?")
+SILENT = ("", " ", "-", "?", "NA", "N/A", "n/a", "\u2013", "\u2014", "\u2212")
 
 # The columns' headings. By code point, they sort in another order than by column, by a dictionary,
 # by UTF-16 or by a boundary's whole title.
