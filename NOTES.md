@@ -6,8 +6,6 @@
 - **How alike is "nearly alike"?** The user can set it. By default, two boundaries have to share 80%
   of the villages on each side. Both sides count, so lines that cut off different corners aren't
   alike, though they agree about most villages.
-- **What else means no answer?** Only a blank, `-` and `?` do. `NA` and a long dash (–) are words, so
-  they get a boundary of their own and count against the others. But `NA` could be a real word.
 - **Should a zero-width joiner or non-joiner make a different word?** It does, since Persian and
   Indic scripts spell with them. A stray one in Latin letters gives two words that look the same.
 - **How large is the grid?** Coordinates run from -10^18 to 10^18, the range in which the arithmetic
@@ -25,6 +23,7 @@
 7. The order of the columns never changes which words are grouped together.
 8. Every line below the header, unless its cells are all empty, is a village of its own, or the survey
    is refused.
+9. Every mark for no answer gives the same report as a blank.
 
 ## Other rules
 - Of equally good divisions, the one with the most even sides is reported. A further tie is settled
@@ -40,7 +39,8 @@
   whose later one does. Boundaries, groups and their members are printed in the order of the columns.
 - Case matters in a word. Extra spaces, control characters, zero-width spaces, soft hyphens and the way
   that an accent is encoded don't. Invisible characters that can shape letters, such as a zero-width
-  joiner, are part of the word. A cell that looks blank, or like `-` or `?`, is always no answer.
+  joiner, are part of the word. But a mark for no answer is still one with such a character in it. A
+  space inside a mark, as in `N A`, makes it a word.
 - Cells can be separated by commas, semicolons, tabs or bars, and the header's `x` and `y` show which.
   Empty rows are skipped, and any other row needs as many cells as the header. Two villages can have
   the same name, but two things can't.

@@ -12,8 +12,12 @@ exists, and groups the words whose lines split the villages nearly alike.
     tmp/main examples/dales.csv --no-maps --alike 90  # only text, and stricter groups
 
 A survey is a CSV file in UTF-8, or `-` for standard input. It has a row for each village: its name,
-x (east) and y (north), and then the word that it uses for each thing. A blank, `-` or `?` is no
-answer. If a thing has three or more words, each gets a boundary against all the others.
+x (east) and y (north), and then the word that it uses for each thing. If a thing has three or more
+words, each gets a boundary against all the others.
+
+These marks are no answer: a blank, `-`, `?`, `NA`, `N/A`, `n/a`, and an en dash (–), em dash (—) or
+minus sign (−) on its own. Other spellings, such as `na`, are words. A village or a thing may still be
+called `NA`.
 
 A cell may be quoted, but only a heading may span lines. A survey with a line break in any cell below
 the header is refused, since a stray quote, or `"` as a ditto mark, could have swallowed a village.
@@ -71,8 +75,8 @@ including those with villages in a row or at the same position.
 
 **Answers**
 
-- If a survey is accepted, each row's village has its own name, position and answers. A blank, `-` or
-  `?` is no answer, and any other cell is a word.
+- If a survey is accepted, each row's village has its own name, position and answers. Each mark that's
+  listed above is no answer, and any other answer is a word.
 - Every word gets a boundary, unless it's the only word for its thing. Those who say it belong on one
   side, and those who say anything else on the other. If one rival word is named, they all say that.
 

@@ -63,7 +63,17 @@ const village_columns = 3
 
 const separators: List<csv.Separator> = [',', ';', '\t', '|']
 
-const marks_for_no_answer: List<Text> = ["", "-", "?"]
+const marks_for_no_answer: List<Text> = [
+  "",
+  "-",
+  "?",
+  "NA",
+  "N/A",
+  "n/a",
+  "\u{2013}",  // en dash
+  "\u{2014}",  // em dash
+  "\u{2212}",  // minus sign
+]
 
 data Row { line: Int, cells: List<Text> }
 
@@ -192,11 +202,12 @@ fn tidied(cell: Str) -> Text {
   for char in unicode.words(cell).join(" ").chars {
     if char.is_unsafe_to_print() or is_layout_hint(char) { continue }
     printable.push_char(char)
-    if char != ' ' and not unicode.is_default_ignorable(char) { visible.push_char(char) }
+    if not unicode.is_default_ignorable(char) { visible.push_char(char) }
   }
 
   // A joiner or the like can be part of a spelling, but it doesn't make a word of no answer.
-  if marks_for_no_answer.has(visible) { return visible }
+  mark = visible.trim()
+  if marks_for_no_answer.has(mark) { return mark }
 
   unicode.nfc(unicode.words(printable).join(" "))
 }
