@@ -1,15 +1,7 @@
 # Notes
 
 ## Open questions about the spec
-- **What if a thing has three or more words?** The spec speaks of two. Each word then gets a
-  boundary of its own, against all the other words for that thing, so no answer is thrown away.
-- **How alike is "nearly alike"?** The user can set it. By default, two boundaries have to share 80%
-  of the villages on each side. Both sides count, so lines that cut off different corners aren't
-  alike, though they agree about most villages.
-- **Should a zero-width joiner or non-joiner make a different word?** It does, since Persian and
-  Indic scripts spell with them. A stray one in Latin letters gives two words that look the same.
-- **How large is the grid?** Coordinates run from -10^18 to 10^18, the range in which the arithmetic
-  stays exact. A survey with any other coordinate is refused.
+None.
 
 ## Rules that must always hold
 1. No straight line has fewer exceptions than the one reported for a word.
@@ -26,6 +18,11 @@
 9. Every mark for no answer gives the same report as a blank.
 
 ## Other rules
+- If a thing has three or more words, each gets a boundary of its own, against all the others.
+- By default, two boundaries are alike if they share 80% of the villages on each side. So lines that
+  cut off different corners aren't alike, though they agree about most villages.
+- Coordinates run from -10^18 to 10^18, the range in which the arithmetic stays exact. A survey with any
+  other coordinate is refused.
 - Of equally good divisions, the one with the most even sides is reported. A further tie is settled
   by position, so neither the order of the rows nor the spelling of two words moves the line. If every
   position has as many of one word as of the other, spelling decides which side is whose.
@@ -39,14 +36,16 @@
   whose later one does. Boundaries, groups and their members are printed in the order of the columns.
 - Case matters in a word. Extra spaces, control characters, zero-width spaces, soft hyphens and the way
   that an accent is encoded don't. Invisible characters that can shape letters, such as a zero-width
-  joiner, are part of the word. But a mark for no answer is still one with such a character in it. A
-  space inside a mark, as in `N A`, makes it a word.
+  joiner or non-joiner, are part of the word, since Persian and Indic scripts spell with them.
+- A cell that looks like a mark for no answer always is one, whatever invisible characters it holds.
+  A space inside a mark, as in `N A`, makes it a word.
 - Cells can be separated by commas, semicolons, tabs or bars, and the header's `x` and `y` show which.
   Empty rows are skipped, and any other row needs as many cells as the header. Two villages can have
   the same name, but two things can't.
 - A line break is a line feed or a carriage return. One below the header is refused even in a row
   that's otherwise empty, and is reported before any mistake in a heading or a village. Other spacing,
   such as U+2028, ends no line of a CSV file, and is read as a space.
+- All that's inside a heading's quotes is that heading, even a line that looks like a village.
 - Where marks share a cell of a terminal map, `*` stands for both words, and otherwise an exception
   hides the rest. An SVG map names its exceptions if it has at most 12, and cuts long titles, words and
   names short.
