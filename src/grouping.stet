@@ -374,10 +374,6 @@ fn strongest_pairs_first(lines: [Packed], names: [Name], threshold: Percent) -> 
   ranks = ranks_of(names)
   pairs.sort_by_int(pair => pair.place_by(ranks))
   pairs.sort_by_int(pair => -pair.strength)
-  prove every j in 0..pairs.size {
-    every i in 0..j { pairs[i].strength >= pairs[j].strength }
-  }
-
   pairs
 }
 

@@ -174,10 +174,9 @@ proof fn passing_keeps_partners(
   require is_settled(leaders, lines, threshold, pairs[done].one, pairs[done].other)
   claim are_partnered(leaders, lines, pairs, done + 1)
 
+  // Two alike splits that were both alone would have been joined.
   spec pair = pairs[done]
-  prove pair.is_from(lines, threshold)
   prove not is_alone(leaders, pair.one) or not is_alone(leaders, pair.other)
-  prove is_matched(leaders, lines, pair.one, pair.other)
 }
 
 proof fn joining_keeps_partners(
@@ -205,25 +204,11 @@ proof fn joining_keeps_partners(
   claim are_partnered(later, lines, pairs, done + 1)
 
   prove pair.is_from(lines, threshold)
-  prove later[pair.one] == later[pair.other]
-  prove has_partner(later, lines, pair.one, pair.strength)
-  prove strength_in(lines, pair.other, pair.one) == pair.strength
-  prove has_partner(later, lines, pair.other, pair.strength)
-  prove every a in 0..later.size {
-    every floor: Int {
-      if has_partner(earlier, lines, a, floor) { has_partner(later, lines, a, floor) }
-    }
-  }
 
+  // Only the pair's own splits can get their first partner here.
   prove every a in 0..later.size {
     if is_alone(earlier, a) and a != pair.one and a != pair.other { is_alone(later, a) }
   }
-
-  prove every a in 0..later.size {
-    is_alone(later, a) or has_partner(later, lines, a, pair.strength)
-  }
-
-  prove every tried in pairs[..done] { is_matched(later, lines, tried.one, tried.other) }
 }
 
 proof fn partners_hold(
