@@ -57,10 +57,10 @@ Two words are 80% alike if, on each side, 80% of the villages that either line p
 there by both. Only villages that answered both questions are compared. Every two words in a group
 are at least as alike as `--alike` says, which is 80 by default.
 
-Pairs are grouped in order of strength, so that a word with few answers doesn't break up a
-well-attested group. Strength is the percent alike, rounded down, as if the lines disagreed on one more
-village. It only sets the order, and isn't printed. Equal strengths are settled by the names of the
-things and words, so rearranging the columns doesn't change the groups.
+The strongest pairs are grouped first. Strength is the percent alike, rounded down, as if the lines
+disagreed on one more village, so 80% in ten villages comes before 100% in two. It only sets the order,
+and isn't printed. Equal strengths are settled by the names of the things and words, so rearranging the
+columns doesn't change the groups.
 
 The exit code is 1 for a mistake in the survey, 2 for a wrong option or a survey that can't be read,
 and 3 if output can't be written. A word takes time in proportion to n² log n for n villages: on four
@@ -102,8 +102,8 @@ including those with villages in a row or at the same position.
 - Every two boundaries in a group are alike in the sense above, and none is in two groups.
 - No two groups could be joined, no boundary that's left over could be added to one, and no two that
   are left over are alike.
-- Weaker pairs never part a stronger one. If two alike boundaries aren't together, one of them is
-  grouped with another that makes at least as strong a pair with it.
+- If two alike boundaries aren't together, one of them is grouped with another that makes at least as
+  strong a pair with it.
 - A group's two figures are exactly the lowest percent, rounded down, and the fewest villages
   compared, of any two of its members.
 - A line that leaves every village that answered on one side is in no group.

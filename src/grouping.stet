@@ -195,8 +195,8 @@ spec fn is_held(groups: [Group], splits: [Split], one: Int, floor: Int) -> Bool 
   }
 }
 
-// Weaker pairs never part a stronger one. Two splits that are alike are either together, or one of
-// them has a partner in its group that makes as strong a pair.
+// Two splits that are alike are either together, or one of them has a partner in its group that
+// makes as strong a pair.
 pub spec fn favor_strong_pairs(groups: [Group], splits: [Split], threshold: Int) -> Bool {
   every b in 0..splits.size {
     every a in 0..b {
