@@ -389,7 +389,7 @@ fn Pair.place_by(self, ranks: [Int]) -> Int {
 
 fn pairs_with_later(lines: [Packed], one: Int, threshold: Percent) -> List<Pair> {
   proved require are_comparable(lines), 0 <= one < lines.size
-  claim every pair in result { pair.is_from(lines, threshold) }
+  claim every pair in result { pair.one == one and pair.is_from(lines, threshold) }
   claim every b in one + 1..lines.size {
     if are_close(lines, one, b, threshold) { has_pair(result, one, b) }
   }
