@@ -1,39 +1,51 @@
 # Notes
 
 ## Open questions about the spec
-None.
+- Is a row a repeat if it only spells out an earlier row's "other words"? It's taken to be, since the
+  two have the same sides and would make a group of their own. So for a thing with just two words,
+  `beck,brook`, `beck,` and `brook,` are all one boundary, and a list with two of them is refused.
+- Is `N/A` no answer inside a longer cell? It's taken to be one only as a whole cell, so with `--list`
+  or `--draft`, `beck/N/A` has the words `beck`, `N` and `A`, and `N / A` has the last two.
 
 ## Rules that must always hold
-1. No straight line has fewer exceptions than the one reported for a word.
-2. The exceptions listed are exactly the villages on the wrong side of the line that's printed, and
-   no village that answered lies on that line.
+1. No straight line has fewer exceptions than the one reported, among the villages that count.
+   Without a list, every village that answered counts.
+2. The exceptions listed are exactly the villages that count and are on the wrong side of the line
+   that's printed, and no village that counts lies on that line.
 3. Villages in a row or at the same position are handled exactly: nothing is decided by rounding,
    and no line parts two villages at one position.
 4. A village with no answer never counts for or against a boundary, or a group.
 5. Every two words in a group split the villages nearly alike, and no word is in two groups.
 6. Overlapping hulls are shown exactly when no perfect straight division exists.
-7. The order of the columns never changes which words are grouped together.
+7. The order of the columns, or of a list's rows, never changes which words are grouped together.
 8. Every line below the header, unless its cells are all empty, is a village of its own, or the survey
    is refused.
 9. Every mark for no answer gives the same report as a blank.
+10. A village that's set aside affects no line, hull or group for that boundary, so blanking its answer
+    never moves the boundary.
+11. For each listed boundary, every village that answered is on one side of the line or set aside, and
+    is counted once.
 
 ## Other rules
-- If a thing has three or more words, each gets a boundary of its own, against all the others.
+- Without a list, each of a thing's three or more words gets a boundary, against all the others.
 - By default, two boundaries are alike if they share 80% of the villages on each side. So lines that
   cut off different corners aren't alike, though they agree about most villages.
 - Coordinates run from -10^18 to 10^18, the range in which the arithmetic stays exact. A survey with any
   other coordinate is refused.
 - Of equally good divisions, the one with the most even sides is reported. A further tie is settled
   by position, so neither the order of the rows nor the spelling of two words moves the line. If every
-  position has as many of one word as of the other, spelling decides which side is whose.
-- If every line between the villages that answered does worse than putting them all on one side, the
+  position has as many of one word as of the other, spelling decides which side is whose, or with a
+  list, which side is in `words`.
+- If every line between the villages that count does worse than putting them all on one side, the
   best line runs just west of them. It isn't drawn, and its word joins no group.
-- A village with no answer may lie on a line. It's still drawn, so it can widen a map.
+- A village that's set aside or has no answer may lie on a line. It's still drawn, so it can widen a map.
 - A word can be left out of a group though it's like some of the members. Words for the same thing can
   share a group. There's no minimum number of villages, so two are enough.
-- To settle equal strengths, boundaries are ordered by their thing's name and then by their word,
-  comparing Unicode code points. The pair whose earlier boundary comes first wins, and then the pair
-  whose later one does. Boundaries, groups and their members are printed in the order of the columns.
+- To settle equal strengths, boundaries are ordered by their thing's name, their first label and then
+  their second, comparing Unicode code points. If those are all the same, as `a/b` and a word `a + b`
+  can make them, the words in `words` and then in `against` decide. The pair whose earlier boundary comes
+  first wins, and then the pair whose later one does. Boundaries, groups and their members are printed in
+  the order of the columns, or of the list.
 - Case matters in a word. Extra spaces, control characters, zero-width spaces, soft hyphens and the way
   that an accent is encoded don't. Invisible characters that can shape letters, such as a zero-width
   joiner or non-joiner, are part of the word, since Persian and Indic scripts spell with them.
@@ -47,6 +59,14 @@ None.
   such as U+2028, ends no line of a CSV file, and is read as a space.
 - All that's inside a heading's quotes is that heading, even a line that looks like a village.
 - Where marks share a cell of a terminal map, `*` stands for both words, and otherwise an exception
-  hides the rest. An SVG map names its exceptions if it has at most 12, and cuts long titles, words and
-  names short.
-- `--svg` replaces its file, unless that begins with a survey's header in UTF-8, or can't be read.
+  hides the rest. A set-aside village's `o` hides `?`, but no word. A group's map shows every village as
+  `o`. An SVG map names its exceptions if it has at most 12, and cuts long titles, labels and names short.
+- `--svg` replaces its file, unless that begins with a survey's or a list's header in UTF-8, or can't
+  be read. That holds with or without `--list`.
+- A list has just its three columns, and every row needs all three cells. Case matters in its things and
+  words. One that isn't UTF-8 is a mistake, with exit code 1. As in a survey, broken CSV is reported
+  first, and otherwise the first row with a mistake.
+- A survey's mistakes also come before a list that can't be read.
+- An empty `against` is labeled `other words`, even if the thing has only one other word.
+- Answers on neither side are counted by their whole cells, so `gill/sike` and `sike/gill` have a row each.
+- A draft with no rows is just the header. `--alike` and `--no-maps` do nothing to a draft.
