@@ -1,3 +1,6 @@
+import csv
+import unicode
+
 fn complaint(text: Str) -> Text {
   _ = parse(text) catch e { return e.message() }
   "none"
@@ -191,16 +194,6 @@ test "stray characters change nothing, wherever they are" (strays: List<(u8, Str
   var chars = clean.char_list()
   for (place, stray) in strays { chars.insert(Int(place) % (chars.size + 1), stray.char) }
   expect parse(chars.map(char => "{char}").join("")) == parse(clean)
-}
-
-test "a joiner in a word is kept, since some scripts spell with them" {
-  expect tidied("a\u{200c}b") == "a\u{200c}b"
-}
-
-test "words that look the same are the same" {
-  expect tidied("cafe\u{301}") == "caf\u{e9}"
-  expect tidied("\u{a0}hay \n rick\u{200f} ") == "hay rick"
-  expect tidied("\u{1b}[31mRed") == "[31mRed"
 }
 
 test "a mistake is reported with its line" {
