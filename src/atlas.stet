@@ -8,28 +8,31 @@ pub data Atlas {
   villages: List<Village>,
   frame: Frame,  // Every map uses this one, so that they can be compared.
   isoglosses: List<Isogloss>,
-  undivided: List<Question>,  // These got fewer than two words, so they have no boundary.
-  groups: List<Group>,        // The members are indexes of isoglosses.
+  undivided: List<Frozen<Question>>,  // These got fewer than two words, so they have no boundary.
+  groups: List<Group>,                // The members are indexes of isoglosses.
 }
 
 pub fn Atlas.of(survey: Survey, threshold: Percent) -> Atlas {
+  proved require every question in survey.questions { question.has_single_words() }
   claim result.villages == survey.villages
 
   // Every boundary is the best for its word, going by the survey's own answers.
   claim every each in result.isoglosses {
-    survey.questions.has(each.question) and each.is_right_for(survey.villages)
+    survey.questions.has(each.question)
+      and each.is_right_for(survey.villages)
+      and each.has_right_words()
   }
 
   // Every word gets a boundary, unless it's the only one for its thing.
   claim every question in survey.questions {
-    if has_two_words(question) {
+    if has_two_words(question.value) {
       covers_words(result.isoglosses, question)
     } else {
       result.undivided.has(question)
     }
   }
 
-  claim every question in result.undivided { not has_two_words(question) }
+  claim every question in result.undivided { not has_two_words(question.value) }
 
   // The groups compare the lines that are reported, in the villages that answered.
   spec splits = result.isoglosses.map(each => each.split(survey.villages))
@@ -45,14 +48,20 @@ pub fn Atlas.of(survey: Survey, threshold: Percent) -> Atlas {
     every member in group.members { result.isoglosses[member].only_side() is none }
   }
 
-  var isoglosses = List<Isogloss>(), undivided = List<Question>()
+  var isoglosses = List<Isogloss>(), undivided = List<Frozen<Question>>()
   for done, question in survey.questions {
     invariant every each in isoglosses {
-      survey.questions.has(each.question) and each.is_right_for(survey.villages)
+      survey.questions.has(each.question)
+        and each.is_right_for(survey.villages)
+        and each.has_right_words()
     }
 
     invariant every asked in survey.questions[..done] {
-      if has_two_words(asked) { covers_words(isoglosses, asked) } else { undivided.has(asked) }
+      if has_two_words(asked.value) {
+        covers_words(isoglosses, asked)
+      } else {
+        undivided.has(asked)
+      }
     }
 
     found = isogloss.isoglosses_of(question, survey.villages)
@@ -61,7 +70,7 @@ pub fn Atlas.of(survey: Survey, threshold: Percent) -> Atlas {
 
   sides = isoglosses.map(each => each.sides())
   prove sides == isoglosses.map(each => each.split(survey.villages))
-  names = isoglosses.map(each => Name { thing: each.question.thing, word: each.word })
+  names = isoglosses.map(each => Name { thing: each.question.thing, word: each.label(:first) })
   groups = grouping.groups_of(sides, names, threshold)
   frame = Frame.around(survey.villages.map(village => village.at))
   Atlas { villages: survey.villages, frame, isoglosses, undivided, groups }

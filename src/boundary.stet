@@ -4,7 +4,7 @@ import ./hull { Hull }
 import ./line { Line }
 import ./sweep { Division, Side, Vote, exceptions_to }
 
-// What one village said. `side` is none if it gave no answer.
+// What one village said. `side` is none if it gave no answer, or is set aside.
 pub data Reply { at: Point, side: Side? }
 
 // The first word's side is above the line. The exceptions are indexes of replies, in order.

@@ -1,44 +1,53 @@
 // Turns a survey's questions into isoglosses: boundaries with the words on each side of them.
 import ./boundary { Boundary, Reply }
+import ./contrast { Contrast }
 import ./geometry { AnyLine, Point }
 import ./hull { Hull }
-import ./survey { Question, Village }
+import ./survey { Answer, Question, Village }
 import ./sweep { Side }
 
 pub type Isogloss {
-  pub readonly question: Question,
-  pub readonly word: Text,
-  pub readonly rival: Text?,          // This is none if `word` stands against several others.
+  pub readonly question: Frozen<Question>,
+  pub readonly contrast: Contrast,
   pub readonly replies: List<Reply>,  // There's one for each village.
   pub readonly boundary: Boundary,
 }
   claim @boundary.exceptions.is_empty() == boundary.has_perfect_division(@replies)
 
-// Whether a village answered, and a line has it on the wrong side. Those who say `word` belong
-// above.
-pub spec fn is_misplaced(village: Village, answer: Text?, word: Str, line: AnyLine) -> Bool {
-  answer is some(said) and (said == word) != line.has_above(village.at)
+// Whether a village counts for one side, and a line has it on the other. The first side is above.
+pub spec fn is_misplaced(
+  village: Village,
+  answer: Answer?,
+  contrast: Contrast,
+  line: AnyLine,
+) -> Bool {
+  contrast.counts_for(if line.has_above(village.at) { :second } else { :first }, answer)
 }
 
 // The indexes of the villages that `line` would make exceptions, going by the answers themselves.
 pub spec fn Isogloss.misplaced_by(self, line: AnyLine, villages: [Village]) -> [Int] {
   range_list(0, min(villages.size, @question.answers.size))
-    .filter(i => is_misplaced(villages[i], @question.answers[i], @word, line))
+    .filter(i => is_misplaced(villages[i], @question.answers[i], @contrast, line))
 }
 
-// A village is silent just if it gave no answer, and is on the word's side just if it said the
-// word.
+// A village's reply has the side that it counts for, and none if it counts for neither.
 pub spec fn Isogloss.has_replies_of(self, villages: [Village]) -> Bool {
   @replies.size == villages.size
     and @question.answers.size == villages.size
     and every i, reply in @replies {
       reply.at == villages[i].at
-        and (reply.side is none) == (@question.answers[i] is none)
-        and (reply.side == :first) == (@question.answers[i] == @word)
+        and (reply.side == :first) == @contrast.counts_for(:first, @question.answers[i])
+        and (reply.side == :second) == @contrast.counts_for(:second, @question.answers[i])
     }
 }
 
-// The exceptions are just the misplaced villages, no line has fewer, and nobody who answered is on
+// Whether the village with this index counts for one side or the other.
+pub spec fn Isogloss.counts(self, village: Int) -> Bool {
+  @question.answers.get(village) is some(answer)
+    and (@contrast.counts_for(:first, answer) or @contrast.counts_for(:second, answer))
+}
+
+// The exceptions are just the misplaced villages, no line has fewer, and nobody who counts is on
 // it.
 pub spec fn Isogloss.has_best_line(self, villages: [Village]) -> Bool {
   line = @boundary.line
@@ -47,90 +56,110 @@ pub spec fn Isogloss.has_best_line(self, villages: [Village]) -> Bool {
       @boundary.exceptions.size <= @misplaced_by(other, villages).size
     })
     and every i, village in villages {
-      if @question.answers.get(i) is some(some(_)) {
-        line.a * village.at.x + line.b * village.at.y != line.c
-      }
-    }
-}
-
-// Somebody said the word and somebody said another. If a rival is named, all of those said that.
-pub spec fn Isogloss.has_right_words(self) -> Bool {
-  @question.answers.has(@word)
-    and (any answer in @question.answers { answer is some(said) and said != @word })
-    and every answer in @question.answers {
-      answer is none or answer == @word or @rival is none or answer == @rival
+      if @counts(i) { line.a * village.at.x + line.b * village.at.y != line.c }
     }
 }
 
 pub spec fn Isogloss.is_right_for(self, villages: [Village]) -> Bool {
-  @has_replies_of(villages) and @has_best_line(villages) and @has_right_words()
+  @has_replies_of(villages) and @has_best_line(villages)
+}
+
+// Somebody said the word and somebody said another. Those who said it count for the first side,
+// and all the others for the second. If a rival is named, they all said that.
+pub spec fn Isogloss.has_right_words(self) -> Bool {
+  @contrast.words is [word]
+    and (any answer in @question.answers { answer is some(given) and given.cell == word })
+    and (any answer in @question.answers { answer is some(given) and given.cell != word })
+    and every answer in @question.answers {
+      if answer is some(given) {
+        @contrast.counts_for(if given.cell == word { :first } else { :second }, answer)
+          and (given.cell == word
+            or @contrast.against.is_empty()
+            or @contrast.against == [given.cell])
+      }
+    }
 }
 
 pub spec fn has_two_words(question: Question) -> Bool {
   any one in question.answers {
-    any other in question.answers { one is not none and other is not none and one != other }
+    any other in question.answers { one is some(a) and other is some(b) and a.cell != b.cell }
   }
 }
 
 // Whether each word that was given for a thing is named by one of the isoglosses.
-pub spec fn covers_words(isoglosses: [Isogloss], question: Question) -> Bool {
+pub spec fn covers_words(isoglosses: [Isogloss], question: Frozen<Question>) -> Bool {
   every answer in question.answers {
-    answer is none or any each in isoglosses {
-      each.question == question and (answer == each.word or answer == each.rival)
+    if answer is some(given) {
+      any each in isoglosses {
+        each.question == question
+          and (each.contrast.words == [given.cell] or each.contrast.against == [given.cell])
+      }
     }
   }
 }
 
 // Two words share one isogloss. Of three or more, each has its own, against all the others.
-pub fn isoglosses_of(question: Question, villages: [Village]) -> List<Isogloss> {
+pub fn isoglosses_of(question: Frozen<Question>, villages: [Village]) -> List<Isogloss> {
   require question.answers.size == villages.size
+  proved require question.has_single_words()
   claim never panics
-  claim every each in result { each.question == question and each.is_right_for(villages) }
-  claim if has_two_words(question) { covers_words(result, question) } else { result.is_empty() }
+  claim every each in result {
+    each.question == question and each.is_right_for(villages) and each.has_right_words()
+  }
+
+  claim if has_two_words(question.value) {
+    covers_words(result, question)
+  } else {
+    result.is_empty()
+  }
 
   // No word gets two boundaries.
   claim every j, later in result {
     every earlier in result[..j] {
-      earlier.word != later.word and earlier.rival is none and later.rival is none
+      earlier.contrast.words != later.contrast.words
+        and earlier.contrast.against.is_empty()
+        and later.contrast.against.is_empty()
     }
   }
 
   match question.words() {
     [] | [_] => []
-    [word, rival] => [isogloss_of(question, villages, word, rival)]
-    words => words.map(word => isogloss_of(question, villages, word, none))
+    [word, rival] => [isogloss_of(question, villages, Contrast { words: [word], against: [rival] })]
+    words =>
+      words.map(word => isogloss_of(question, villages, Contrast { words: [word], against: [] }))
   }
 }
 
-fn isogloss_of(question: Question, villages: [Village], word: Str, rival: Str?) -> Isogloss {
-  proved require question.answers.size == villages.size, question.answers.has(word)
-  claim result.question == question and result.word == word and result.rival == rival
+pub fn isogloss_of(
+  question: Frozen<Question>,
+  villages: [Village],
+  take contrast: Contrast,
+) -> Isogloss {
+  proved require question.answers.size == villages.size
+  proved require any answer in question.answers { contrast.counts_for(:first, answer) }
+  claim never panics
+  claim result.question == question and result.contrast == contrast
   claim result.has_replies_of(villages)
   claim result.has_best_line(villages)
 
   replies = List.filled_by(villages.size, index => Reply {
     at: villages[index].at,
-    side: question.answers[index].map(said => if said == word { Side.first } else { Side.second }),
+    side: contrast.side_for(question.answers[index]),
   })
 
-  Isogloss { question, word, rival, replies, boundary: boundary.best_boundary(replies) }
+  Isogloss { question, contrast, replies, boundary: boundary.best_boundary(replies) }
 }
 
-pub fn Isogloss.label(self, side: Side) -> Str {
-  match side {
-    :first => @word
-    :second => @rival else "other words"
-  }
-}
+pub fn Isogloss.label(self, side: Side) -> Text { @contrast.label(side) }
 
 pub fn Isogloss.title(self) -> Text { "{@question.thing}: {@label(:first)} / {@label(:second)}" }
 
-// Where the villages that use one of the two words are, wherever the line puts them.
+// Where the villages that count for a side are, wherever the line puts them.
 pub spec fn Isogloss.positions(self, side: Side) -> [Point] {
   @replies.filter(reply => reply.side == side).map(reply => reply.at)
 }
 
-// The hulls to show, which are the first word's and then the second's.
+// The hulls to show, which are the first side's and then the second's.
 pub fn Isogloss.overlapping_hulls(self) -> [Hull; 2]? {
   claim (result is none) == boundary.has_perfect_division(@replies)
   claim if result is some(hulls) {
@@ -158,15 +187,15 @@ fn Isogloss.hull(self, side: Side) -> Hull {
   Hull.of(@replies.filter(reply => reply.side == side).map(reply => reply.at))
 }
 
-// How the line that's reported splits the villages that answered, whatever they said.
+// How the line that's reported splits the villages that count, whatever they said.
 pub spec fn Isogloss.split(self, villages: [Village]) -> List<Side?> {
   range_list(0, min(villages.size, @question.answers.size)).map(i => {
     side: Side = if @boundary.line.as_any().has_above(villages[i].at) { :first } else { :second }
-    if @question.answers[i] is none { none } else { some(side) }
+    if @counts(i) { some(side) } else { none }
   })
 }
 
-// The side of the line that each village is on, or none for one that gave no answer.
+// The side of the line that each village is on, or none for one that doesn't count.
 pub fn Isogloss.sides(self) -> List<Side?> {
   claim result.size == @replies.size
   claim every villages: List<Village> {
@@ -176,7 +205,7 @@ pub fn Isogloss.sides(self) -> List<Side?> {
   @replies.map(reply => reply.side.map(_ => boundary.side_of(@boundary.line, reply.at)))
 }
 
-// The side that has every village that answered, if the line doesn't run between them.
+// The side that has every village that counts, if the line doesn't run between them.
 pub fn Isogloss.only_side(self) -> Side? {
   claim if result is some(only) {
     every side in @sides() { side is none or side == only }

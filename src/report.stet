@@ -5,13 +5,13 @@ import ./boundary
 import ./hull { Hull }
 import ./isogloss { Isogloss }
 import ./line { Relation }
-import ./survey { Question, Village }
+import ./survey { Answer, Question, Village }
 import ./sweep { Side }
 import ./text_map
 
 pub fn text(atlas: Atlas, with_maps: Bool) -> Text {
   sections = atlas.isoglosses.map(each => isogloss_section(atlas, each, with_maps))
-    + atlas.undivided.map(question => undivided_section(question))
+    + atlas.undivided.map(question => undivided_section(question.value))
     + group_sections(atlas, with_maps)
   sections.join("\n")
 }
@@ -91,9 +91,9 @@ fn exceptions(isogloss: Isogloss, villages: [Village]) -> Text {
     + indented(unicode.format_table(rows, []))
 }
 
-fn exception_row(village: Village, answer: Text?) -> List<Text> {
-  word = answer else panic("a village with no answer is never an exception")
-  [village.name, village.at.text(), "says {word}"]
+fn exception_row(village: Village, answer: Answer?) -> List<Text> {
+  given = answer else panic("a village with no answer is never an exception")
+  [village.name, village.at.text(), "says {given.cell}"]
 }
 
 // If there are exceptions, these show why: no line can part two hulls that touch.

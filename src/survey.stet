@@ -5,26 +5,53 @@ import ./spreadsheet { Row, marks_for_no_answer }
 
 pub data Village { name: Text, at: Point }
 
+// `cell` is the whole tidied cell, and `words` are the words in it.
+pub data Answer { cell: Text, words: List<Text> }
+
+pub fn Answer.of_word(word: Str) -> Answer { Answer { cell: word, words: [word] } }
+
 // There's one answer for each village, which is none if the village gave none.
-pub data Question { thing: Text, answers: List<Text?> }
+pub data Question { thing: Text, answers: List<Answer?> }
+
+pub spec fn Question.has_word(self, word: Text) -> Bool {
+  any answer in @answers { answer is some(given) and given.words.has(word) }
+}
+
+// Whether each answer's whole cell is its only word.
+pub spec fn Question.has_single_words(self) -> Bool {
+  every answer in @answers {
+    if answer is some(given) { given.words == [given.cell] }
+  }
+}
 
 // The different words that were given, in sorted order.
 pub fn Question.words(self) -> List<Text> {
-  claim every word in result { @answers.has(word) }
+  claim every word in result { @has_word(word) }
   claim every answer in @answers {
-    if answer is some(word) { result.has(word) }
+    if answer is some(given) {
+      every word in given.words { result.has(word) }
+    }
   }
 
   claim every j in 0..result.size {
     every i in 0..j { result[i] != result[j] }
   }
 
-  var words = @answers.filter_map(answer => answer).sorted()
+  var words = List<Text>()
+  for answer in @answers {
+    if answer is some(given) { words.extend(given.words) }
+  }
+
+  words.sort()
   words.dedup()
   words
 }
 
-pub type Survey { pub readonly villages: List<Village>, pub readonly questions: List<Question> }
+pub type Survey {
+  pub readonly villages: List<Village>,
+  // All of a thing's boundaries share its question.
+  pub readonly questions: List<Frozen<Question>>,
+}
   claim not @villages.is_empty()
   claim every question in @questions { question.answers.size == @villages.size }
 
@@ -37,13 +64,13 @@ fn is_header(row: Row) -> Bool {
 
 // A blank, a dash, a question mark and the usual ways to write "not available" are no answer, and
 // any other cell is a word.
-spec fn is_answer_in(cell: Text, answer: Text?) -> Bool {
+spec fn is_answer_in(cell: Text, answer: Answer?) -> Bool {
   is_dash = cell == "-" or cell == "\u{2013}" or cell == "\u{2014}" or cell == "\u{2212}"
   is_unavailable = cell == "NA" or cell == "N/A" or cell == "n/a"
   if cell == "" or cell == "?" or is_dash or is_unavailable {
     answer is none
   } else {
-    answer == cell
+    answer is some(given) and given.cell == cell and given.words == [cell]
   }
 }
 
@@ -68,11 +95,14 @@ spec fn Survey.is_read_from(self, rows: [Row]) -> Bool {
   rows.size == @villages.size + 1
     and (every row in rows { row.cells.size == 3 + @questions.size })
     and (every index, village in @villages { is_village_in(rows[index + 1], village) })
-    and every column, question in @questions { is_question_in(rows, column, question) }
+    and every column, question in @questions { is_question_in(rows, column, question.value) }
 }
 
 pub fn parse(text: Str) -> Survey {
   claim if succeeds { read_rows(text) returns rows and result.is_read_from(rows) }
+  claim if succeeds {
+    every question in result.questions { question.has_single_words() }
+  }
 
   rows = read_rows(text)
   header = rows.first() else fail Mistake { line: 1, problem: :bad_header }
@@ -91,11 +121,15 @@ pub fn parse(text: Str) -> Survey {
 
     villages.push(read_village(row))
     for index, cell in row.cells[village_columns..] {
-      questions[index].answers.push(if marks_for_no_answer.has(cell) { none } else { cell })
+      questions[index].answers.push(answer_in(cell))
     }
   }
 
-  Survey { villages, questions }
+  Survey { villages, questions: questions.map(question => Frozen.of(question)) }
+}
+
+fn answer_in(cell: Text) -> Answer? {
+  if marks_for_no_answer.has(cell) { none } else { Answer.of_word(cell) }
 }
 
 fn read_rows(text: Str) -> List<Row> { spreadsheet.read_rows(text, is_header) }

@@ -6,6 +6,17 @@ fn complaint(text: Str) -> Text {
   "none"
 }
 
+fn Question.cells(self) -> List<Text?> {
+  @answers.map(answer => answer.map(given => copy given.cell))
+}
+
+fn question_of(thing: Str, words: [Str?]) -> Frozen<Question> {
+  Frozen.of(Question {
+    thing,
+    answers: words.map(word => word.map(given => Answer.of_word(given))),
+  })
+}
+
 test "a survey has villages and their answers" {
   expect parse("village,x,y,pail,brook\nAsh,1,-2,pail,\n\"Elm, Upper\",3,4,bucket,beck\n")
     == Survey {
@@ -13,10 +24,7 @@ test "a survey has villages and their answers" {
         Village { name: "Ash", at: Point { x: 1, y: -2 } },
         Village { name: "Elm, Upper", at: Point { x: 3, y: 4 } },
       ],
-      questions: [
-        Question { thing: "pail", answers: ["pail", "bucket"] },
-        Question { thing: "brook", answers: [none, "beck"] },
-      ],
+      questions: [question_of("pail", ["pail", "bucket"]), question_of("brook", [none, "beck"])],
     }
 }
 
@@ -28,7 +36,7 @@ test "a spreadsheet's separators, line endings and empty rows are read" {
 
 test "commas in a heading and its words don't hide the separator" {
   survey = parse("v;x;y;stream, small, fast, cold, wet\nAsh;1;2;beck, burn\n")
-  expect survey.questions[0].answers == ["beck, burn"]
+  expect survey.questions[0].cells() == ["beck, burn"]
 }
 
 test "a row of spaces doesn't hide the separator" {
@@ -68,7 +76,7 @@ test "a good survey is read, whatever its separator and its cells" (
 
   expect parse(writer.take_text()) == Survey {
     villages: rows.map(row => Village { name: row.name.text, at: row.at }),
-    questions: [Question { thing: heading.word.text, answers: rows.map(row => row.word.text) }],
+    questions: [question_of(heading.word.text, rows.map(row => some(row.word.text)))],
   }
 }
 
@@ -134,7 +142,7 @@ test "a text with no header is refused for that, though its cells span lines" {
 
 test "a blank, a dash and a question mark are no answer" {
   survey = parse("v,x,y,w\nA,0,0, \nB,0,0,-\nC,0,0,?\nD,0,0,na\n")
-  expect survey.questions[0].answers == [none, none, none, "na"]
+  expect survey.questions[0].cells() == [none, none, none, "na"]
 }
 
 test "what's only like a mark for no answer is a word, and keeps its spelling" {
@@ -152,12 +160,12 @@ test "what's only like a mark for no answer is a word, and keeps its spelling" {
   )
   survey = parse("v,x,y,{word}\n{word},0,0,{word}\n")
   expect survey.villages[0].name == word
-  expect survey.questions == [Question { thing: word, answers: [word] }]
+  expect survey.questions == [question_of(word, [word])]
 }
 
 test "a cell that only looks blank is no answer" {
   cell = each("\u{a0}", "\u{200b}", "\u{feff}", "\u{ad}", "\u{2060} \u{200d}", "\u{200c}")
-  expect parse("v,x,y,w\nA,0,0,{cell}\n").questions[0].answers == [none]
+  expect parse("v,x,y,w\nA,0,0,{cell}\n").questions[0].cells() == [none]
 }
 
 test "a zero-width space doesn't make a second word" {
@@ -166,7 +174,7 @@ test "a zero-width space doesn't make a second word" {
 }
 
 test "a dash with a zero-width space is still no answer" {
-  expect parse("v,x,y,w\nA,0,0,-\u{200b}\n").questions[0].answers == [none]
+  expect parse("v,x,y,w\nA,0,0,-\u{200b}\n").questions[0].cells() == [none]
 }
 
 test "no invisible character makes an answer of a mark for none" {
@@ -174,7 +182,7 @@ test "no invisible character makes an answer of a mark for none" {
   for code in 0..=0x10ffff {
     char = Char.of(u32(code)) else continue
     if not unicode.is_default_ignorable(char) { continue }
-    expect parse("v,x,y,w\nA,0,0,{char}{mark} {char}\n").questions[0].answers == [none]
+    expect parse("v,x,y,w\nA,0,0,{char}{mark} {char}\n").questions[0].cells() == [none]
   }
 }
 

@@ -107,7 +107,8 @@ fn village_marks(villages: [Village], isogloss: Isogloss, view: View) -> List<Ht
   exceptions = isogloss.boundary.exceptions
   var under = List<Html>(), over = List<Html>()
   for at, village in villages {
-    tooltip = "{village.name} {village.at.text()}: {isogloss.question.answers[at] else "no answer"}"
+    answer = isogloss.question.answers[at]
+    tooltip = "{village.name} {village.at.text()}: {answer?.cell else "no answer"}"
     match isogloss.replies[at].side {
       none => under.push(view.dot(village, tooltip, "none", gray))
       some(side) if exceptions.has(at) => {
