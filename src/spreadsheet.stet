@@ -96,3 +96,20 @@ fn tidied(cell: Str) -> Text {
 fn is_layout_hint(char: Char) -> Bool {
   char is '\u{ad}' | '\u{200b}' | '\u{2060}'..='\u{206f}' | '\u{feff}'
 }
+
+// The different words between a tidied cell's slashes, in the order that they first come.
+pub fn words_in(cell: Text) -> List<Text> {
+  claim every word in result { not marks_for_no_answer.has(word) }
+  claim if marks_for_no_answer.has(cell) { result.is_empty() }
+
+  // This keeps the slash in N/A from making two words of it.
+  if marks_for_no_answer.has(cell) { return [] }
+
+  var words = List<Text>()
+  for piece in cell.split('/') {
+    word = tidied(piece)
+    if not marks_for_no_answer.has(word) { words.push_unique(word) }
+  }
+
+  words
+}

@@ -10,6 +10,9 @@ pub data Answer { cell: Text, words: List<Text> }
 
 pub fn Answer.of_word(word: Str) -> Answer { Answer { cell: word, words: [word] } }
 
+// What a `/` in an answer is.
+pub type Slash = in_a_word | between_words
+
 // There's one answer for each village, which is none if the village gave none.
 pub data Question { thing: Text, answers: List<Answer?> }
 
@@ -63,14 +66,17 @@ fn is_header(row: Row) -> Bool {
 }
 
 // A blank, a dash, a question mark and the usual ways to write "not available" are no answer, and
-// any other cell is a word.
-spec fn is_answer_in(cell: Text, answer: Answer?) -> Bool {
+// any other cell is a word. If slashes part it into words, it may turn out to have none.
+spec fn is_answer_in(cell: Text, slash: Slash, answer: Answer?) -> Bool {
   is_dash = cell == "-" or cell == "\u{2013}" or cell == "\u{2014}" or cell == "\u{2212}"
   is_unavailable = cell == "NA" or cell == "N/A" or cell == "n/a"
   if cell == "" or cell == "?" or is_dash or is_unavailable {
     answer is none
+  } else if answer is some(given) {
+    given.cell == cell
+      and if slash == :in_a_word { given.words == [cell] } else { not given.words.is_empty() }
   } else {
-    answer is some(given) and given.cell == cell and given.words == [cell]
+    slash == :between_words
   }
 }
 
@@ -82,25 +88,28 @@ spec fn is_village_in(row: Row, village: Village) -> Bool {
 }
 
 // Whether the question has the heading and the answers of a column, counted from the first thing's.
-spec fn is_question_in(rows: [Row], column: Int, question: Question) -> Bool {
+spec fn is_question_in(rows: [Row], column: Int, slash: Slash, question: Question) -> Bool {
   rows.size == question.answers.size + 1
     and rows[0].cells.get(3 + column) == question.thing
     and every index, answer in question.answers {
-      rows[index + 1].cells.get(3 + column) is some(cell) and is_answer_in(cell, answer)
+      rows[index + 1].cells.get(3 + column) is some(cell) and is_answer_in(cell, slash, answer)
     }
 }
 
 // Each row below the header is a village, and each column after the third is a question.
-spec fn Survey.is_read_from(self, rows: [Row]) -> Bool {
+spec fn Survey.is_read_from(self, rows: [Row], slash: Slash) -> Bool {
   rows.size == @villages.size + 1
     and (every row in rows { row.cells.size == 3 + @questions.size })
     and (every index, village in @villages { is_village_in(rows[index + 1], village) })
-    and every column, question in @questions { is_question_in(rows, column, question.value) }
+    and every column, question in @questions { is_question_in(rows, column, slash, question.value) }
 }
 
-pub fn parse(text: Str) -> Survey {
-  claim if succeeds { read_rows(text) returns rows and result.is_read_from(rows) }
+pub fn parse(text: Str, slash: Slash = :in_a_word) -> Survey {
   claim if succeeds {
+    read_rows(text) returns rows and result.is_read_from(rows, slash)
+  }
+
+  claim if succeeds and slash == :in_a_word {
     every question in result.questions { question.has_single_words() }
   }
 
@@ -112,7 +121,7 @@ pub fn parse(text: Str) -> Survey {
   for done, row in rows[1..] {
     invariant villages.size == done and header.cells.size == 3 + questions.size
     invariant every column, question in questions {
-      is_question_in(rows[..done + 1], column, question)
+      is_question_in(rows[..done + 1], column, slash, question)
     }
 
     if row.cells.size != header.cells.size {
@@ -121,15 +130,23 @@ pub fn parse(text: Str) -> Survey {
 
     villages.push(read_village(row))
     for index, cell in row.cells[village_columns..] {
-      questions[index].answers.push(answer_in(cell))
+      questions[index].answers.push(answer_in(cell, slash))
     }
   }
 
   Survey { villages, questions: questions.map(question => Frozen.of(question)) }
 }
 
-fn answer_in(cell: Text) -> Answer? {
-  if marks_for_no_answer.has(cell) { none } else { Answer.of_word(cell) }
+fn answer_in(cell: Text, slash: Slash) -> Answer? {
+  claim is_answer_in(cell, slash, result)
+
+  match slash {
+    :in_a_word => if marks_for_no_answer.has(cell) { none } else { Answer.of_word(cell) }
+    :between_words => {
+      words = spreadsheet.words_in(cell)
+      if words.is_empty() { none } else { Answer { cell, words } }
+    }
+  }
 }
 
 fn read_rows(text: Str) -> List<Row> { spreadsheet.read_rows(text, is_header) }

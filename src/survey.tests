@@ -145,6 +145,15 @@ test "a blank, a dash and a question mark are no answer" {
   expect survey.questions[0].cells() == [none, none, none, "na"]
 }
 
+test "slashes part an answer only when that's asked for" {
+  text = "v,x,y,w\nA,0,0,brook  / beck\nB,0,0,?/-\nC,0,0,N/A\n"
+  expect parse(text).questions[0] == question_of("w", ["brook / beck", "?/-", none])
+
+  parted = parse(text, :between_words).questions[0]
+  expect parted.answers == [Answer { cell: "brook / beck", words: ["brook", "beck"] }, none, none]
+  expect parted.words() == ["beck", "brook"]
+}
+
 test "what's only like a mark for no answer is a word, and keeps its spelling" {
   word = each(
     "na",
