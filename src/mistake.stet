@@ -13,6 +13,14 @@ pub type Problem =
   | wrong_cell_count(found: Int, expected: Int)
   | unnamed_village
   | bad_coordinate(axis: Text, cell: Text)
+  | bad_list_header
+  | no_boundaries
+  | unknown_thing(Text)
+  | no_words
+  | unknown_word(word: Text, thing: Text)
+  | word_on_both_sides(Text)
+  | empty_side(label: Text)
+  | repeated_boundary(line: Int)
 
 pub fn Mistake.message(self) -> Text {
   reason: Text = match @problem {
@@ -26,6 +34,14 @@ pub fn Mistake.message(self) -> Text {
     :unnamed_village => "the village has no name"
     :bad_coordinate(axis, cell) =>
       "{axis} has to be a whole number from -10^18 to 10^18, but it's \"{cell}\""
+    :bad_list_header => "expected the header thing,words,against"
+    :no_boundaries => "there are no boundaries below the header"
+    :unknown_thing(thing) => "the survey has no thing called \"{thing}\""
+    :no_words => "there's no word in the words column"
+    :unknown_word(word, thing) => "no village says \"{word}\" for \"{thing}\""
+    :word_on_both_sides(word) => "\"{word}\" is on both sides"
+    :empty_side(label) => "no village counts for the side of {label}"
+    :repeated_boundary(line) => "this is the same boundary as on line {line}"
   }
 
   "line {@line}: {reason}"

@@ -1,0 +1,81 @@
+// Reads a list: a CSV table with a row for each boundary that's wanted.
+import ./contrast { Contrast }
+import ./mistake { Mistake }
+import ./spreadsheet { Row, words_in }
+import ./survey { Question, Survey }
+import ./sweep { Side }
+
+pub const headings: List<Text> = ["thing", "words", "against"]
+
+// A boundary that the list asks for.
+pub type Choice { pub readonly question: Frozen<Question>, pub readonly contrast: Contrast }
+  // Some village counts for each side.
+  claim any answer in @question.answers { @contrast.counts_for(:first, answer) }
+  claim any answer in @question.answers { @contrast.counts_for(:second, answer) }
+
+  // Some village gives each word, and no word is on both sides.
+  claim every word in @contrast.words {
+    @question.has_word(word) and not @contrast.against.has(word)
+  }
+  claim every word in @contrast.against { @question.has_word(word) }
+
+// Returns a choice for each row, in order.
+pub fn parse(text: Str, survey: Survey) -> List<Choice> {
+  claim if succeeds {
+    every choice in result { survey.questions.has(choice.question) }
+  }
+
+  rows = spreadsheet.read_rows(text, is_header)
+  header = rows.first() else fail Mistake { line: 1, problem: :bad_list_header }
+  if not is_header(header) { fail header.mistake(:bad_list_header) }
+  if rows.size == 1 { fail header.mistake(:no_boundaries) }
+
+  var choices = List<Choice>(), lines = Map<Identity, Int>()
+  for row in rows[1..] {
+    choice = read_choice(row, survey)
+    identity = choice.identity()
+    if lines.get(identity) is some(line) { fail row.mistake(:repeated_boundary(line)) }
+    lines[identity] = row.line
+    choices.push(choice)
+  }
+
+  choices
+}
+
+fn is_header(row: Row) -> Bool { row.cells.map(cell => cell.lower_ascii()) == headings }
+
+fn read_choice(row: Row, survey: Survey) -> Choice {
+  claim if succeeds { survey.questions.has(result.question) }
+
+  [thing, words, against] =
+    row.cells else fail row.mistake(:wrong_cell_count(row.cells.size, headings.size))
+  question = survey.questions.first_where(each => each.thing == thing)
+    else fail row.mistake(:unknown_thing(thing))
+  contrast = Contrast { words: words_in(words), against: words_in(against) }
+  if contrast.words.is_empty() { fail row.mistake(:no_words) }
+
+  given = question.words()
+  if (contrast.words + contrast.against).first_where(word => not given.has(word)) is some(word) {
+    fail row.mistake(:unknown_word(word, thing))
+  }
+
+  if contrast.words.first_where(word => contrast.against.has(word)) is some(word) {
+    fail row.mistake(:word_on_both_sides(word))
+  }
+
+  for side in Side.all {
+    if not question.answers.any(answer => contrast.side_for(answer) == side) {
+      fail row.mistake(:empty_side(contrast.label(side)))
+    }
+  }
+
+  Choice { question, contrast }
+}
+
+// What two rows have in common if they ask for the same boundary, however they're written.
+data Identity { thing: Text, sides: List<List<Text>> }
+
+fn Choice.identity(self) -> Identity {
+  against = @question.words().filter(word => @contrast.is_against(word))
+  Identity { thing: @question.thing, sides: [@contrast.words.sorted(), against].sorted() }
+}
