@@ -3,6 +3,7 @@ import ./frame { Frame }
 import ./grouping { Group, Name, Percent }
 import ./isogloss { Isogloss, covers_words, has_two_words }
 import ./survey { Question, Survey, Village }
+import ./word_list { Choice }
 
 pub data Atlas {
   villages: List<Village>,
@@ -12,6 +13,23 @@ pub data Atlas {
   groups: List<Group>,                // The members are indexes of isoglosses.
 }
 
+// The groups compare the lines that are reported, in the villages that count. A group's map draws
+// each member's line, so that has to run between villages.
+pub spec fn Atlas.has_right_groups(self, threshold: Int) -> Bool {
+  splits = @isoglosses.map(each => each.split(@villages))
+  grouping.are_disjoint(@groups)
+    and grouping.are_complete(@groups, splits, threshold)
+    and grouping.favor_strong_pairs(@groups, splits, threshold)
+    and every group in @groups {
+      group.is_alike_within(splits, threshold)
+        and group.has_right_figures(splits)
+        and every member in group.members {
+          splits[member].has(:first) and splits[member].has(:second)
+        }
+    }
+}
+
+// Has a boundary for every word.
 pub fn Atlas.of(survey: Survey, threshold: Percent) -> Atlas {
   proved require every question in survey.questions { question.has_single_words() }
   claim result.villages == survey.villages
@@ -34,19 +52,7 @@ pub fn Atlas.of(survey: Survey, threshold: Percent) -> Atlas {
 
   claim every question in result.undivided { not has_two_words(question.value) }
 
-  // The groups compare the lines that are reported, in the villages that answered.
-  spec splits = result.isoglosses.map(each => each.split(survey.villages))
-  claim grouping.are_disjoint(result.groups)
-    and grouping.are_complete(result.groups, splits, threshold)
-  claim grouping.favor_strong_pairs(result.groups, splits, threshold)
-  claim every group in result.groups {
-    group.is_alike_within(splits, threshold) and group.has_right_figures(splits)
-  }
-
-  // A group's map draws each member's line, so that has to run between villages.
-  claim every group in result.groups {
-    every member in group.members { result.isoglosses[member].only_side() is none }
-  }
+  claim result.has_right_groups(threshold)
 
   var isoglosses = List<Isogloss>(), undivided = List<Frozen<Question>>()
   for done, question in survey.questions {
@@ -67,6 +73,37 @@ pub fn Atlas.of(survey: Survey, threshold: Percent) -> Atlas {
     found = isogloss.isoglosses_of(question, survey.villages)
     if found.is_empty() { undivided.push(question) } else { isoglosses.append(found) }
   }
+
+  assembled(survey, isoglosses, undivided, threshold)
+}
+
+// Has just the boundaries that a list asks for, in its order.
+pub fn Atlas.of_list(survey: Survey, choices: [Choice], threshold: Percent) -> Atlas {
+  proved require every choice in choices { survey.questions.has(choice.question) }
+  claim result.villages == survey.villages and result.undivided.is_empty()
+  claim result.isoglosses.size == choices.size and every index, each in result.isoglosses {
+    each.question == choices[index].question
+      and each.contrast == choices[index].contrast
+      and each.is_right_for(survey.villages)
+  }
+
+  claim result.has_right_groups(threshold)
+
+  isoglosses =
+    choices.map(choice => isogloss.isogloss_of(choice.question, survey.villages, choice.contrast))
+  assembled(survey, isoglosses, [], threshold)
+}
+
+fn assembled(
+  survey: Survey,
+  take isoglosses: List<Isogloss>,
+  take undivided: List<Frozen<Question>>,
+  threshold: Percent,
+) -> Atlas {
+  proved require every each in isoglosses { each.has_replies_of(survey.villages) }
+  claim result.villages == survey.villages
+  claim result.isoglosses == isoglosses and result.undivided == undivided
+  claim result.has_right_groups(threshold)
 
   sides = isoglosses.map(each => each.sides())
   prove sides == isoglosses.map(each => each.split(survey.villages))

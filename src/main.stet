@@ -5,25 +5,27 @@ import system
 import ./atlas { Atlas }
 import ./grouping { Percent }
 import ./report
-import ./survey
+import ./survey { Slash, Survey }
 import ./svg_map
+import ./word_list { Choice }
 
 // Finds the straight boundaries between the words in a dialect survey.
 data Options {
   survey: cli.FileOrDash,  // a CSV file headed village,x,y,THING,..., or - for standard input
   alike: Percent = 80,     // how alike two words' splits have to be, to be grouped
+  list: cli.File?,         // find just the boundaries in this CSV file, headed thing,words,against
   no_maps: Bool,           // leave the maps out of the report
   svg: cli.File?,          // also draw the maps in this file
 }
 
 Options is cli.Cli {
-  survey as "SURVEY", alike as "--alike PERCENT", svg as "--svg FILE"
+  survey as "SURVEY", alike as "--alike PERCENT", list as "--list FILE", svg as "--svg FILE"
 }
 
 // Why a run stopped early.
 data Failure { exit_code: u8, message: Text }
 
-const bad_survey: u8 = 1
+const bad_input: u8 = 1
 const bad_arguments: u8 = 2
 const cannot_write: u8 = 3
 
@@ -43,19 +45,35 @@ fn refuse_to_replace_survey(svg: cli.File) {
   }
 }
 
-fn read_survey(options: Options) -> survey.Survey {
-  bytes = io.reader_or_stdin(options.survey.path()).read_all() catch e {
+fn read_input(path: Path?) -> List<u8> {
+  io.reader_or_stdin(path).read_all() catch e {
     fail Failure { exit_code: bad_arguments, message: "{e}" }
   }
+}
 
+fn read_survey(file: cli.FileOrDash, slash: Slash) -> Survey {
+  bytes = read_input(file.path())
   text = bytes.utf8()
-    else fail Failure { exit_code: bad_survey, message: "the survey isn't UTF-8 text" }
-  survey.parse(text) catch e { fail Failure { exit_code: bad_survey, message: e.message() } }
+    else fail Failure { exit_code: bad_input, message: "the survey isn't UTF-8 text" }
+  survey.parse(text, slash) catch e { fail Failure { exit_code: bad_input, message: e.message() } }
+}
+
+fn read_list(file: cli.File, survey: Survey) -> List<Choice> {
+  bytes = read_input(file.path())
+  word_list.parse(word_list.decoded(bytes), survey) catch e {
+    fail Failure { exit_code: bad_input, message: "list {e.message()}" }
+  }
+}
+
+fn read_atlas(options: Options) -> Atlas {
+  list = options.list else return Atlas.of(read_survey(options.survey, :in_a_word), options.alike)
+  parted = read_survey(options.survey, :between_words)
+  Atlas.of_list(parted, read_list(list, parted), options.alike)
 }
 
 fn run(options: Options) {
   if options.svg is some(file) { refuse_to_replace_survey(file) }
-  atlas = Atlas.of(read_survey(options), options.alike)
+  atlas = read_atlas(options)
 
   // The file comes first, so that it's saved even if the report's reader stops early.
   if options.svg is some(file) {

@@ -342,3 +342,137 @@ test "a reader that goes away ends the tool with 141" with scenarios {
     expect process.wait_for_exit(1m) == 141
   })
 }
+
+const with_strays = """
+  village,x,y,stream,child
+  Ash,0,0,beck,bairn
+  Birch,2,0,bek,bairn
+  Cedar,4,0,gill,bairn
+  Dale,6,0,beck,bairn
+  Elm,8,0,sike,bairn
+  Fir,10,0,brook,bairn
+  Glen,12,0,brook,child
+  Holt,14,0,bek,child
+  Ings,16,0,sike,child
+  Jura,18,0,brook,child
+  Keld,20,0,brook,child
+  Lund,22,0,,child
+  """
+
+const three_bands = """
+  village,x,y,child,stream,container
+  Ash,0,0,bairn,burn,pail
+  Birch,2,0,bairn,burn,pail
+  Cedar,4,0,bairn,burn,pail
+  Dale,6,0,bairn,beck,pail
+  Elm,8,0,bairn,beck,bucket
+  Fir,10,0,bairn,beck,bucket
+  Glen,12,0,child,brook,bucket
+  Holt,14,0,child,brook,bucket
+  Ings,16,0,child,brook,bucket
+  """
+
+fn expect_listed(input: Str, list: Str, expected: CommandResult) {
+  with_tool(() => {
+    write_file("list.csv", list)
+    expect run_command("- --no-maps --list list.csv", input: input) == expected
+  })
+}
+
+test "only a list's boundaries are reported and grouped, in its order" with scenarios {
+  input = """
+    village,x,y,stream,child
+    Ash,0,0,beck,bairn
+    Birch,2,0,beck,bairn
+    Cedar,4,0,beck,bairn
+    Dale,6,0,beck,bairn
+    Elm,8,0,burn,bairn
+    Fir,10,0,bek,child
+    Glen,12,0,brook,child
+    Holt,14,0,brook,child
+    Ings,16,0,brook,child
+    Jura,18,0,brook,child
+    """
+  list = "Thing;Words;Against\nstream;beck;burn / bek/brook\n;;\nstream;beck/bek/beck/burn;brook\n child ;bairn;child\n"
+  expected = """
+    stream: beck / burn + bek + brook
+      10 of 10 villages answered.
+      Best line: x = 7
+        beck where x < 7 (4 villages)
+        burn + bek + brook where x > 7 (6 villages)
+      No exceptions.
+
+    stream: beck + bek + burn / brook
+      10 of 10 villages answered.
+      Best line: x = 11
+        beck + bek + burn where x < 11 (6 villages)
+        brook where x > 11 (4 villages)
+      No exceptions.
+
+    child: bairn / child
+      10 of 10 villages answered.
+      Best line: x = 9
+        bairn where x < 9 (5 villages)
+        child where x > 9 (5 villages)
+      No exceptions.
+
+    Group 1: at least 80% alike, compared in at least 10 villages
+      stream: beck / burn + bek + brook
+      child: bairn / child
+
+    In no group:
+      stream: beck + bek + burn / brook
+
+    """
+  expect_listed(input, list, CommandResult { stdout: expected })
+}
+
+test "without a list, a slash is part of a word" with scenarios {
+  input =
+    "village,x,y,stream\nAsh,0,0,beck\nBirch,2,0,beck\nCedar,4,0,beck/brook\nDale,6,0,beck/brook\n"
+  expected = """
+    stream: beck / beck/brook
+      4 of 4 villages answered.
+      Best line: x = 3
+        beck where x < 3 (2 villages)
+        beck/brook where x > 3 (2 villages)
+      No exceptions.
+
+    """
+  with_tool(() => {
+    expect run_command("- --no-maps", input: input) == CommandResult { stdout: expected }
+  })
+}
+
+test "a mistake in a list is reported with its line" with scenarios {
+  expect_listed(
+    three_bands,
+    "thing,words,against\nstream,burn,beck\nstream,beck,brok\n",
+    CommandResult {
+      exit_code: 1,
+      stderr: "isogloss: list line 3: no village says \"brok\" for \"stream\"\n",
+    },
+  )
+}
+
+test "a list can't ask for a boundary twice" with scenarios {
+  list = "thing,words,against\nstream,beck/bek,brook\nchild,bairn,child\nstream,brook,bek/beck\n"
+  expect_listed(with_strays, list, CommandResult {
+    exit_code: 1,
+    stderr: "isogloss: list line 4: this is the same boundary as on line 2\n",
+  })
+}
+
+test "a bad list leaves no maps, and comes after a bad survey" with scenarios {
+  with_tool(() => {
+    write_file("latin1", concat(["thing,words,against\nstream,b", [u8(0xe9)], "ck,\n"]))
+    expect run_command("in --list latin1 --svg maps.svg")
+      == CommandResult { exit_code: 1, stderr: "isogloss: list line 2: this isn't UTF-8 text\n" }
+    expect run_command("in --list x --svg maps.svg")
+      == CommandResult { exit_code: 2, stderr: "isogloss: \"x\": no such file or folder\n" }
+    expect read_file("maps.svg") is none
+
+    expect run_command("- --list {each("latin1", "x")}", input: "v,x,y,w\nAsh,1,2\n")
+      == CommandResult { exit_code: 1, stderr: "isogloss: line 2: expected 4 cells, but found 3\n" }
+  })
+}

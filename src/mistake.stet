@@ -13,6 +13,7 @@ pub type Problem =
   | wrong_cell_count(found: Int, expected: Int)
   | unnamed_village
   | bad_coordinate(axis: Text, cell: Text)
+  | not_utf8
   | bad_list_header
   | no_boundaries
   | unknown_thing(Text)
@@ -34,6 +35,7 @@ pub fn Mistake.message(self) -> Text {
     :unnamed_village => "the village has no name"
     :bad_coordinate(axis, cell) =>
       "{axis} has to be a whole number from -10^18 to 10^18, but it's \"{cell}\""
+    :not_utf8 => "this isn't UTF-8 text"
     :bad_list_header => "expected the header thing,words,against"
     :no_boundaries => "there are no boundaries below the header"
     :unknown_thing(thing) => "the survey has no thing called \"{thing}\""

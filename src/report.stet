@@ -57,7 +57,7 @@ fn titles(atlas: Atlas, indexes: [Int]) -> Text {
 }
 
 fn turnout(isogloss: Isogloss) -> Text {
-  answered = isogloss.replies.count(reply => reply.side is not none)
+  answered = isogloss.question.answers.count(answer => answer is not none)
   "{answered.with_commas()} of {village_count(isogloss.replies.size)} answered.\n"
 }
 

@@ -19,6 +19,14 @@ pub type Choice { pub readonly question: Frozen<Question>, pub readonly contrast
   }
   claim every word in @contrast.against { @question.has_word(word) }
 
+// A list's text, or a mistake with the first line that isn't UTF-8.
+pub fn decoded(bytes: [u8]) -> Str {
+  if bytes.utf8() is some(text) { return text }
+  index = bytes.split('\n').list().find_where(line => line.utf8() is none)
+    else panic("lines of UTF-8 make a text in UTF-8")
+  fail Mistake { line: index + 1, problem: :not_utf8 }
+}
+
 // Returns a choice for each row, in order.
 pub fn parse(text: Str, survey: Survey) -> List<Choice> {
   claim if succeeds {
