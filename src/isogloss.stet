@@ -1,6 +1,6 @@
 // Turns a survey's questions into isoglosses: boundaries with the words on each side of them.
 import ./boundary { Boundary, Reply }
-import ./contrast { Contrast }
+import ./contrast { Contrast, Stance }
 import ./geometry { AnyLine, Point }
 import ./hull { Hull }
 import ./survey { Answer, Question, Village }
@@ -153,6 +153,15 @@ pub fn isogloss_of(
 pub fn Isogloss.label(self, side: Side) -> Text { @contrast.label(side) }
 
 pub fn Isogloss.title(self) -> Text { "{@question.thing}: {@label(:first)} / {@label(:second)}" }
+
+// The indexes of the villages whose answers have this stance, in order.
+pub fn Isogloss.villages_with(self, stance: Stance) -> List<Int> {
+  List
+    .filled_by(@question.answers.size, index => index)
+    .filter(
+      index => @question.answers[index] is some(given) and @contrast.stance_of(given) == stance
+    )
+}
 
 // Where the villages that count for a side are, wherever the line puts them.
 pub spec fn Isogloss.positions(self, side: Side) -> [Point] {

@@ -476,3 +476,141 @@ test "a bad list leaves no maps, and comes after a bad survey" with scenarios {
       == CommandResult { exit_code: 1, stderr: "isogloss: line 2: expected 4 cells, but found 3\n" }
   })
 }
+
+test "words on neither side are set aside and counted" with scenarios {
+  list = "thing,words,against\nstream,beck/bek,brook\n"
+  expected = """
+    stream: beck + bek / brook
+      11 of 12 villages answered.
+      Set aside, on neither side:
+        sike  2 villages
+        gill  1 village
+      Best line: x = 8
+        beck + bek where x < 8 (3 villages)
+        brook where x > 8 (5 villages)
+      1 exception:
+        Holt  (14, 0)  says bek
+      No perfect straight division exists, since the hulls with these corners overlap:
+        beck + bek  (0, 0) (14, 0)
+        brook       (10, 0) (20, 0)
+
+    """
+  expect_listed(with_strays, list, CommandResult { stdout: expected })
+}
+
+test "a word in a middle band can stand against each neighbor" with scenarios {
+  list = "thing,words,against\nstream,burn,beck\nstream,beck,brook\nchild,child,bairn\n"
+  expected = """
+    stream: burn / beck
+      9 of 9 villages answered.
+      Set aside, on neither side:
+        brook  3 villages
+      Best line: x = 5
+        burn where x < 5 (3 villages)
+        beck where x > 5 (3 villages)
+      No exceptions.
+
+    stream: beck / brook
+      9 of 9 villages answered.
+      Set aside, on neither side:
+        burn  3 villages
+      Best line: x = 11
+        beck where x < 11 (3 villages)
+        brook where x > 11 (3 villages)
+      No exceptions.
+
+    child: child / bairn
+      9 of 9 villages answered.
+      Best line: x = 11
+        child where x > 11 (3 villages)
+        bairn where x < 11 (6 villages)
+      No exceptions.
+
+    Group 1: at least 100% alike, compared in at least 6 villages
+      stream: beck / brook
+      child: child / bairn
+
+    In no group:
+      stream: burn / beck
+
+    """
+  expect_listed(three_bands, list, CommandResult { stdout: expected })
+}
+
+test "a village with a word on each side is set aside" with scenarios {
+  input = """
+    village,x,y,stream
+    Ash,0,0,beck
+    Birch,2,0,beck/burn
+    Cedar,4,0,beck/?
+    Dale,6,0,brook / beck
+    Elm,8,0,/brook/
+    Fir,10,0,N/A
+    Glen,12,0,brook/brook
+    Holt,14,0,?/-
+    """
+  list = "thing,words,against\nstream,beck,brook\nstream,beck,\n"
+  expected = """
+    stream: beck / brook
+      6 of 8 villages answered.
+      Set aside, on both sides:
+        Dale  (6, 0)  says brook / beck
+      Best line: x = 6
+        beck where x < 6 (3 villages)
+        brook where x > 6 (2 villages)
+      No exceptions.
+
+    stream: beck / other words
+      6 of 8 villages answered.
+      Set aside, on both sides:
+        Birch  (2, 0)  says beck/burn
+        Dale   (6, 0)  says brook / beck
+      Best line: x = 6
+        beck where x < 6 (2 villages)
+        other words where x > 6 (2 villages)
+      No exceptions.
+
+    Group 1: at least 100% alike, compared in at least 4 villages
+      stream: beck / brook
+      stream: beck / other words
+
+    """
+  expect_listed(input, list, CommandResult { stdout: expected })
+}
+
+test "tables show whole cells, and equally common ones go by code points" with scenarios {
+  input = """
+    village,x,y,stream
+    Ash,0,0,beck
+    Birch,1,0,sike/gill
+    Cedar,2,0,beck
+    Dale,3,0,gill/sike
+    Elm,4,0,brook
+    Fir,5,0,Sike
+    Glen,6,0,brook
+    Holt,7,0,brook/beck
+    Ings,8,0,gill  /  beck/?
+    """
+  expected = """
+    stream: beck / brook
+      9 of 9 villages answered.
+      Set aside, on both sides:
+        Holt  (7, 0)  says brook/beck
+      Set aside, on neither side:
+        Sike       1 village
+        gill/sike  1 village
+        sike/gill  1 village
+      Best line: x = 3
+        beck where x < 3 (2 villages)
+        brook where x > 3 (3 villages)
+      1 exception:
+        Ings  (8, 0)  says gill / beck/?
+      No perfect straight division exists, since the hulls with these corners overlap:
+        beck   (0, 0) (8, 0)
+        brook  (4, 0) (6, 0)
+
+    """
+  expect_listed(input, "thing,words,against\nstream,beck,brook\n", CommandResult {
+    stdout: expected,
+  })
+}

@@ -5,7 +5,7 @@ import ./boundary
 import ./hull { Hull }
 import ./isogloss { Isogloss }
 import ./line { Relation }
-import ./survey { Answer, Question, Village }
+import ./survey { Question, Village }
 import ./sweep { Side }
 import ./text_map
 
@@ -17,8 +17,8 @@ pub fn text(atlas: Atlas, with_maps: Bool) -> Text {
 }
 
 fn isogloss_section(atlas: Atlas, isogloss: Isogloss, with_maps: Bool) -> Text {
-  var body = turnout(isogloss) + best_line(isogloss)
-  body += exceptions(isogloss, atlas.villages) + hulls(isogloss)
+  var body = turnout(isogloss) + on_both_sides(isogloss, atlas.villages) + on_neither_side(isogloss)
+  body += best_line(isogloss) + exceptions(isogloss, atlas.villages) + hulls(isogloss)
   if with_maps { body += text_map.of_isogloss(atlas.frame, isogloss) }
   "{isogloss.title()}\n{indented(body)}"
 }
@@ -61,6 +61,24 @@ fn turnout(isogloss: Isogloss) -> Text {
   "{answered.with_commas()} of {village_count(isogloss.replies.size)} answered.\n"
 }
 
+fn on_both_sides(isogloss: Isogloss, villages: [Village]) -> Text {
+  indexes = isogloss.villages_with(:on_both)
+  if indexes.is_empty() { return "" }
+
+  "Set aside, on both sides:\n" + village_table(isogloss, villages, indexes)
+}
+
+fn on_neither_side(isogloss: Isogloss) -> Text {
+  var counts = Map<Text, Int>()
+  for index in isogloss.villages_with(:on_neither) { counts.increment(cell_of(isogloss, index)) }
+  if counts.is_empty() { return "" }
+
+  rows: List<List<Text>> = counts.entry_list()
+    .sorted_by(entry => (-entry.value, entry.key[..]))
+    .map(entry => [entry.key, village_count(entry.value)])
+  "Set aside, on neither side:\n" + indented(unicode.format_table(rows, []))
+}
+
 fn best_line(isogloss: Isogloss) -> Text {
   line = isogloss.boundary.line
   heading = "Best line: {line.text(:on)}\n"
@@ -86,14 +104,21 @@ fn exceptions(isogloss: Isogloss, villages: [Village]) -> Text {
   indexes = isogloss.boundary.exceptions
   if indexes.is_empty() { return "No exceptions.\n" }
 
-  rows = indexes.map(index => exception_row(villages[index], isogloss.question.answers[index]))
   "{indexes.size.with_noun("exception", "exceptions")}:\n"
-    + indented(unicode.format_table(rows, []))
+    + village_table(isogloss, villages, indexes)
 }
 
-fn exception_row(village: Village, answer: Answer?) -> List<Text> {
-  given = answer else panic("a village with no answer is never an exception")
-  [village.name, village.at.text(), "says {given.cell}"]
+fn village_table(isogloss: Isogloss, villages: [Village], indexes: [Int]) -> Text {
+  rows = indexes.map(index => village_row(villages[index], cell_of(isogloss, index)))
+  indented(unicode.format_table(rows, []))
+}
+
+fn village_row(village: Village, cell: Str) -> List<Text> {
+  [village.name, village.at.text(), "says {cell}"]
+}
+
+fn cell_of(isogloss: Isogloss, village: Int) -> Str {
+  isogloss.question.answers[village]?.cell else panic("only villages that answered are listed")
 }
 
 // If there are exceptions, these show why: no line can part two hulls that touch.
