@@ -107,10 +107,18 @@ fn assembled(
 
   sides = isoglosses.map(each => each.sides())
   prove sides == isoglosses.map(each => each.split(survey.villages))
-  names = isoglosses.map(each => Name { thing: each.question.thing, word: each.label(:first) })
+  names = isoglosses.map(each => name_of(each))
   groups = grouping.groups_of(sides, names, threshold)
   frame = Frame.around(survey.villages.map(village => village.at))
   Atlas { villages: survey.villages, frame, isoglosses, undivided, groups }
+}
+
+fn name_of(isogloss: Isogloss) -> Name {
+  Name {
+    thing: isogloss.question.thing,
+    labels: [isogloss.label(:first), isogloss.label(:second)],
+    sides: [isogloss.contrast.words, isogloss.contrast.against],
+  }
 }
 
 // The index of the group that an isogloss is in.

@@ -1,3 +1,4 @@
+import ./contrast { Contrast }
 import ./survey
 
 const villages = 8
@@ -32,4 +33,67 @@ test "the order of the columns never changes which words are grouped" (
   groups = grouped_words(things, order, threshold)
   expect grouped_words(things, order.reversed(), threshold) == groups
   expect grouped_words(things, order.sorted_by(index => things[index].place), threshold) == groups
+}
+
+// The contrasts in each group, for a row of villages with these answers and a list with these rows.
+fn grouped_contrasts(answers: [Text], rows: [Text], threshold: Percent) -> List<List<Text>> {
+  var text = "village,x,y,stream\n"
+  for x, answer in answers { text.add("V,{x},0,{answer}\n") }
+  parted = survey.parse(text, :between_words)
+  choices = word_list.parse("thing,words,against\n{rows.join("\n")}", parted)
+  atlas = Atlas.of_list(parted, choices, threshold)
+  atlas.groups
+    .map(group => group.members.map(member => written(atlas.isoglosses[member].contrast)).sorted())
+    .sorted()
+}
+
+fn written(contrast: Contrast) -> Text { "{contrast.words.join("/")},{contrast.against.join("/")}" }
+
+// Three lines that fan out, so that the outer two tie for the middle one, which is "m,n". The
+// arguments are the words on each side of the outer two.
+fn fan(west: (Str, Str), east: (Str, Str)) -> List<Text> {
+  List.filled_by(
+    10,
+    x => [
+      if x < 4 { west.0 } else { west.1 },
+      if x < 5 { "m" } else { "n" },
+      if x < 6 { east.0 } else { east.1 },
+    ].join("/"),
+  )
+}
+
+test "a tie goes by the first label, then the second, and then the words themselves" {
+  (winner, loser) = each(
+    (("a", "z"), ("b", "y")),
+    (("a !", "z"), ("a/b", "y")),
+    (("a/b", "y !"), ("a + b", "y/z")),
+    (("a/b", "y + z"), ("a + b", "y/z")),
+  )
+  answers = if each(true, false) { fan(winner, loser) } else { fan(loser, winner) }
+  rows: List<Text> = ["stream,{winner.0},{winner.1}", "stream,m,n", "stream,{loser.0},{loser.1}"]
+  expected: List<List<Text>> = [["{winner.0},{winner.1}", "m,n"]]
+  expect grouped_contrasts(answers, rows, 80) == expected
+  expect grouped_contrasts(answers, rows.reversed(), 80) == expected
+}
+
+// A line that parts the row of villages at `start`. Every first label is the same, and the second
+// often is too, though no two rows have the same words.
+data DrawnRow { start: InnerPlace, place: u8 }
+type InnerPlace = Int where 0 < it < villages
+
+test "the order of a list's rows never changes what's grouped" (drawn: [DrawnRow; 4]) {
+  west: List<Text> = ["a/b + c + d", "a + b/c + d", "a + b + c/d", "a + b + c + d"]
+  east: List<Text> = ["x/y + z", "x + y/z", "x + y + z", "w"]
+  order = List.filled_by(drawn.size, index => index)
+  answers = List.filled_by(villages, x => {
+    order.map(index => if x < drawn[index].start { west[index] } else { east[index] }).join("/")
+  })
+
+  rows = order.map(index => "stream,{west[index]},{east[index]}")
+  shuffled = order.sorted_by(index => drawn[index].place).map(index => rows[index])
+  for threshold in 30..=80 by 10 {
+    groups = grouped_contrasts(answers, rows, threshold)
+    expect grouped_contrasts(answers, rows.reversed(), threshold) == groups
+    expect grouped_contrasts(answers, shuffled, threshold) == groups
+  }
 }

@@ -208,8 +208,9 @@ pub spec fn favor_strong_pairs(groups: [Group], splits: [Split], threshold: Int)
   }
 }
 
-// What a split is called. Names are ordered by thing and then by word, comparing code points.
-pub data Name { thing: Text, word: Text }
+// What a split is called. Names are ordered field by field, comparing code points. The words on
+// each side come last, for labels that are the same because a word is spelled like a label.
+pub data Name { thing: Text, labels: List<Text>, sides: List<List<Text>> }
 
 Name is Ordered
 

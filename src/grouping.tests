@@ -11,9 +11,11 @@ fn likeness_of(one: Split, other: Split) -> Likeness { likeness(Packed.of(one), 
 
 fn percent(one: Str, other: Str) -> Int { likeness_of(split(one), split(other)).percent }
 
+fn name(thing: Str, word: Str) -> Name { Name { thing, labels: [word], sides: [[word]] } }
+
 // Groups splits whose names are in the same order as they are.
 fn groups_in_order(splits: [Split], threshold: Percent) -> List<Group> {
-  names = List.filled_by(splits.size, index => Name { thing: index.zero_pad(9), word: "" })
+  names = List.filled_by(splits.size, index => name(index.zero_pad(9), ""))
   groups_of(splits, names, threshold)
 }
 
@@ -68,11 +70,11 @@ test "the closest lines are grouped first" {
 test "a tie goes to the pair whose earlier name comes first, and then whose later one does" {
   fan = [split("<<<<>>>>>>"), split("<<<<<>>>>>"), split("<<<<<<>>>>")]
   (first, second) = each(
-    (Name { thing: "hay", word: "z" }, Name { thing: "hay rick", word: "a" }),
-    (Name { thing: "hay", word: "Z" }, Name { thing: "hay", word: "a" }),
-    (Name { thing: "\u{ff41}", word: "a" }, Name { thing: "\u{1d51e}", word: "a" }),
+    (name("hay", "z"), name("hay rick", "a")),
+    (name("hay", "Z"), name("hay", "a")),
+    (name("\u{ff41}", "a"), name("\u{1d51e}", "a")),
   )
-  middle = Name { thing: each("A", "\u{10ffff}"), word: "a" }
+  middle = name(each("A", "\u{10ffff}"), "a")
   expect groups_of(fan, [first, middle, second], 80).map(group => group.members) == [[0, 1]]
   expect groups_of(fan, [second, middle, first], 80).map(group => group.members) == [[1, 2]]
 }
