@@ -154,6 +154,11 @@ pub fn Isogloss.label(self, side: Side) -> Text { @contrast.label(side) }
 
 pub fn Isogloss.title(self) -> Text { "{@question.thing}: {@label(:first)} / {@label(:second)}" }
 
+// Whether a village answered, but counts for neither side.
+pub fn Isogloss.is_set_aside(self, village: Int) -> Bool {
+  @replies[village].side is none and @question.answers[village] is not none
+}
+
 // The indexes of the villages whose answers have this stance, in order.
 pub fn Isogloss.villages_with(self, stance: Stance) -> List<Int> {
   List

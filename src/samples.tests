@@ -3,6 +3,7 @@ import ./atlas { Atlas }
 import ./geometry { Point }
 import ./survey
 import ./sweep { Side, Vote }
+import ./word_list
 
 type Small = Int where 0 <= it <= 4
 
@@ -84,4 +85,10 @@ pub fn Sample.rows(self) -> List<Text> {
 
 pub fn atlas_of(rows: [Text]) -> Atlas {
   Atlas.of(survey.parse("village,x,y,one,two,three\n{rows.join("\n")}"), 80)
+}
+
+// The atlas of one thing, with one listed boundary: beck or bek against brook.
+pub fn listed_atlas_of(rows: [Text]) -> Atlas {
+  parted = survey.parse("village,x,y,stream\n{rows.join("\n")}", :between_words)
+  Atlas.of_list(parted, word_list.parse("thing,words,against\nstream,beck/bek,brook", parted), 80)
 }

@@ -97,19 +97,27 @@ fn isogloss_panel(atlas: Atlas, view: View, index: Int) -> Html {
   }
 
   parts.append(village_marks(atlas.villages, isogloss, view))
-  if isogloss.replies.any(reply => reply.side is none) { key.push(" ○ no answer") }
+  if isogloss.question.answers.has(none) { key.push(" ○ no answer") }
+
+  // This has a row of its own, since the first can be full.
+  if not isogloss.villages_with(:on_both).is_empty()
+      or not isogloss.villages_with(:on_neither).is_empty() {
+    key.push("<tspan x='0' dy='16'><tspan fill='{gray}'>■</tspan> set aside</tspan>")
+  }
+
   view.panel(isogloss.title(), caption_of(isogloss, atlas.group_of(index)), parts, key)
 }
 
 // Exceptions go underneath, so where two words share a position, the ring has the color of one and
-// the dot that of the other.
+// the dot that of the other. Set-aside villages go under those, so they hide no word.
 fn village_marks(villages: [Village], isogloss: Isogloss, view: View) -> List<Html> {
   exceptions = isogloss.boundary.exceptions
-  var under = List<Html>(), over = List<Html>()
+  var aside = List<Html>(), under = List<Html>(), over = List<Html>()
   for at, village in villages {
     answer = isogloss.question.answers[at]
     tooltip = "{village.name} {village.at.text()}: {answer?.cell else "no answer"}"
     match isogloss.replies[at].side {
+      none if isogloss.is_set_aside(at) => aside.push(view.square(village, tooltip))
       none => under.push(view.dot(village, tooltip, "none", gray))
       some(side) if exceptions.has(at) => {
         under.push(view.ring(village, color_of(side)))
@@ -123,7 +131,7 @@ fn village_marks(villages: [Village], isogloss: Isogloss, view: View) -> List<Ht
     for at in exceptions { over.push(view.name_tag(villages[at])) }
   }
 
-  under + over
+  aside + under + over
 }
 
 fn caption_of(isogloss: Isogloss, group: Int?) -> Text {
@@ -176,6 +184,15 @@ fn View.dot(self, village: Village, tooltip: Str, fill: Str, stroke: Str) -> Htm
   (x, y) = @pixel(@frame.place(village.at))
   """
     <circle cx="{x}" cy="{y}" r="{@dot_radius.to_fixed(1)}" fill="{fill}" stroke="{stroke}" stroke-width="0.7"><title>{tooltip}</title></circle>
+
+    """
+}
+
+fn View.square(self, village: Village, tooltip: Str) -> Html {
+  (x, y) = @pixel(@frame.place(village.at))
+  (half, whole) = (@dot_radius.to_fixed(1), (2.0 * @dot_radius).to_fixed(1))
+  """
+    <rect x="-{half}" y="-{half}" width="{whole}" height="{whole}" transform="translate({x} {y})" fill="{gray}" fill-opacity="0.5"><title>{tooltip}</title></rect>
 
     """
 }

@@ -21,3 +21,15 @@ test "every exception is ringed, and hulls are drawn only if there are some" (sa
   expect image.count("<path ") == 3 * counts.count(count => count > 0)
   expect image.count("<line ") == 2 * atlas.isoglosses.count(each => each.only_side() is none)
 }
+
+test "a set-aside village has a square, and the key explains just the marks that are used" {
+  counted: List<Text> = ["A,0,0,beck/bek", "B,10,10,brook"]
+  answer = each("gill", "brook / bek")
+  image = sheet(samples.listed_atlas_of(counted + ["C,10,0,{answer}"]))
+  expect image.contains(`transform="translate(458.2 458.2)"`)
+  expect image.count("<title>C (10, 0): {answer}</title></rect>") == 1
+  expect image.contains("■</tspan> set aside") and not image.contains("no answer")
+
+  silent = sheet(samples.listed_atlas_of(counted + ["C,10,0,?/-"]))
+  expect silent.contains("○ no answer") and not silent.contains("set aside")
+}

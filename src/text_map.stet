@@ -20,6 +20,7 @@ table Mark         | char: Char {
   rising_line      | '/'
   falling_line     | '\\'
   silent           | '?'
+  set_aside        | 'o'
   village          | 'o'
   first_word       | 'a'
   second_word      | 'b'
@@ -43,9 +44,7 @@ pub fn of_isogloss(frame: Frame, isogloss: Isogloss) -> Text {
   }
 
   if isogloss.only_side() is none { grid.draw_line(isogloss.boundary.line) }
-  for index, reply in isogloss.replies {
-    grid.put(frame.place(reply.at), mark_of(reply.side, isogloss.boundary.exceptions.has(index)))
-  }
+  for index, reply in isogloss.replies { grid.put(frame.place(reply.at), mark_of(isogloss, index)) }
 
   grid.text() + key(isogloss, grid.marks)
 }
@@ -58,9 +57,10 @@ pub fn of_lines(frame: Frame, villages: [Village], lines: [Line]) -> Text {
   grid.text()
 }
 
-fn mark_of(side: Side?, is_exception: Bool) -> Mark {
-  match side {
-    none => :silent
+fn mark_of(isogloss: Isogloss, village: Int) -> Mark {
+  is_exception = isogloss.boundary.exceptions.has(village)
+  match isogloss.replies[village].side {
+    none => if isogloss.is_set_aside(village) { :set_aside } else { :silent }
     some(:first) => if is_exception { :first_exception } else { :first_word }
     some(:second) => if is_exception { :second_exception } else { :second_word }
   }
@@ -71,6 +71,7 @@ fn key(isogloss: Isogloss, marks: [Mark]) -> Text {
   var entries: List<Text> = ["a={isogloss.label(:first)}", "b={isogloss.label(:second)}"]
   if marks.has(:first_exception) or marks.has(:second_exception) { entries.push("A,B=exception") }
   if marks.has(:both_words) { entries.push("*=both") }
+  if marks.has(:set_aside) { entries.push("o=set aside") }
   if marks.has(:silent) { entries.push("?=no answer") }
   if marks.has(:hull_edge) { entries.push("...=hulls") }
   if marks.has(:overlap) { entries.push(":::=overlap") }

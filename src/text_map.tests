@@ -1,4 +1,5 @@
 import ./atlas { Atlas }
+import ./samples
 import ./survey
 
 fn map_of(text: Str) -> Text {
@@ -50,6 +51,34 @@ test "a perfect division shows no hulls, and north is up" {
     |                                                                        |
     +------------------------------------------------------------------------+
     a=beck  b=brook
+
+    """
+}
+
+test "a set-aside village hides a silent one and the line, but no word" {
+  rows: List<Text> = [
+    "A,0,0,beck/bek",
+    "B,0,0,gill",
+    "C,2,0,gill",
+    "D,2,0,",
+    "E,5,0,beck/brook",
+    "F,8,0,?/-",
+    "G,10,0,brook",
+  ]
+  atlas = samples.listed_atlas_of(if each(true, false) { rows } else { rows.reversed() })
+  expect of_isogloss(atlas.frame, atlas.isoglosses[0]) == """
+    +------------------------------------------------------------------------+
+    |                                   |                                    |
+    |                                   |                                    |
+    |                                   |                                    |
+    |                                   |                                    |
+    |   a            o                  o                   ?            b   |
+    |                                   |                                    |
+    |                                   |                                    |
+    |                                   |                                    |
+    |                                   |                                    |
+    +------------------------------------------------------------------------+
+    a=beck + bek  b=brook  o=set aside  ?=no answer
 
     """
 }
