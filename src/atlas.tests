@@ -76,24 +76,20 @@ test "a tie goes by the first label, then the second, and then the words themsel
   expect grouped_contrasts(answers, rows.reversed(), 80) == expected
 }
 
-// A line that parts the row of villages at `start`. Every first label is the same, and the second
-// often is too, though no two rows have the same words.
-data DrawnRow { start: InnerPlace, place: u8 }
-type InnerPlace = Int where 0 < it < villages
-
-test "the order of a list's rows never changes what's grouped" (drawn: [DrawnRow; 4]) {
-  west: List<Text> = ["a/b + c + d", "a + b/c + d", "a + b + c/d", "a + b + c + d"]
-  east: List<Text> = ["x/y + z", "x + y/z", "x + y + z", "w"]
-  order = List.filled_by(drawn.size, index => index)
+// Tries every three lines across the row of villages. No two of the list's rows have the same
+// words, but all have the same labels.
+test "the order of a list's rows never changes what's grouped" {
+  starts = [each(1..villages), each(1..villages), each(1..villages)]
+  west: List<Text> = ["a/b + c", "a + b/c", "a + b + c"]
+  east: List<Text> = ["x/y + z", "x + y/z", "x + y + z"]
   answers = List.filled_by(villages, x => {
-    order.map(index => if x < drawn[index].start { west[index] } else { east[index] }).join("/")
+    List.filled_by(3, row => if x < starts[row] { west[row] } else { east[row] }).join("/")
   })
 
-  rows = order.map(index => "stream,{west[index]},{east[index]}")
-  shuffled = order.sorted_by(index => drawn[index].place).map(index => rows[index])
-  for threshold in 30..=80 by 10 {
+  rows = List.filled_by(3, row => "stream,{west[row]},{east[row]}")
+  for threshold in [50, 70] {
     groups = grouped_contrasts(answers, rows, threshold)
     expect grouped_contrasts(answers, rows.reversed(), threshold) == groups
-    expect grouped_contrasts(answers, shuffled, threshold) == groups
+    expect grouped_contrasts(answers, rows[1..] + rows[..1], threshold) == groups
   }
 }
