@@ -29,19 +29,27 @@ const bad_input: u8 = 1
 const bad_arguments: u8 = 2
 const cannot_write: u8 = 3
 
-// A pipe doesn't say which file it came from, so this goes by what the file holds.
-fn holds_survey(path: Path) -> Bool {
-  stat = io.stat(path) else return false
-  stat.kind == :file and stat.size > 0 and survey.has_header(io.read(path).utf8_lossy())
+// Whether a file holds a survey or a list, and which. A pipe doesn't say which file it came from,
+// so this goes by what the file holds.
+fn input_in(path: Path) -> Str? {
+  stat = try io.stat(path)
+  if stat.kind != :file or stat.size == 0 { return none }
+
+  text = io.read(path).utf8_lossy()
+  if survey.has_header(text) {
+    "survey"
+  } else if word_list.has_header(text) {
+    "list"
+  } else {
+    none
+  }
 }
 
-fn refuse_to_replace_survey(svg: cli.File) {
-  is_survey = holds_survey(svg.path()) catch e {
-    fail Failure { exit_code: cannot_write, message: "{e}" }
-  }
+fn refuse_to_replace_input(svg: cli.File) {
+  found = input_in(svg.path()) catch e { fail Failure { exit_code: cannot_write, message: "{e}" } }
 
-  if is_survey {
-    fail Failure { exit_code: bad_arguments, message: "--svg names a survey" }
+  if found is some(input) {
+    fail Failure { exit_code: bad_arguments, message: "--svg names a {input}" }
   }
 }
 
@@ -72,7 +80,7 @@ fn read_atlas(options: Options) -> Atlas {
 }
 
 fn run(options: Options) {
-  if options.svg is some(file) { refuse_to_replace_survey(file) }
+  if options.svg is some(file) { refuse_to_replace_input(file) }
   atlas = read_atlas(options)
 
   // The file comes first, so that it's saved even if the report's reader stops early.

@@ -282,6 +282,19 @@ test "no run replaces a survey, wherever its input comes from" with scenarios {
   })
 }
 
+test "no run replaces a list, whether or not it's the one in use" with scenarios {
+  list = "Thing,Words,Against\nstream,beck,brook\n"
+  kept = "\u{feff}" + list.replace(",", each(",", ";"))
+  option = each("--list ./kept", "--list other", "--no-maps")
+  with_tool(() => {
+    write_file("kept", kept)
+    write_file("other", list)
+    expect run_command("in {option} --svg kept")
+      == CommandResult { exit_code: 2, stderr: "isogloss: --svg names a list\n" }
+    expect read_file("kept") == kept
+  })
+}
+
 test "the maps replace a file that isn't a survey" with scenarios {
   with_tool(() => {
     _ = run_command("in --svg first.svg")
