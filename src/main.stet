@@ -3,6 +3,7 @@ import cli
 import io
 import system
 import ./atlas { Atlas }
+import ./draft { Minimum }
 import ./grouping { Percent }
 import ./report
 import ./survey { Slash, Survey }
@@ -14,12 +15,17 @@ data Options {
   survey: cli.FileOrDash,  // a CSV file headed village,x,y,THING,..., or - for standard input
   alike: Percent = 80,     // how alike two words' splits have to be, to be grouped
   list: cli.File?,         // find just the boundaries in this CSV file, headed thing,words,against
+  draft: Minimum?,         // print a list of every two words with N or more villages on each side
   no_maps: Bool,           // leave the maps out of the report
   svg: cli.File?,          // also draw the maps in this file
-}
+} where draft is none or (list is none and svg is none), "--draft can't go with --list or --svg"
 
 Options is cli.Cli {
-  survey as "SURVEY", alike as "--alike PERCENT", list as "--list FILE", svg as "--svg FILE"
+  survey as "SURVEY",
+  alike as "--alike PERCENT",
+  list as "--list FILE",
+  draft as "--draft N",
+  svg as "--svg FILE"
 }
 
 // Why a run stopped early.
@@ -79,7 +85,15 @@ fn read_atlas(options: Options) -> Atlas {
   Atlas.of_list(parted, read_list(list, parted), options.alike)
 }
 
+fn print_draft(file: cli.FileOrDash, minimum: Minimum) {
+  text = draft.text(read_survey(file, :between_words), minimum)
+  io.with_stdout(print => print(text)) catch e {
+    fail Failure { exit_code: cannot_write, message: "the draft is incomplete: {e}" }
+  }
+}
+
 fn run(options: Options) {
+  if options.draft is some(minimum) { return print_draft(options.survey, minimum) }
   if options.svg is some(file) { refuse_to_replace_input(file) }
   atlas = read_atlas(options)
 
