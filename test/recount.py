@@ -6,6 +6,7 @@ import re
 import subprocess
 from collections import Counter, namedtuple
 from itertools import combinations
+from pathlib import Path
 from xml.etree import ElementTree
 
 rng = random.Random(1)
@@ -18,9 +19,13 @@ THINGS = ("stream", "\U0001d51e", "hay rick", "Yard", "\u00e9table", "hay", "\uf
 # `answers` has a cell for each thing, as it's written in the survey.
 Village = namedtuple("Village", "x y answers")
 
-# `votes` has (x, y, says the word) for each village that answered, and `sides` has whether the
-# printed line gives it to the word. Both are keyed by the village's row. `name` is (thing, word).
-Boundary = namedtuple("Boundary", "name title equation votes sides exceptions")
+# A row of a list. `thing` is an index, and the sides are lists of words.
+Row = namedtuple("Row", "thing words against")
+
+# `votes` has (x, y, counts for the first side) for each village that counts, and `sides` has whether
+# the printed line gives it to the first side. Both are keyed by the village's row. `name` is the
+# thing and its two labels, and `aside` is how many villages are set aside.
+Boundary = namedtuple("Boundary", "name title equation votes sides exceptions aside")
 
 # How often each kind of section was checked, so that none is left out by the luck of the draw.
 seen = Counter()
@@ -49,20 +54,50 @@ def wrapped(points):
         corners.append(best)
 
 
-def check_boundary(section, villages, thing, word, rival):
+def whole(cell):
+    """A cell's words, without a list."""
+    return set() if cell in SILENT else {cell}
+
+
+def parted(cell):
+    """A cell's words, with a list."""
+    return set() if cell in SILENT else {part.strip() for part in cell.split("/")} - set(SILENT)
+
+
+def stances(villages, row, words_in):
+    """Whether each village that answered has a word on the first side, and one on the second."""
+    said = {i: words_in(village.answers[row.thing]) for i, village in enumerate(villages)}
+    against = set(row.against) or set().union(*said.values()) - set(row.words)
+    return {i: (bool(words & set(row.words)), bool(words & against)) for i, words in said.items() if words}
+
+
+def check_boundary(section, villages, row, words_in):
     """Takes the line and its direction from the section, and works out all the rest of it."""
+    thing, word, rival = row.thing, " + ".join(row.words), " + ".join(row.against) or "other words"
+    answered = stances(villages, row, words_in)
     left, constant = re.search(r"Best line: (.*) = (-?\d+)\n", section).groups()
     factors = {"x": 0, "y": 0}
     for sign, digits, axis in re.findall(r"(- )?(\d*)([xy])", left):
         factors[axis] = int(digits or 1) * (-1 if sign else 1)
-    votes = {i: (x, y, answers[thing] == word)
-             for i, (x, y, answers) in enumerate(villages) if answers[thing] not in SILENT}
+    votes = {i: (*villages[i][:2], first) for i, (first, second) in answered.items() if first != second}
     heights = {i: factors["x"] * x + factors["y"] * y - int(constant) for i, (x, y, _) in votes.items()}
     assert 0 not in heights.values(), section
 
     title = f"{THINGS[thing]}: {word} / {rival}"
-    expected = [title, f"{len(votes):,} of {counted(len(villages), 'village')} answered.",
-                f"Best line: {left} = {constant}"]
+    expected = [title, f"{len(answered):,} of {counted(len(villages), 'village')} answered."]
+    both = [i for i, stance in answered.items() if all(stance)]
+    neither = Counter(villages[i].answers[thing] for i, stance in answered.items() if not any(stance))
+    if both:
+        seen["on both sides"] += 1
+        expected.append("Set aside, on both sides:")
+        expected += [f"V{i} {villages[i][:2]} says {villages[i].answers[thing]}" for i in both]
+    if neither:
+        seen["on neither side"] += 1
+        expected.append("Set aside, on neither side:")
+        expected += [f"{cell} {counted(neither[cell], 'village')}"
+                     for cell in sorted(neither, key=lambda cell: (-neither[cell], cell))]
+
+    expected.append(f"Best line: {left} = {constant}")
     if len({height > 0 for height in heights.values()}) == 1:
         seen["one side"] += 1
         is_words = f"on the side of {word}." in section
@@ -90,7 +125,8 @@ def check_boundary(section, villages, thing, word, rival):
         expected.append("No exceptions.")
 
     assert rows_of(section) == expected, (section, expected)
-    return Boundary((THINGS[thing], word), title, f"{left} = {constant}", votes, sides, len(wrong))
+    return Boundary((THINGS[thing], word, rival), title, f"{left} = {constant}", votes, sides, len(wrong),
+                    len(answered) - len(votes))
 
 
 def rows_of(section):
@@ -145,6 +181,12 @@ def check_groups(sections, boundaries, threshold):
     return groups
 
 
+def cut_short(text, columns):
+    """Of the characters that are drawn here, only a full-width letter takes two columns."""
+    room = columns - text.count("\uff41")
+    return text if len(text) <= room else text[:room - 1] + "…"
+
+
 def check_sheet(boundaries, groups):
     """Each boundary's panel in the SVG has to say what the report does."""
     _, *panels = ElementTree.parse("maps.svg").findall("{*}g")
@@ -155,38 +197,42 @@ def check_sheet(boundaries, groups):
         facts += [f"group {number}" for number, group in enumerate(groups, 1) if index in group]
         facts.append(boundary.equation if is_drawn else "the best line misses the region")
         title, caption = (text.text for text in panel.findall("{*}text")[:2])
-        assert title == boundary.title, (title, boundary)
-
-        # A long caption is cut short.
-        whole = " · ".join(facts)
-        assert caption == (whole if len(whole) <= 70 else whole[:69] + "…"), (caption, whole)
+        assert title == cut_short(boundary.title, 50), (title, boundary)
+        assert caption == cut_short(" · ".join(facts), 70), (caption, facts)
+        assert len(panel.findall("{*}rect/{*}title")) == boundary.aside, boundary
         assert len(panel.findall("{*}line")) == is_drawn, boundary
         assert len(panel.findall("{*}path")) == (3 if boundary.exceptions else 0), boundary
 
 
+def run(villages, *options):
+    rows = ["village,x,y," + ",".join(THINGS[:len(villages[0].answers)])]
+    rows += [f"V{i},{x},{y},{','.join(answers)}" for i, (x, y, answers) in enumerate(villages)]
+    return subprocess.run([os.environ["PROGRAM"], "-", *options], input="\n".join(rows),
+                          stdout=subprocess.PIPE, encoding="utf-8", check=True).stdout
+
+
+def report(villages, threshold, *options):
+    """Saves the maps, and returns the report's sections."""
+    alike = ["--alike", str(threshold)] if threshold else []
+    return run(villages, "--svg", "maps.svg", *alike, *options).split("\n\n")
+
+
 def check_report(villages, threshold=None):
     """Checks every section of a survey's report, and returns its boundaries."""
-    things = range(len(villages[0].answers))
-    rows = ["village,x,y," + ",".join(THINGS[thing] for thing in things)]
-    rows += [f"V{i},{x},{y},{','.join(answers)}" for i, (x, y, answers) in enumerate(villages)]
-    options = ["--alike", str(threshold)] if threshold else []
-    sections = subprocess.run(
-        [os.environ["PROGRAM"], "-", "--svg", "maps.svg", *options],
-        input="\n".join(rows), stdout=subprocess.PIPE, encoding="utf-8", check=True,
-    ).stdout.split("\n\n")
-
+    sections = report(villages, threshold)
     boundaries, undivided = [], []
-    for thing in things:
+    for thing in range(len(villages[0].answers)):
         words = sorted({village.answers[thing] for village in villages} - set(SILENT))
         seen[f"{min(len(words), 3)} words"] += 1
         if len(words) < 2:
             reason = f"Every village that answered says {words[0]}." if words else "No village answered."
             undivided.append([f"{THINGS[thing]}: no boundary", reason])
         else:
-            for word, rival in [words] if len(words) == 2 else [(word, "other words") for word in words]:
-                boundaries.append(check_boundary(sections.pop(0), villages, thing, word, rival))
+            sides = [(words[:1], words[1:])] if len(words) == 2 else [([word], []) for word in words]
+            for row in (Row(thing, *each) for each in sides):
+                boundaries.append(check_boundary(sections.pop(0), villages, row, whole))
     for expected in undivided:
-        assert rows_of(sections.pop(0)) == expected, (rows, expected)
+        assert rows_of(sections.pop(0)) == expected, (villages, expected)
     check_sheet(boundaries, check_groups(sections, boundaries, threshold or 80))
     return boundaries
 
@@ -209,6 +255,51 @@ def fewest_exceptions(votes):
 def check_survey(villages, threshold=None):
     for boundary in check_report(villages, threshold):
         assert boundary.exceptions == fewest_exceptions(boundary.votes.values()), (boundary, villages)
+
+
+def words_for(villages, thing):
+    return sorted(set().union(*(parted(village.answers[thing]) for village in villages)))
+
+
+def smaller_side(villages, row):
+    counts = Counter(stances(villages, row, parted).values())
+    return min(counts[True, False], counts[False, True])
+
+
+def written(rows):
+    return "thing,words,against\n" + "".join(
+        f"{THINGS[thing]},{'/'.join(words)},{'/'.join(against)}\n" for thing, words, against in rows)
+
+
+def check_draft(villages, minimum):
+    rows = [Row(thing, [word], [rival]) for thing in range(len(villages[0].answers))
+            for word, rival in combinations(words_for(villages, thing), 2)]
+    rows = [row for row in rows if smaller_side(villages, row) >= minimum]
+    assert run(villages, "--draft", str(minimum)) == written(rows), (villages, minimum)
+    return rows
+
+
+def check_list(villages, rows, threshold=None):
+    """Checks every section of a list's report, and returns its boundaries."""
+    Path("list.csv").write_text(written(rows), encoding="utf-8")
+    sections = report(villages, threshold, "--list", "list.csv")
+    boundaries = [check_boundary(sections.pop(0), villages, row, parted) for row in rows]
+    check_sheet(boundaries, check_groups(sections, boundaries, threshold or 80))
+    return boundaries
+
+
+def check_listed_survey(villages, rows, threshold):
+    boundaries = check_list(villages, rows, threshold)
+    for boundary in boundaries:
+        assert boundary.exceptions == fewest_exceptions(boundary.votes.values()), (boundary, villages)
+
+    # Only the first row's set-aside villages are blanked, and only if the list's words are still given.
+    row, before = rows[0], boundaries[0]
+    blanked = [Village(x, y, answers if i in before.votes else [""] * len(answers))
+               for i, (x, y, answers) in enumerate(villages)]
+    if before.aside and set(row.words + row.against) <= set(words_for(blanked, row.thing)):
+        seen["blanked"] += 1
+        assert check_list(blanked, [row]) == [before._replace(aside=0)], (villages, row)
 
 
 def village(reach, noise):
@@ -239,6 +330,27 @@ def drawn_survey(size, reach):
     return [Village(x, y, answers) for (x, y), answers in zip(positions, zip(*columns))]
 
 
+def with_variants(cell):
+    """Sometimes adds a second word or a mark to a cell."""
+    if cell in SILENT or rng.random() < 0.7:
+        return cell
+    return cell + rng.choice(("/", " / ")) + rng.choice(("beck", "brook", "gill", "sike", "?", "NA"))
+
+
+def drawn_list(villages):
+    """Rows in no order, with one or two words a side, or none against. None is a mistake."""
+    rows = {}
+    for _ in range(12):
+        thing = rng.randrange(len(villages[0].answers))
+        given = words_for(villages, thing)
+        chosen, size = rng.sample(given, len(given)), rng.choice((1, 1, 2))
+        row = Row(thing, chosen[:size], chosen[size:size + rng.randrange(3)])
+        if smaller_side(villages, row):
+            sides = frozenset(map(frozenset, (row.words, row.against or chosen[size:])))
+            rows.setdefault((thing, sides), row)
+    return list(rows.values())
+
+
 for reach in (1, 3, 10, 1000, 10**18):
     for noise in (0, 0.1, 0.5):
         for _ in range(4):
@@ -247,10 +359,26 @@ for reach in (1, 3, 10, 1000, 10**18):
         for threshold in (None, None, None, 1, 50, 66, 90, 100):
             check_survey(drawn_survey(size, reach), threshold)
 
+for reach in (1, 3, 1000, 10**18):
+    for size in (3, 6, 12, 24):
+        for threshold in (None, None, 1, 50, 66, 100):
+            villages = [Village(x, y, [with_variants(cell) for cell in answers])
+                        for x, y, answers in drawn_survey(size, reach)]
+            for rows in check_draft(villages, rng.randint(1, 3)), drawn_list(villages):
+                if rows:
+                    check_listed_survey(villages, rows, threshold)
+
 # A survey far larger than any atlas: the line that it was made from is one to beat.
 large = [village(10**18, 0.05) for _ in range(10_000)]
 planted = sum((3 * x > 2 * y) != (word == "pail") for x, y, [word] in large if word)
 assert check_report(large)[0].exceptions <= planted
+
+# It's as large with a list, when a third of the villages have a stray word, or both.
+strays = [Village(x, y, [rng.choice((word, word, word, word, "pail/bucket", f"stray {x % 999}"))])
+          for x, y, [word] in large]
+only_pair = [Row(0, ["bucket"], ["pail"])]
+assert run(strays, "--draft", "100") == written(only_pair)
+assert check_list(strays, only_pair)[0].exceptions <= planted
 
 # Every village is a corner of its hull.
 parabola = [Village(x, x * x, ["pail" if x < 1500 else "bucket"]) for x in range(3000)]
@@ -258,5 +386,6 @@ assert check_report(parabola)[0].exceptions == 0
 
 kinds = ["0 words", "1 words", "2 words", "3 words", "one side", "perfect", "hulls",
          "hull of 1", "hull of 2", "hull of 3",
-         "no groups", "even group", "uneven group", "alike but apart"]
+         "no groups", "even group", "uneven group", "alike but apart",
+         "on both sides", "on neither side", "blanked"]
 assert all(seen[kind] >= 10 for kind in kinds), seen
