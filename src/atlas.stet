@@ -9,8 +9,8 @@ pub data Atlas {
   villages: List<Village>,
   frame: Frame,  // Every map uses this one, so that they can be compared.
   isoglosses: List<Isogloss>,
-  undivided: List<Frozen<Question>>,  // These got fewer than two words, so they have no boundary.
-  groups: List<Group>,                // The members are indexes of isoglosses.
+  undivided: List<Question>,  // These got fewer than two words, so they have no boundary.
+  groups: List<Group>,        // The members are indexes of isoglosses.
 }
 
 // The groups compare the lines that are reported, in the villages that count. A group's map draws
@@ -43,18 +43,18 @@ pub fn Atlas.of(survey: Survey, threshold: Percent) -> Atlas {
 
   // Every word gets a boundary, unless it's the only one for its thing.
   claim every question in survey.questions {
-    if has_two_words(question.value) {
+    if has_two_words(question) {
       covers_words(result.isoglosses, question)
     } else {
       result.undivided.has(question)
     }
   }
 
-  claim every question in result.undivided { not has_two_words(question.value) }
+  claim every question in result.undivided { not has_two_words(question) }
 
   claim result.has_right_groups(threshold)
 
-  var isoglosses = List<Isogloss>(), undivided = List<Frozen<Question>>()
+  var isoglosses = List<Isogloss>(), undivided = List<Question>()
   for done, question in survey.questions {
     invariant every each in isoglosses {
       survey.questions.has(each.question)
@@ -63,11 +63,7 @@ pub fn Atlas.of(survey: Survey, threshold: Percent) -> Atlas {
     }
 
     invariant every asked in survey.questions[..done] {
-      if has_two_words(asked.value) {
-        covers_words(isoglosses, asked)
-      } else {
-        undivided.has(asked)
-      }
+      if has_two_words(asked) { covers_words(isoglosses, asked) } else { undivided.has(asked) }
     }
 
     found = isogloss.isoglosses_of(question, survey.villages)
@@ -97,7 +93,7 @@ pub fn Atlas.of_list(survey: Survey, choices: [Choice], threshold: Percent) -> A
 fn assembled(
   survey: Survey,
   take isoglosses: List<Isogloss>,
-  take undivided: List<Frozen<Question>>,
+  take undivided: List<Question>,
   threshold: Percent,
 ) -> Atlas {
   proved require every each in isoglosses { each.has_replies_of(survey.villages) }

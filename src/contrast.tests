@@ -1,5 +1,7 @@
+import ./survey { Wording }
+
 fn stance(contrast: Contrast, words: List<Text>) -> Stance {
-  contrast.stance_of(Answer { cell: words.join("/"), words })
+  contrast.stance_of(Frozen.of(Wording { cell: words.join("/"), words }))
 }
 
 test "a village counts for a side if it has a word there and none on the other" {

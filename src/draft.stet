@@ -11,7 +11,7 @@ pub fn text(survey: Survey, minimum: Minimum) -> Text {
   var writer = csv.Writer.for_programs(',', line_ending: :lf)
   writer.write_row(word_list.headings)
   for question in survey.questions {
-    for (word, rival) in pairs_in(question.value, minimum) {
+    for (word, rival) in pairs_in(question, minimum) {
       writer.write_row([question.thing, word, rival])
     }
   }

@@ -7,7 +7,7 @@ import ./survey { Answer, Question, Village }
 import ./sweep { Side }
 
 pub type Isogloss {
-  pub readonly question: Frozen<Question>,
+  pub readonly question: Question,
   pub readonly contrast: Contrast,
   pub readonly replies: List<Reply>,  // There's one for each village.
   pub readonly boundary: Boundary,
@@ -87,7 +87,7 @@ pub spec fn has_two_words(question: Question) -> Bool {
 }
 
 // Whether each word that was given for a thing is named by one of the isoglosses.
-pub spec fn covers_words(isoglosses: [Isogloss], question: Frozen<Question>) -> Bool {
+pub spec fn covers_words(isoglosses: [Isogloss], question: Question) -> Bool {
   every answer in question.answers {
     if answer is some(given) {
       any each in isoglosses {
@@ -99,7 +99,7 @@ pub spec fn covers_words(isoglosses: [Isogloss], question: Frozen<Question>) -> 
 }
 
 // Two words share one isogloss. Of three or more, each has its own, against all the others.
-pub fn isoglosses_of(question: Frozen<Question>, villages: [Village]) -> List<Isogloss> {
+pub fn isoglosses_of(question: Question, villages: [Village]) -> List<Isogloss> {
   require question.answers.size == villages.size
   proved require question.has_single_words()
   claim never panics
@@ -107,11 +107,7 @@ pub fn isoglosses_of(question: Frozen<Question>, villages: [Village]) -> List<Is
     each.question == question and each.is_right_for(villages) and each.has_right_words()
   }
 
-  claim if has_two_words(question.value) {
-    covers_words(result, question)
-  } else {
-    result.is_empty()
-  }
+  claim if has_two_words(question) { covers_words(result, question) } else { result.is_empty() }
 
   // No word gets two boundaries.
   claim every j, later in result {
@@ -130,11 +126,7 @@ pub fn isoglosses_of(question: Frozen<Question>, villages: [Village]) -> List<Is
   }
 }
 
-pub fn isogloss_of(
-  question: Frozen<Question>,
-  villages: [Village],
-  take contrast: Contrast,
-) -> Isogloss {
+pub fn isogloss_of(question: Question, villages: [Village], take contrast: Contrast) -> Isogloss {
   proved require question.answers.size == villages.size
   proved require any answer in question.answers { contrast.counts_for(:first, answer) }
   claim never panics

@@ -11,7 +11,7 @@ import ./text_map
 
 pub fn text(atlas: Atlas, with_maps: Bool) -> Text {
   sections = atlas.isoglosses.map(each => isogloss_section(atlas, each, with_maps))
-    + atlas.undivided.map(question => undivided_section(question.value))
+    + atlas.undivided.map(question => undivided_section(question))
     + group_sections(atlas, with_maps)
   sections.join("\n")
 }

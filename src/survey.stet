@@ -6,9 +6,10 @@ import ./spreadsheet { Row, marks_for_no_answer }
 pub data Village { name: Text, at: Point }
 
 // `cell` is the whole tidied cell, and `words` are the words in it.
-pub data Answer { cell: Text, words: List<Text> }
+pub data Wording { cell: Text, words: List<Text> }
 
-pub fn Answer.of_word(word: Str) -> Answer { Answer { cell: word, words: [word] } }
+// All the cells that read the same share one answer, which keeps a large survey small and quick.
+pub type Answer = Frozen<Wording>
 
 // What a `/` in an answer is.
 pub type Slash = in_a_word | between_words
@@ -50,11 +51,7 @@ pub fn Question.words(self) -> List<Text> {
   words
 }
 
-pub type Survey {
-  pub readonly villages: List<Village>,
-  // All of a thing's boundaries share its question.
-  pub readonly questions: List<Frozen<Question>>,
-}
+pub type Survey { pub readonly villages: List<Village>, pub readonly questions: List<Question> }
   claim not @villages.is_empty()
   claim every question in @questions { question.answers.size == @villages.size }
 
@@ -101,7 +98,7 @@ spec fn Survey.is_read_from(self, rows: [Row], slash: Slash) -> Bool {
   rows.size == @villages.size + 1
     and (every row in rows { row.cells.size == 3 + @questions.size })
     and (every index, village in @villages { is_village_in(rows[index + 1], village) })
-    and every column, question in @questions { is_question_in(rows, column, slash, question.value) }
+    and every column, question in @questions { is_question_in(rows, column, slash, question) }
 }
 
 pub fn parse(text: Str, slash: Slash = :in_a_word) -> Survey {
@@ -115,7 +112,7 @@ pub fn parse(text: Str, slash: Slash = :in_a_word) -> Survey {
 
   rows = read_rows(text)
   header = rows.first() else fail Mistake { line: 1, problem: :bad_header }
-  var questions = read_header(header), villages = List<Village>()
+  var questions = read_header(header), villages = List<Village>(), answers = AnswerReader { slash }
   if rows.size == 1 { fail header.mistake(:no_villages) }
 
   for done, row in rows[1..] {
@@ -130,23 +127,36 @@ pub fn parse(text: Str, slash: Slash = :in_a_word) -> Survey {
 
     villages.push(read_village(row))
     for index, cell in row.cells[village_columns..] {
-      questions[index].answers.push(answer_in(cell, slash))
+      questions[index].answers.push(answers.read(cell))
     }
   }
 
-  Survey { villages, questions: questions.map(question => Frozen.of(question)) }
+  Survey { villages, questions }
+}
+
+// Remembers each cell's answer, to share it with the next cell that's the same.
+type AnswerReader { slash: Slash, known: Map<Text, Answer?> = Map() }
+  claim every cell, answer in @known { is_answer_in(cell, @slash, answer) }
+
+fn AnswerReader.read(edit self, cell: Text) -> Answer? {
+  claim @slash == old @slash and is_answer_in(cell, @slash, result)
+
+  if @known.get(cell) is some(answer) { return answer }
+  answer = answer_in(cell, @slash)
+  @known[cell] = answer
+  answer
 }
 
 fn answer_in(cell: Text, slash: Slash) -> Answer? {
   claim is_answer_in(cell, slash, result)
 
-  match slash {
-    :in_a_word => if marks_for_no_answer.has(cell) { none } else { Answer.of_word(cell) }
-    :between_words => {
-      words = spreadsheet.words_in(cell)
-      if words.is_empty() { none } else { Answer { cell, words } }
-    }
+  if marks_for_no_answer.has(cell) { return none }
+  words: List<Text> = match slash {
+    :in_a_word => [cell]
+    :between_words => spreadsheet.words_in(cell)
   }
+
+  if words.is_empty() { none } else { Frozen.of(Wording { cell, words }) }
 }
 
 fn read_rows(text: Str) -> List<Row> { spreadsheet.read_rows(text, is_header) }

@@ -10,11 +10,11 @@ fn Question.cells(self) -> List<Text?> {
   @answers.map(answer => answer.map(given => copy given.cell))
 }
 
-fn question_of(thing: Str, words: [Str?]) -> Frozen<Question> {
-  Frozen.of(Question {
+fn question_of(thing: Str, words: [Str?]) -> Question {
+  Question {
     thing,
-    answers: words.map(word => word.map(given => Answer.of_word(given))),
-  })
+    answers: words.map(word => word.map(cell => Frozen.of(Wording { cell, words: [cell] }))),
+  }
 }
 
 test "a survey has villages and their answers" {
@@ -150,7 +150,8 @@ test "slashes part an answer only when that's asked for" {
   expect parse(text).questions[0] == question_of("w", ["brook / beck", "?/-", none])
 
   parted = parse(text, :between_words).questions[0]
-  expect parted.answers == [Answer { cell: "brook / beck", words: ["brook", "beck"] }, none, none]
+  expect parted.answers
+    == [Frozen.of(Wording { cell: "brook / beck", words: ["brook", "beck"] }), none, none]
   expect parted.words() == ["beck", "brook"]
 }
 

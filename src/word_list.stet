@@ -8,7 +8,7 @@ import ./sweep { Side }
 pub const headings: List<Text> = ["thing", "words", "against"]
 
 // A boundary that the list asks for.
-pub type Choice { pub readonly question: Frozen<Question>, pub readonly contrast: Contrast }
+pub type Choice { pub readonly question: Question, pub readonly contrast: Contrast }
   // Some village counts for each side.
   claim any answer in @question.answers { @contrast.counts_for(:first, answer) }
   claim any answer in @question.answers { @contrast.counts_for(:second, answer) }
