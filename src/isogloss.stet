@@ -120,10 +120,24 @@ pub fn isoglosses_of(question: Question, villages: [Village]) -> List<Isogloss> 
 
   match question.words() {
     [] | [_] => []
-    [word, rival] => [isogloss_of(question, villages, Contrast { words: [word], against: [rival] })]
-    words =>
-      words.map(word => isogloss_of(question, villages, Contrast { words: [word], against: [] }))
+    [word, rival] => [for_word(question, villages, word, [rival])]
+    words => words.map(word => for_word(question, villages, word, []))
   }
+}
+
+fn for_word(question: Question, villages: [Village], word: Text, against: List<Text>) -> Isogloss {
+  proved require question.answers.size == villages.size, question.has_single_words()
+  proved require question.has_word(word), has_two_words(question)
+  proved require against.is_empty()
+    or (against is [rival] and rival != word and every answer in question.answers {
+      if answer is some(given) { given.cell == word or given.cell == rival }
+    })
+
+  claim result.question == question
+  claim result.contrast.words == [word] and result.contrast.against == against
+  claim result.is_right_for(villages) and result.has_right_words()
+
+  isogloss_of(question, villages, Contrast { words: [word], against })
 }
 
 pub fn isogloss_of(question: Question, villages: [Village], take contrast: Contrast) -> Isogloss {
