@@ -167,6 +167,9 @@ pub fn Isogloss.is_set_aside(self, village: Int) -> Bool {
 
 // The indexes of the villages whose answers have this stance, in order.
 pub fn Isogloss.villages_with(self, stance: Stance) -> List<Int> {
+  claim result == range_list(0, @question.answers.size)
+    .filter(i => @question.answers[i] is some(given) and @contrast.stance_of(given) == stance)
+
   List
     .filled_by(@question.answers.size, index => index)
     .filter(
@@ -235,6 +238,54 @@ pub fn Isogloss.only_side(self) -> Side? {
 
   sides = @sides()
   if not sides.has(:second) { :first } else if not sides.has(:first) { :second } else { none }
+}
+
+// Blanking the answer of a village that's set aside changes nothing that the line, the hulls or the
+// groups are made from.
+pub proof fn blanking_moves_nothing(
+  question: Question,
+  blanked: Question,
+  village: Int,
+  villages: [Village],
+  contrast: Contrast,
+) {
+  require question.answers.size == villages.size, blanked.answers.size == villages.size
+  require every i, answer in question.answers {
+    if i == village {
+      blanked.answers[i] is none
+        and not contrast.counts_for(:first, answer)
+        and not contrast.counts_for(:second, answer)
+    } else {
+      blanked.answers[i] == answer
+    }
+  }
+
+  require any answer in question.answers { contrast.counts_for(:first, answer) }
+  claim if isogloss_of(question, villages, contrast) returns with_it {
+    if isogloss_of(blanked, villages, contrast) returns without_it {
+      with_it.replies == without_it.replies and with_it.boundary == without_it.boundary
+    }
+  }
+}
+
+// Every village that answered is on a side of the line or set aside for one reason, and no other
+// village is. So the report's figures add up to the number that answered.
+pub proof fn each_answer_is_counted_once(isogloss: Isogloss, villages: [Village]) {
+  require isogloss.has_replies_of(villages)
+
+  spec sides = isogloss.sides()
+  spec both = isogloss.villages_with(:on_both)
+  spec neither = isogloss.villages_with(:on_neither)
+  claim every i, answer in isogloss.question.answers {
+    places = [sides[i] is not none, both.has(i), neither.has(i)]
+    places.count(is_there => is_there) == if answer is none { 0 } else { 1 }
+  }
+
+  claim sides.count(side => side == :first)
+      + sides.count(side => side == :second)
+      + both.size
+      + neither.size
+    == isogloss.question.answers.count(answer => answer is not none)
 }
 
 proof fn parted_hulls_part_the_words(isogloss: Isogloss, first: Hull, second: Hull, line: AnyLine) {
