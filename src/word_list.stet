@@ -19,6 +19,13 @@ pub type Choice { pub readonly question: Question, pub readonly contrast: Contra
   }
   claim every word in @contrast.against { @question.has_word(word) }
 
+spec fn Choice.is_read_from(self, row: Row) -> Bool {
+  row.cells is [thing, words, against]
+    and @question.thing == thing
+    and @contrast.words == words_in(words)
+    and @contrast.against == words_in(against)
+}
+
 // A list's text, or a mistake with the first line that isn't UTF-8.
 pub fn decoded(bytes: [u8]) -> Str {
   if bytes.utf8() is some(text) { return text }
@@ -33,13 +40,22 @@ pub fn parse(text: Str, survey: Survey) -> List<Choice> {
     every choice in result { survey.questions.has(choice.question) }
   }
 
-  rows = spreadsheet.read_rows(text, is_header)
+  claim if succeeds {
+    read_rows(text) returns rows
+      and rows.size == result.size + 1
+      and every index, choice in result { choice.is_read_from(rows[index + 1]) }
+  }
+
+  rows = read_rows(text)
   header = rows.first() else fail Mistake { line: 1, problem: :bad_list_header }
   if not is_header(header) { fail header.mistake(:bad_list_header) }
   if rows.size == 1 { fail header.mistake(:no_boundaries) }
 
   var choices = List<Choice>(), lines = Map<Identity, Int>()
-  for row in rows[1..] {
+  for done, row in rows[1..] {
+    invariant choices.size == done
+      and every index, each in choices { each.is_read_from(rows[index + 1]) }
+
     choice = read_choice(row, survey)
     identity = choice.identity()
     if lines.get(identity) is some(line) { fail row.mistake(:repeated_boundary(line)) }
@@ -53,10 +69,14 @@ pub fn parse(text: Str, survey: Survey) -> List<Choice> {
 // Whether a text begins as a list does, whatever mistakes come later.
 pub fn has_header(text: Str) -> Bool { spreadsheet.has_header(text, is_header) }
 
+fn read_rows(text: Str) -> List<Row> { spreadsheet.read_rows(text, is_header) }
+
 fn is_header(row: Row) -> Bool { row.cells.map(cell => cell.lower_ascii()) == headings }
 
 fn read_choice(row: Row, survey: Survey) -> Choice {
-  claim if succeeds { survey.questions.has(result.question) }
+  claim if succeeds {
+    survey.questions.has(result.question) and result.is_read_from(row)
+  }
 
   [thing, words, against] =
     row.cells else fail row.mistake(:wrong_cell_count(row.cells.size, headings.size))
