@@ -13,7 +13,7 @@ exists, and groups the words whose lines split the villages nearly alike.
 
 A survey is a CSV file in UTF-8, or `-` for standard input. It has a row for each village: its name,
 x (east) and y (north), and then the word that it uses for each thing. If a thing has three or more
-words, each gets a boundary against all the others.
+words, each gets a boundary against all the others, unless you choose the boundaries with a list.
 
 These marks are no answer: a blank, `-`, `?`, `NA`, `N/A`, `n/a`, and an en dash (–), em dash (—) or
 minus sign (−) on its own. Other spellings, such as `na`, are words. A village or a thing may still be
@@ -54,51 +54,137 @@ the header is refused, since a stray quote, or `"` as a ditto mark, could have s
       stream: beck / brook
 
 Two words are 80% alike if, on each side, 80% of the villages that either line puts there are put
-there by both. Only villages that answered both questions are compared. Every two words in a group
-are at least as alike as `--alike` says, which is 80 by default.
+there by both. Only villages that count for both boundaries are compared, which without a list is all
+that answered both questions. Every two words in a group are at least as alike as `--alike` says,
+which is 80 by default.
 
 The strongest pairs are grouped first. Strength is the percent alike, rounded down, as if the lines
 disagreed on one more village, so 80% in ten villages comes before 100% in two. It only sets the order,
-and isn't printed. Equal strengths are settled by the names of the things and words, so rearranging the
-columns doesn't change the groups.
+and isn't printed. Equal strengths are settled by thing, first label and then second label, so
+rearranging the columns, or a list's rows, doesn't change the groups.
 
-The exit code is 1 for a mistake in the survey, 2 for a wrong option or a survey that can't be read,
-and 3 if output can't be written. A word takes time in proportion to n² log n for n villages: on four
-cores, about 20 ms for 1,000 and 10 s for 20,000. Every two words are then compared. A survey of 313
-villages and 13,000 words takes about 20 s in all, and 400 MB of memory without `--svg`.
+The exit code is 1 for a mistake in the survey or the list, 2 for a wrong option or a file that can't
+be read, and 3 if output can't be written. A word takes time in proportion to n² log n for n villages:
+on four cores, about 20 ms for 1,000 and 10 s for 20,000. Every two words are then compared. A survey of
+313 villages and 13,000 words takes about 20 s in all, and 200 MB of memory without `--svg`.
+
+## Choosing which words stand against which
+
+Real answers have variants, strays and villages that use two words, as in examples/streams.csv:
+
+    village,x,y,stream
+    Ash,0,0,burn
+    Birch,2,0,burn
+    Cedar,4,0,beck
+    Dale,6,0,bek
+    Elm,8,0,beck
+    Fir,10,0,beck/brook
+    Glen,12,0,brook
+    Holt,14,0,gill
+    Ings,16,0,brook
+
+With `--draft` or `--list`, `/` parts the words in a cell. Repeats and marks for no answer are dropped,
+and a cell with nothing left is no answer, as `N/A` and `n/a` still are. A village *counts* for a side
+if it has a word on that side and none on the other.
+
+**1. Draft a list.** `--draft N` prints a row for every two words where at least N villages would count
+for each side. It can't go with `--list` or `--svg`.
+
+    $ tmp/main examples/streams.csv --draft 2 | tee tmp/list.csv
+    thing,words,against
+    stream,beck,brook
+    stream,beck,burn
+    stream,brook,burn
+
+**2. Edit it.** Keep the rows that you want, in the order that you want them, and join variants with `/`.
+An empty `against` means every other word. A list is read as a survey is, with any of the same
+separators. This one is examples/streams_list.csv:
+
+    thing,words,against
+    stream,beck/bek,brook
+    stream,burn,
+
+**3. Get the report.** Only the list's boundaries are reported, drawn and grouped.
+
+    $ tmp/main examples/streams.csv --list examples/streams_list.csv --no-maps
+    stream: beck + bek / brook
+      9 of 9 villages answered.
+      Set aside, on both sides:
+        Fir  (10, 0)  says beck/brook
+      Set aside, on neither side:
+        burn  2 villages
+        gill  1 village
+      Best line: x = 10
+        beck + bek where x < 10 (3 villages)
+        brook where x > 10 (2 villages)
+      No exceptions.
+
+    stream: burn / other words
+      9 of 9 villages answered.
+      Best line: x = 3
+        burn where x < 3 (2 villages)
+        other words where x > 3 (7 villages)
+      No exceptions.
+
+    No two words split the villages nearly alike.
+
+A village that answered but counts for neither side is *set aside*. It affects no line, hull or group
+for that boundary, and may lie on the line, as Fir does. It's an `o` on a terminal map, and a gray square
+in the SVG. The second table is the place to look for variants that the list has missed.
+
+A list is refused, with the line and the reason, if it has:
+
+- a wrong header, no rows, or CSV that a survey would be refused for
+- a thing that the survey lacks, or a word that no village gives for that thing
+- no word in `words`, a word on both sides, or a side that no village counts for
+- a row with an earlier row's thing and sides, in whatever order, or spelled out in place of an empty
+  `against`.
+
+`--svg` won't replace a survey or a list.
 
 ## What's proved
 
-The proofs begin with the survey's cells, once they've been split and tidied. They end with the lines,
-exceptions, hulls and groups that are handed to the report and the maps. They hold for every survey,
-including those with villages in a row or at the same position.
+The proofs begin with the cells of the survey and the list, once they've been split, tidied and parted
+at slashes. They end with the lines, exceptions, hulls and groups that are handed to the report and the
+maps. They hold for every survey, including those with villages in a row or at the same position.
 
 **Answers**
 
 - If a survey is accepted, each row's village has its own name, position and answers. Each mark that's
-  listed above is no answer, and any other answer is a word.
-- Every word gets a boundary, unless it's the only word for its thing. Those who say it belong on one
-  side, and those who say anything else on the other. If one rival word is named, they all say that.
+  listed above is no answer. Without `--list` or `--draft`, any other answer is one word.
+- Without a list, every word gets a boundary, unless it's the only word for its thing. Those who say it
+  count for one side, and those who say anything else for the other. If one rival word is named, they
+  all say that.
+
+**Lists and drafts**
+
+- If a list is accepted, there's a boundary for each row, in order, with that row's thing and words, and
+  no other. Some village gives each word, no word is on both sides, and some village counts for each side.
+- A village counts for a side exactly when it has a word on that side and none on the other.
+- For each boundary, every village that answered is on one side of the line, or set aside for one of the
+  two reasons, and is counted once.
+- Blanking a set-aside village's answer changes neither the line, its exceptions nor who counts.
+- A draft's pairs of words are just those where at least N villages would count for each side.
 
 **Lines**
 
-- No straight line has fewer exceptions than the one that's found for a word. That covers every line
-  with rational coefficients, however large, whichever word gets the villages that are on it.
-- That line can always be placed, and runs through no village that answered. Finding it always ends,
+- No straight line has fewer exceptions than the one that's found, among the villages that count. That
+  covers every line with rational coefficients, however large, whichever side gets the villages on it.
+- That line can always be placed, and runs through no village that counts. Finding it always ends,
   and never crashes, short of running out of memory.
-- The exceptions are exactly the villages that answered and are on the wrong side of that line.
+- The exceptions are exactly the villages that count and are on the wrong side of that line.
 - A village with no answer is never an exception, and taking it out doesn't move the line.
 
 **Hulls**
 
-- The report and the maps are given a word's two hulls exactly when no perfect straight division
+- The report and the maps are given a boundary's two hulls exactly when no perfect straight division
   exists. The two then overlap, in that no straight line has one on each side.
-- Each is the convex hull of the villages that say the word, or of those that say another. Its corners
-  are some of those villages, they run counterclockwise, and no three are in line.
+- Each is the convex hull of the villages that count for one side. Its corners are some of those
+  villages, they run counterclockwise, and no three are in line.
 
 **Groups**
 
-- Groups compare how the lines that were found split the villages that answered both questions.
+- Groups compare how the lines that were found split the villages that count for both.
 - Every two boundaries in a group are alike in the sense above, and none is in two groups.
 - No two groups could be joined, no boundary that's left over could be added to one, and no two that
   are left over are alike.
@@ -106,23 +192,26 @@ including those with villages in a row or at the same position.
   strong a pair with it.
 - A group's two figures are exactly the lowest percent, rounded down, and the fewest villages
   compared, of any two of its members.
-- A line that leaves every village that answered on one side is in no group.
+- A line that leaves every village that counts on one side is in no group.
 
 ## What's only tested
 
 - Reading the file and the options, splitting and tidying the cells, that a good survey is accepted,
   and the message for a bad one. That includes that each line below the header is a village of its
   own, unless it's empty or the survey is refused.
-- Writing the report. test/recount.py draws surveys of up to eight things and four words, and works
-  out each row of the report's text from the survey and the printed lines: the villages on each side,
-  the exceptions, the hulls' corners, the groups and their headings. It also compares the number of
-  exceptions with a brute-force search, and the SVG's captions with the report.
+- Parting a cell at its slashes, that a good list is accepted and a repeated row refused, and the
+  message for a bad list. Also a draft's order and quoting, and that it reads back as a list.
+- Writing the report. test/recount.py draws surveys of up to eight things, with and without lists, and
+  works out each row of the report's text from the survey and the printed lines: the villages that are
+  set aside and on each side, the exceptions, the hulls' corners, the groups and their headings. It also
+  compares the number of exceptions with a brute-force search, and the SVG's captions with the report.
 - That the most even division wins a tie, which the report relies on when it says "No line between them
   does as well". Also that the line runs midway between the sides, and that the order of the rows
   doesn't move it.
-- That no boundary is listed twice, and that `--svg` doesn't replace a survey.
+- That no boundary is reported twice, and that `--svg` doesn't replace a survey or a list.
 - That the groups are just those that come of taking the pairs in order of strength and name, that the
-  order of the columns doesn't change them, and that grouping stays quick with thousands of words.
+  order of the columns or of a list's rows doesn't change them, and that grouping stays quick with
+  thousands of words.
 - The maps, including the area where hulls overlap. Maps are rounded to their characters or pixels,
   so trust the text where a village is very near a line.
 - That grouping, writing and drawing never crash. Their indexes and sums are checked as they run.

@@ -7,10 +7,10 @@ import ./sweep { Side }
 
 pub type Percent = Int where 1 <= it <= 100
 
-// `percent` is rounded down. `compared` counts the villages that answered both questions.
+// `percent` is rounded down. `compared` is the number of villages that count for both boundaries.
 pub data Likeness { percent: Int, compared: Int }
 
-// Only villages that answered both questions count.
+// Only villages that count for both boundaries are compared.
 spec fn on_either(one: [Side?], side: Side, other: [Side?], other_side: Side) -> Int {
   range_list(0, one.size).count(
     i => side_at(one, i) is some(a)
@@ -88,7 +88,8 @@ fn strength(one: Packed, other: Packed) -> Strength {
   tally.percent(doubted: 1)
 }
 
-// The villages that answered both questions, by which of the two lines put them on the first side.
+// The villages that count for both boundaries, by which of the two lines put them on the first
+// side.
 data Tally { both_first: Int, both_second: Int, only_one: Int, only_other: Int }
 
 fn Tally.of(one: Packed, other: Packed) -> Tally {

@@ -1,4 +1,4 @@
-// The command: reads a survey, prints the report on it, and saves its maps.
+// The command: reads a survey, prints the report on it or a draft list, and saves its maps.
 import cli
 import io
 import system

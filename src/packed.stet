@@ -3,10 +3,10 @@ part proofs/packed
 
 import ./sweep { Side }
 
-// The side of a line that each village is on, or none for a village that gave no answer.
+// The side of a line that each village is on, or none for a village that doesn't count.
 pub type Split = List<Side?>
 
-// The side that a village is on, if it answered.
+// The side that a village is on, if it counts.
 pub spec fn side_at(split: [Side?], village: Int) -> Side? {
   if 0 <= village < split.size { split[village] } else { none }
 }

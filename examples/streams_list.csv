@@ -1,0 +1,3 @@
+thing,words,against
+stream,beck/bek,brook
+stream,burn,
