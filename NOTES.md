@@ -1,11 +1,10 @@
 # Notes
 
 ## Open questions about the spec
-- Is a row a repeat if it only spells out an earlier row's "other words"? It's taken to be, since the
-  two have the same sides and would make a group of their own. So for a thing with just two words,
-  `beck,brook`, `beck,` and `brook,` are all one boundary, and a list with two of them is refused.
-- Is `N/A` no answer inside a longer cell? It's taken to be one only as a whole cell, so with `--list`
-  or `--draft`, `beck/N/A` has the words `beck`, `N` and `A`, and `N / A` has the last two.
+- May `--decimal` write more than three places? Rounding to three can move a line onto or past a village
+  that counts, and rule 2 forbids printing such a line. It's taken that rule 2 wins, so just those lines
+  get more places. For `beck` at (0, 1) and (3000, 2), and `brook` at (0, 0) and (3000, 1), `y = 0.5`
+  would have a `brook` above it, so the line is written `y = 0.0003x + 0.5`.
 
 ## Rules that must always hold
 1. No straight line has fewer exceptions than the one reported, among the villages that count.
@@ -25,6 +24,10 @@
     never moves the boundary.
 11. For each listed boundary, every village that answered is on one side of the line or set aside, and
     is counted once.
+12. `--decimal` changes only how lines are written. The counts, exceptions, hulls, groups and drawn maps
+    are the same as without it.
+13. The decimal form costs nothing unless it's asked for: without `--decimal`, output and speed don't
+    depend on it.
 
 ## Other rules
 - Without a list, each of a thing's three or more words gets a boundary, against all the others.
@@ -39,6 +42,10 @@
 - If every line between the villages that count does worse than putting them all on one side, the
   best line runs just west of them. It isn't drawn, and its word joins no group.
 - A village that's set aside or has no answer may lie on a line. It's still drawn, so it can widen a map.
+- With `--decimal`, whether a line is steeper than 45° is decided before rounding, so one that's barely
+  steeper can read `x = y`. Whether a term is 0, `x` or `-x` is decided after rounding.
+- In decimals, m and k are rounded to the same number of places: the fewest, from three up, that leave
+  every village that counts on its own side. Other villages have no say in that.
 - A word can be left out of a group though it's like some of the members. Words for the same thing can
   share a group. There's no minimum number of villages, so two are enough.
 - To settle equal strengths, boundaries are ordered by their thing's name, their first label and then
@@ -67,6 +74,8 @@
   words. One that isn't UTF-8 is a mistake, with exit code 1. As in a survey, broken CSV is reported
   first, and otherwise the first row with a mistake.
 - A survey's mistakes also come before a list that can't be read.
+- A row that spells out an earlier row's "other words" is a repeat. So for a thing with just two words,
+  `beck,brook`, `beck,` and `brook,` are all one boundary, and a list with two of them is refused.
 - An empty `against` is labeled `other words`, even if the thing has only one other word.
 - Answers on neither side are counted by their whole cells, so `gill/sike` and `sike/gill` have a row each.
-- A draft with no rows is just the header. `--alike` and `--no-maps` do nothing to a draft.
+- A draft with no rows is just the header. `--alike`, `--decimal` and `--no-maps` do nothing to a draft.

@@ -87,6 +87,9 @@ With `--draft` or `--list`, `/` parts the words in a cell. Repeats and marks for
 and a cell with nothing left is no answer, as `N/A` and `n/a` still are. A village *counts* for a side
 if it has a word on that side and none on the other.
 
+`N/A` and `n/a` are no answer only as a whole cell, so `beck/N/A` has the words `beck`, `N` and `A`.
+Inside a longer cell, write `?` instead, as in `beck/?`.
+
 **1. Draft a list.** `--draft N` prints a row for every two words where at least N villages would count
 for each side. It can't go with `--list` or `--svg`.
 
