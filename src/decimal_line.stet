@@ -1,6 +1,9 @@
 // Lines as y = mx + k or x = my + k, with m and k in decimals. These are only for writing.
 import big { Integer }
+import ./geometry { Point }
 import ./line { Line, Relation }
+
+const usual_places = 3
 
 // m and k are counted in units of the last place, which can outgrow an i128.
 pub type DecimalLine {
@@ -11,7 +14,30 @@ pub type DecimalLine {
   intercept: Integer,
 }
 
-pub fn DecimalLine.rounded(line: Line, places: Size) -> DecimalLine {
+// Rounding moves a line, so this takes more than the usual places if one of the points would end up
+// on the line or across it.
+pub fn DecimalLine.of(line: Line, points: [Point]) -> DecimalLine {
+  require line.a != 0 or line.b != 0
+  require points.all(point => line.height(point) != 0)
+
+  var places: Size = usual_places
+  loop {
+    candidate = DecimalLine.rounded(line, places)
+    if candidate.has_same_sides(line, points) { return candidate }
+    places += 1
+  }
+}
+
+fn DecimalLine.has_same_sides(self, line: Line, points: [Point]) -> Bool {
+  one = units_in_one(@places)
+  points.all(point => {
+    (left, right) = if @is_steep { (point.x, point.y) } else { (point.y, point.x) }
+    order = one.mul_int(left).compare(@slope.mul_int(right).add(@intercept))
+    (if @is_backward { -order } else { order }) == line.height(point).sign()
+  })
+}
+
+fn DecimalLine.rounded(line: Line, places: Size) -> DecimalLine {
   require line.a != 0 or line.b != 0
 
   is_steep = line.a.abs() > line.b.abs()

@@ -1,8 +1,9 @@
 import ./geometry { max_coordinate }
+import ./samples { points }
 
-// Writes ax + by = c to three places.
+// Writes ax + by = c, with no village in the way.
 fn written(a: Int, b: Int, c: i128, relation: Relation = :on) -> Text {
-  DecimalLine.rounded(Line { a, b, c }, 3).text(relation)
+  DecimalLine.of(Line { a, b, c }, []).text(relation)
 }
 
 test "a line is solved for y, unless it's steeper than 45 degrees" {
@@ -48,4 +49,35 @@ test "the largest numbers keep every digit" {
   far = max_coordinate
   expect written(2, 0, 4 * far - 1) == "x = 1999999999999999999.5"
   expect written(0, 3, -8 * i128(far) * far) == "y = -2666666666666666666666666666666666666.667"
+}
+
+fn written_among(line: Line, villages: [(Int, Int)]) -> Text {
+  DecimalLine.of(each(line, line.flipped()), points(villages)).text(:on)
+}
+
+test "a line takes more places only if three would move it across a village" {
+  line = Line { a: 4, b: 586, c: 189441 }
+  expect written_among(line, [(0, 323), (0, 324), (600, 319), (600, 320)])
+    == "y = -0.007x + 323.278"
+  expect written_among(line, [(0, 323), (625, 319)]) == "y = -0.0068x + 323.2782"
+  expect written_among(Line { a: 586, b: 4, c: 189441 }, [(319, 625)]) == "x = -0.0068y + 323.2782"
+}
+
+test "a line isn't rounded onto a village" {
+  expect written_among(Line { a: -1, b: 3000, c: 0 }, [(each(-1, 1), 0)]) == "y = 0.0003x"
+}
+
+test "a line can pass a village by a hair, at the edge of the grid" {
+  far = max_coordinate
+  line = Line { a: -far, b: 3 * far + 1, c: 0 }
+  expect written_among(line, [(far - 1, far / 3)]) == "y = 0.333x"
+  expect written_among(line, [(far - 1, far / 3), (far - 1, far / 3 - 1)])
+    == "y = 0.333333333333333333x"
+
+  // These are Fibonacci numbers, which put each village within 10^-17 of the line.
+  golden = Line { a: -1779979416004714189, b: 2880067194370816120, c: 0 }
+  expect written_among(golden, [
+    (679891637638612258, 420196140727489673),
+    (420196140727489673, 259695496911122585),
+  ]) == "y = 0.61803398874989484820458683436563812x"
 }
