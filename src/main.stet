@@ -4,6 +4,7 @@ import io
 import system
 import ./atlas { Atlas }
 import ./draft { Minimum }
+import ./equation { Notation }
 import ./grouping { Percent }
 import ./report
 import ./survey { Slash, Survey }
@@ -16,6 +17,7 @@ data Options {
   alike: Percent = 80,     // how alike two words' splits have to be, to be grouped
   list: cli.File?,         // find just the boundaries in this CSV file, headed thing,words,against
   draft: Minimum?,         // print a list of every two words with N or more villages on each side
+  decimal: Bool,           // write each line in decimals, as y = mx + k or x = my + k
   no_maps: Bool,           // leave the maps out of the report
   svg: cli.File?,          // also draw the maps in this file
 } where draft is none or (list is none and svg is none), "--draft can't go with --list or --svg"
@@ -96,15 +98,17 @@ fn run(options: Options) {
   if options.draft is some(minimum) { return print_draft(options.survey, minimum) }
   if options.svg is some(file) { refuse_to_replace_input(file) }
   atlas = read_atlas(options)
+  notation: Notation = if options.decimal { :decimals } else { :whole_numbers }
 
   // The file comes first, so that it's saved even if the report's reader stops early.
   if options.svg is some(file) {
-    io.save_or_print(file.path(), add => add(svg_map.sheet(atlas))) catch e {
+    io.save_or_print(file.path(), add => add(svg_map.sheet(atlas, notation))) catch e {
       fail Failure { exit_code: cannot_write, message: "{e}" }
     }
   }
 
-  io.with_stdout(print => print(report.text(atlas, with_maps: not options.no_maps))) catch e {
+  with_maps = not options.no_maps
+  io.with_stdout(print => print(report.text(atlas, with_maps, notation))) catch e {
     fail Failure { exit_code: cannot_write, message: "the report is incomplete: {e}" }
   }
 }

@@ -2,6 +2,7 @@
 import unicode
 import ./atlas { Atlas }
 import ./boundary
+import ./equation { Equation, Notation }
 import ./hull { Hull }
 import ./isogloss { Isogloss }
 import ./line { Relation }
@@ -9,16 +10,16 @@ import ./survey { Question, Village }
 import ./sweep { Side }
 import ./text_map
 
-pub fn text(atlas: Atlas, with_maps: Bool) -> Text {
-  sections = atlas.isoglosses.map(each => isogloss_section(atlas, each, with_maps))
+pub fn text(atlas: Atlas, with_maps: Bool, notation: Notation = :whole_numbers) -> Text {
+  sections = atlas.isoglosses.map(each => isogloss_section(atlas, each, with_maps, notation))
     + atlas.undivided.map(question => undivided_section(question))
     + group_sections(atlas, with_maps)
   sections.join("\n")
 }
 
-fn isogloss_section(atlas: Atlas, isogloss: Isogloss, with_maps: Bool) -> Text {
+fn isogloss_section(atlas: Atlas, isogloss: Isogloss, with_maps: Bool, notation: Notation) -> Text {
   var body = turnout(isogloss) + on_both_sides(isogloss, atlas.villages) + on_neither_side(isogloss)
-  body += best_line(isogloss) + exceptions(isogloss, atlas.villages) + hulls(isogloss)
+  body += best_line(isogloss, notation) + exceptions(isogloss, atlas.villages) + hulls(isogloss)
   if with_maps { body += text_map.of_isogloss(atlas.frame, isogloss) }
   "{isogloss.title()}\n{indented(body)}"
 }
@@ -79,8 +80,8 @@ fn on_neither_side(isogloss: Isogloss) -> Text {
   "Set aside, on neither side:\n" + indented(unicode.format_table(rows, []))
 }
 
-fn best_line(isogloss: Isogloss) -> Text {
-  line = isogloss.boundary.line
+fn best_line(isogloss: Isogloss, notation: Notation) -> Text {
+  line = Equation.of(isogloss, notation)
   heading = "Best line: {line.text(:on)}\n"
   if isogloss.only_side() is some(side) {
     return heading + indented("""

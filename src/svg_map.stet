@@ -2,6 +2,7 @@
 import markup
 import unicode
 import ./atlas { Atlas }
+import ./equation { Equation, Notation }
 import ./frame { Frame }
 import ./geometry { Point }
 import ./hull { Hull }
@@ -31,10 +32,12 @@ table color_of(side: Side) -> Str {
   :second => "#d55e00"
 }
 
-pub fn sheet(atlas: Atlas) -> Text {
+pub fn sheet(atlas: Atlas, notation: Notation = :whole_numbers) -> Text {
   view = View.of(atlas)
   var panels: List<Html> = [overview(atlas, view)]
-  for index in 0..atlas.isoglosses.size { panels.push(isogloss_panel(atlas, view, index)) }
+  for index in 0..atlas.isoglosses.size {
+    panels.push(isogloss_panel(atlas, view, index, notation))
+  }
 
   panel_height = title_height + view.height + key_height + padding
   var placed = List<Html>()
@@ -78,7 +81,7 @@ fn group_color(group: Int) -> Str {
   if group < group_colors.size { group_colors[group] } else { gray }
 }
 
-fn isogloss_panel(atlas: Atlas, view: View, index: Int) -> Html {
+fn isogloss_panel(atlas: Atlas, view: View, index: Int, notation: Notation) -> Html {
   isogloss = atlas.isoglosses[index]
   var parts = List<Html>()
   var key = Side.all.map(side => key_entry(isogloss.label(side), color_of(side)))
@@ -105,7 +108,7 @@ fn isogloss_panel(atlas: Atlas, view: View, index: Int) -> Html {
     key.push("<tspan x='0' dy='16'><tspan fill='{gray}'>■</tspan> set aside</tspan>")
   }
 
-  view.panel(isogloss.title(), caption_of(isogloss, atlas.group_of(index)), parts, key)
+  view.panel(isogloss.title(), caption_of(isogloss, atlas.group_of(index), notation), parts, key)
 }
 
 // Exceptions go underneath, so where two words share a position, the ring has the color of one and
@@ -134,12 +137,12 @@ fn village_marks(villages: [Village], isogloss: Isogloss, view: View) -> List<Ht
   aside + under + over
 }
 
-fn caption_of(isogloss: Isogloss, group: Int?) -> Text {
+fn caption_of(isogloss: Isogloss, group: Int?, notation: Notation) -> Text {
   var facts: List<Text> = [isogloss.boundary.exceptions.size.with_noun("exception", "exceptions")]
   if group is some(index) { facts.push("group {index + 1}") }
   facts.push(
     if isogloss.only_side() is none {
-      isogloss.boundary.line.text(:on)
+      Equation.of(isogloss, notation).text(:on)
     } else {
       "the best line misses the region"
     }

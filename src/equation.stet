@@ -1,0 +1,26 @@
+// A boundary's line, as the report and the captions write it.
+import ./decimal_line { DecimalLine }
+import ./isogloss { Isogloss }
+import ./line { Line, Relation }
+
+pub type Notation = whole_numbers | decimals
+
+pub type Equation = exact(Line) | rounded(DecimalLine)
+
+pub fn Equation.of(isogloss: Isogloss, notation: Notation) -> Equation {
+  line = isogloss.boundary.line
+  match notation {
+    :whole_numbers => :exact(line)
+    :decimals => {
+      counted = isogloss.replies.filter(reply => reply.side is not none).map(reply => reply.at)
+      :rounded(DecimalLine.of(line, counted))
+    }
+  }
+}
+
+pub fn Equation.text(self, relation: Relation) -> Text {
+  match self {
+    :exact(line) => line.text(relation)
+    :rounded(line) => line.text(relation)
+  }
+}
