@@ -5,6 +5,7 @@ import random
 import re
 import subprocess
 from collections import Counter, namedtuple
+from fractions import Fraction
 from itertools import combinations
 from pathlib import Path
 from xml.etree import ElementTree
@@ -71,14 +72,19 @@ def stances(villages, row, words_in):
     return {i: (bool(words & set(row.words)), bool(words & against)) for i, words in said.items() if words}
 
 
+def factors_in(left):
+    factors = {"x": 0, "y": 0}
+    for sign, digits, axis in re.findall(r"(- )?(\d*)([xy])", left):
+        factors[axis] = int(digits or 1) * (-1 if sign else 1)
+    return factors
+
+
 def check_boundary(section, villages, row, words_in):
     """Takes the line and its direction from the section, and works out all the rest of it."""
     thing, word, rival = row.thing, " + ".join(row.words), " + ".join(row.against) or "other words"
     answered = stances(villages, row, words_in)
     left, constant = re.search(r"Best line: (.*) = (-?\d+)\n", section).groups()
-    factors = {"x": 0, "y": 0}
-    for sign, digits, axis in re.findall(r"(- )?(\d*)([xy])", left):
-        factors[axis] = int(digits or 1) * (-1 if sign else 1)
+    factors = factors_in(left)
     votes = {i: (*villages[i][:2], first) for i, (first, second) in answered.items() if first != second}
     heights = {i: factors["x"] * x + factors["y"] * y - int(constant) for i, (x, y, _) in votes.items()}
     assert 0 not in heights.values(), section
@@ -217,10 +223,56 @@ def report(villages, threshold, *options):
     return run(villages, "--svg", "maps.svg", *alike, *options).split("\n\n")
 
 
+def rounded(number, places):
+    """Halves go away from zero."""
+    whole_part, fraction = divmod(int(abs(number) * 10**places + Fraction(1, 2)), 10**places)
+    digits = f"{whole_part}.{fraction:0{places}}".rstrip("0").rstrip(".")
+    return f"-{digits}" if number < 0 and digits != "0" else digits
+
+
+def in_decimals(boundary):
+    """Maps each way that the report writes a boundary's line to the way that --decimal should."""
+    left, constant = boundary.equation.split(" = ")
+    factors = factors_in(left)
+    axis, other = "xy" if abs(factors["x"]) > abs(factors["y"]) else "yx"
+    exact = Fraction(-factors[other], factors[axis]), Fraction(int(constant), factors[axis])
+    points = [{"x": x, "y": y} for x, y, _ in boundary.votes.values()]
+
+    def heights(m, k):
+        return (point[axis] - m * point[other] - k for point in points)
+
+    for places in range(3, 100):
+        m, k = (rounded(number, places) for number in exact)
+        if all(old * new > 0 for old, new in zip(heights(*exact), heights(Fraction(m), Fraction(k)))):
+            break
+
+    seen[f"{axis} to {'three' if places == 3 else 'more'} places"] += 1
+    terms = [{"0": "0", "1": other, "-1": f"-{other}"}.get(m, m + other), k]
+    right = " + ".join(term for term in terms if term != "0").replace("+ -", "- ") or "0"
+    signs = zip("=<>", "=<>" if factors[axis] > 0 else "=><")
+    return {f"{left} {old} {constant}": f"{axis} {new} {right}" for old, new in signs}
+
+
+def sheet_without_captions():
+    overview, *panels = Path("maps.svg").read_text(encoding="utf-8").split("<g ")[1:]
+    return [overview] + [re.sub(r'<text y="-8".*', "", panel) for panel in panels]
+
+
+def check_decimals(sections, boundaries, groups, villages, threshold, *options):
+    """Runs the last report again with --decimal, which may change only how its lines are written."""
+    forms = [in_decimals(boundary) for boundary in boundaries]
+    expected = [re.sub(r"(?:(?<=Best line: )|(?<= where )).* [=<>] -?\d+", lambda old: form[old[0]], section)
+                for form, section in zip(forms, sections)] + sections[len(forms):]
+    drawn = sheet_without_captions()
+    assert report(villages, threshold, "--decimal", *options) == expected, (villages, expected)
+    assert sheet_without_captions() == drawn, villages
+    check_sheet([each._replace(equation=form[each.equation]) for form, each in zip(forms, boundaries)], groups)
+
+
 def check_report(villages, threshold=None):
     """Checks every section of a survey's report, and returns its boundaries."""
-    sections = report(villages, threshold)
-    boundaries, undivided = [], []
+    printed = report(villages, threshold)
+    sections, boundaries, undivided = list(printed), [], []
     for thing in range(len(villages[0].answers)):
         words = sorted({village.answers[thing] for village in villages} - set(SILENT))
         seen[f"{min(len(words), 3)} words"] += 1
@@ -233,7 +285,9 @@ def check_report(villages, threshold=None):
                 boundaries.append(check_boundary(sections.pop(0), villages, row, whole))
     for expected in undivided:
         assert rows_of(sections.pop(0)) == expected, (villages, expected)
-    check_sheet(boundaries, check_groups(sections, boundaries, threshold or 80))
+    groups = check_groups(sections, boundaries, threshold or 80)
+    check_sheet(boundaries, groups)
+    check_decimals(printed, boundaries, groups, villages, threshold)
     return boundaries
 
 
@@ -282,9 +336,12 @@ def check_draft(villages, minimum):
 def check_list(villages, rows, threshold=None):
     """Checks every section of a list's report, and returns its boundaries."""
     Path("list.csv").write_text(written(rows), encoding="utf-8")
-    sections = report(villages, threshold, "--list", "list.csv")
+    printed = report(villages, threshold, "--list", "list.csv")
+    sections = list(printed)
     boundaries = [check_boundary(sections.pop(0), villages, row, parted) for row in rows]
-    check_sheet(boundaries, check_groups(sections, boundaries, threshold or 80))
+    groups = check_groups(sections, boundaries, threshold or 80)
+    check_sheet(boundaries, groups)
+    check_decimals(printed, boundaries, groups, villages, threshold, "--list", "list.csv")
     return boundaries
 
 
@@ -328,6 +385,19 @@ def drawn_survey(size, reach):
         positions = [(x, -x) for x, _ in positions]
     columns = [drawn_column(positions, reach) for _ in range(rng.randint(1, 8))]
     return [Village(x, y, answers) for (x, y), answers in zip(positions, zip(*columns))]
+
+
+def along_a_line(reach):
+    """Villages that hug both sides of a line, so that rounding it can easily move it across one."""
+    slope = Fraction(rng.randint(-reach, reach), reach + 1)
+    height, order = rng.randint(-reach // 2, reach // 2), rng.choice((1, -1))
+    villages = []
+    for _ in range(12):
+        along, step = rng.randint(-reach // 3, reach // 3), rng.randrange(2)
+        position = (along, (slope * along + height) // 1 + step)[::order]
+        word = ("pail", "bucket")[step != (rng.random() < 0.1)]
+        villages.append(Village(*position, ["" if rng.random() < 0.1 else word]))
+    return villages
 
 
 def with_variants(cell):
@@ -380,6 +450,11 @@ only_pair = [Row(0, ["bucket"], ["pail"])]
 assert run(strays, "--draft", "100") == written(only_pair)
 assert check_list(strays, only_pair)[0].exceptions <= planted
 
+# Most of these need more than three places.
+for reach in (1000, 10**4, 10**9, 10**18):
+    for _ in range(15):
+        check_survey(along_a_line(reach))
+
 # Every village is a corner of its hull.
 parabola = [Village(x, x * x, ["pail" if x < 1500 else "bucket"]) for x in range(3000)]
 assert check_report(parabola)[0].exceptions == 0
@@ -387,5 +462,6 @@ assert check_report(parabola)[0].exceptions == 0
 kinds = ["0 words", "1 words", "2 words", "3 words", "one side", "perfect", "hulls",
          "hull of 1", "hull of 2", "hull of 3",
          "no groups", "even group", "uneven group", "alike but apart",
-         "on both sides", "on neither side", "blanked"]
+         "on both sides", "on neither side", "blanked",
+         "x to three places", "y to three places", "x to more places", "y to more places"]
 assert all(seen[kind] >= 10 for kind in kinds), seen
