@@ -1,9 +1,14 @@
 // Lines as y = mx + k or x = my + k, with m and k in decimals. These are only for writing.
+part proofs/decimal_line
+
 import big { Integer }
-import ./geometry { Point }
+import ./geometry { Point, max_coordinate }
 import ./line { Line, Relation }
 
 const usual_places = 3
+
+// No line needs more, since no point of the grid is nearer to one than 1 / (4 * max_coordinate).
+const enough_places = 37
 
 // m and k are counted in units of the last place, which can outgrow an i128.
 pub type DecimalLine {
@@ -14,21 +19,76 @@ pub type DecimalLine {
   intercept: Integer,
 }
 
+// Whether `units` is dividend / divisor to this many places, with halves going away from zero.
+spec fn is_rounded(units: Int, dividend: Int, divisor: Int, places: Int) -> Bool {
+  exact = dividend * big.power(10, places)
+  excess = if exact < 0 { exact - units * divisor } else { units * divisor - exact }
+  -divisor.abs() < 2 * excess <= divisor.abs()
+}
+
+// Whether this is ax + by = c solved for y, or for x if that's steeper than 45°, and then rounded.
+pub spec fn DecimalLine.is_rounding_of(self, line: Line) -> Bool {
+  (left, right) = if @is_steep { (line.a, line.b) } else { (line.b, line.a) }
+  @is_steep == (line.a.abs() > line.b.abs())
+    and @is_backward == (left < 0)
+    and is_rounded(@slope.value(), -right, left, @places)
+    and is_rounded(@intercept.value(), line.c, left, @places)
+}
+
+// Positive on the side that's written for "above", negative on the other, and zero on the line.
+pub spec fn DecimalLine.height(self, point: Point) -> Int {
+  (left, right) = if @is_steep { (point.x, point.y) } else { (point.y, point.x) }
+  surplus = big.power(10, @places) * left - (@slope.value() * right + @intercept.value())
+  if @is_backward { -surplus } else { surplus }
+}
+
+// Whether a point is on the same side of both lines, and on neither.
+pub spec fn DecimalLine.keeps_side(self, line: Line, point: Point) -> Bool {
+  exact = line.a * point.x + line.b * point.y - line.c
+  (exact > 0 and @height(point) > 0) or (exact < 0 and @height(point) < 0)
+}
+
 // Rounding moves a line, so this takes more than the usual places if one of the points would end up
 // on the line or across it.
 pub fn DecimalLine.of(line: Line, points: [Point]) -> DecimalLine {
   require line.a != 0 or line.b != 0
   require points.all(point => line.height(point) != 0)
+  claim terminates
+  claim result.is_rounding_of(line)
+  claim every point in points { result.keeps_side(line, point) }
+
+  // It has three places, or else the fewest that will do.
+  claim result.places >= 3 and every fewer in 3..result.places {
+    any point in points { not DecimalLine.rounded(line, fewer).keeps_side(line, point) }
+  }
 
   var places: Size = usual_places
   loop {
+    decreases enough_places - places
+    invariant usual_places <= places <= enough_places
+    invariant every fewer in 3..places {
+      any point in points { not DecimalLine.rounded(line, fewer).keeps_side(line, point) }
+    }
+
     candidate = DecimalLine.rounded(line, places)
     if candidate.has_same_sides(line, points) { return candidate }
+
+    prove if places == enough_places {
+      every point in points { candidate.keeps_side(line, point) }
+    } by {
+      prove every point in points { candidate.keeps_side(line, point) } by {
+        enough_places_keep_a_side(candidate, line, point)
+      }
+    }
+
     places += 1
   }
 }
 
 fn DecimalLine.has_same_sides(self, line: Line, points: [Point]) -> Bool {
+  proved require every point in points { line.height(point) != 0 }
+  claim result == every point in points { @keeps_side(line, point) }
+
   one = units_in_one(@places)
   points.all(point => {
     (left, right) = if @is_steep { (point.x, point.y) } else { (point.y, point.x) }
@@ -39,6 +99,7 @@ fn DecimalLine.has_same_sides(self, line: Line, points: [Point]) -> Bool {
 
 fn DecimalLine.rounded(line: Line, places: Size) -> DecimalLine {
   require line.a != 0 or line.b != 0
+  claim result.places == places and result.is_rounding_of(line)
 
   is_steep = line.a.abs() > line.b.abs()
   (left, right) = if is_steep { (line.a, line.b) } else { (line.b, line.a) }
@@ -53,6 +114,7 @@ fn DecimalLine.rounded(line: Line, places: Size) -> DecimalLine {
 
 fn quotient(dividend: i128, divisor: Int, places: Size) -> Integer {
   require divisor != 0
+  claim is_rounded(result.value(), dividend, divisor, places)
 
   units = Integer.from_i128(dividend).mul(units_in_one(places))
   units.div_rounded(Integer.from_int(divisor), :half_up) else panic("the divisor isn't 0")

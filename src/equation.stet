@@ -8,6 +8,16 @@ pub type Notation = whole_numbers | decimals
 pub type Equation = exact(Line) | rounded(DecimalLine)
 
 pub fn Equation.of(isogloss: Isogloss, notation: Notation) -> Equation {
+  // However it's written, it's the line that was found, and no village that counts changes sides.
+  claim match result {
+    :exact(same) => notation == :whole_numbers and same == isogloss.boundary.line
+    :rounded(decimal) => notation == :decimals
+      and decimal.is_rounding_of(isogloss.boundary.line)
+      and every reply in isogloss.replies {
+        if reply.side is not none { decimal.keeps_side(isogloss.boundary.line, reply.at) }
+      }
+  }
+
   line = isogloss.boundary.line
   match notation {
     :whole_numbers => :exact(line)
