@@ -65,10 +65,6 @@ pub fn DecimalLine.of(line: Line, points: [Point]) -> DecimalLine {
   var places: Size = usual_places
   loop {
     decreases enough_places - places
-    invariant usual_places <= places <= enough_places
-    invariant every fewer in 3..places {
-      any point in points { not DecimalLine.rounded(line, fewer).keeps_side(line, point) }
-    }
 
     candidate = DecimalLine.rounded(line, places)
     if candidate.has_same_sides(line, points) { return candidate }

@@ -7,7 +7,7 @@ proof fn enough_places_keep_a_side(decimal: DecimalLine, line: Line, point: Poin
   claim decimal.keeps_side(line, point)
 
   spec one = 10_000_000_000_000_000_000_000_000_000_000_000_000
-  prove big.power(10, 37) == one by { unfold big.power(10, 37) 38 }
+  prove big.power(10, 37) == one
 
   (left, right) = if decimal.is_steep { (line.a, line.b) } else { (line.b, line.a) }
   along = if decimal.is_steep { point.y } else { point.x }
