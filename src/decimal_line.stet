@@ -7,14 +7,14 @@ import ./line { Line, Relation }
 
 const usual_places = 3
 
-// No line needs more, since no point of the grid is nearer to one than 1 / (4 * max_coordinate).
+// No line needs more, however near it a point of the grid is. Only the proof uses this.
 const enough_places = 37
 
 // m and k are counted in units of the last place, which can outgrow an i128.
 pub type DecimalLine {
   is_steep: Bool,     // Whether it's x = my + k.
   is_backward: Bool,  // Whether "above" is where the left of the equation is less than the right.
-  places: Size,
+  pub readonly places: Size,
   slope: Integer,
   intercept: Integer,
 }
@@ -93,7 +93,7 @@ fn DecimalLine.has_same_sides(self, line: Line, points: [Point]) -> Bool {
   })
 }
 
-fn DecimalLine.rounded(line: Line, places: Size) -> DecimalLine {
+pub fn DecimalLine.rounded(line: Line, places: Size) -> DecimalLine {
   require line.a != 0 or line.b != 0
   claim result.places == places and result.is_rounding_of(line)
 

@@ -18,6 +18,16 @@ pub fn Equation.of(isogloss: Isogloss, notation: Notation) -> Equation {
       }
   }
 
+  // Only a village that counts can add to the three places.
+  claim if result is :rounded(decimal) {
+    found = isogloss.boundary.line
+    decimal.places >= 3 and every fewer in 3..decimal.places {
+      any reply in isogloss.replies {
+        reply.side is not none and not DecimalLine.rounded(found, fewer).keeps_side(found, reply.at)
+      }
+    }
+  }
+
   line = isogloss.boundary.line
   match notation {
     :whole_numbers => :exact(line)
