@@ -155,6 +155,14 @@ test "slashes part an answer only when that's asked for" {
   expect parted.words() == ["beck", "brook"]
 }
 
+test "N/A is no answer only as a whole cell, but ? is anywhere" {
+  parted = parse("v,x,y,w\nA,0,0,beck/N/A\nB,0,0,beck/?\n", :between_words).questions[0]
+  expect parted.answers == [
+    Frozen.of(Wording { cell: "beck/N/A", words: ["beck", "N", "A"] }),
+    Frozen.of(Wording { cell: "beck/?", words: ["beck"] }),
+  ]
+}
+
 test "what's only like a mark for no answer is a word, and keeps its spelling" {
   word = each(
     "na",
