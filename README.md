@@ -10,6 +10,7 @@ exists, and groups the words whose lines split the villages nearly alike.
     tmp/main examples/dales.csv                       # the report, with maps in the terminal
     tmp/main examples/dales.csv --svg tmp/dales.svg   # also saves the maps, in color
     tmp/main examples/dales.csv --no-maps --alike 90  # only text, and stricter groups
+    tmp/main examples/dales.csv --decimal             # lines as y = 0.25x + 9.375
 
 A survey is a CSV file in UTF-8, or `-` for standard input. It has a row for each village: its name,
 x (east) and y (north), and then the word that it uses for each thing. If a thing has three or more
@@ -67,6 +68,36 @@ The exit code is 1 for a mistake in the survey or the list, 2 for a wrong option
 be read, and 3 if output can't be written. A word takes time in proportion to n² log n for n villages:
 on four cores, about 20 ms for 1,000 and 10 s for 20,000. Every two words are then compared. A survey of
 313 villages and 13,000 words takes about 20 s in all, and 200 MB of memory without `--svg`.
+
+## Lines in decimals
+
+A line is written exactly, in whole numbers, as in `4x + 586y = 189441`. `--decimal` writes it as
+`y = -0.007x + 323.278` instead, or as `x = my + k` if it's steeper than 45°. That goes for the report
+and the SVG's captions, with or without a list. Nothing else changes, and it does nothing to a draft.
+
+    $ tmp/main - --no-maps --decimal <<END
+    village,x,y,stream
+    Ash,0,4,beck
+    Birch,6,6,beck
+    Cedar,3,9,beck
+    Dale,0,0,brook
+    Elm,6,2,brook
+    Fir,9,3,brook
+    END
+    stream: beck / brook
+      6 of 6 villages answered.
+      Best line: y = 0.333x + 2
+        beck where y > 0.333x + 2 (3 villages)
+        brook where y < 0.333x + 2 (3 villages)
+      No exceptions.
+
+The two numbers are rounded to three places, with halves going away from zero. Trailing zeros are
+dropped, and so is a term that comes to 0.
+
+Rounding moves a line a little. If three places would move it onto or across a village that counts, it
+gets the fewest places that don't. So with a village at (625, 319), the first line above would be
+`y = -0.0068x + 323.2782`. Copy all the digits, and the line that you plot has just the exceptions that
+are listed.
 
 ## Choosing which words stand against which
 
@@ -178,6 +209,14 @@ maps. They hold for every survey, including those with villages in a row or at t
 - The exceptions are exactly the villages that count and are on the wrong side of that line.
 - A village with no answer is never an exception, and taking it out doesn't move the line.
 
+**Decimals**
+
+- With `--decimal`, m and k are those of the line that was found, solved for y, or for x if it's steeper
+  than 45°, and rounded with halves going away from zero. Turning them into text is only tested.
+- Every village that counts is on the same side of the rounded line as of the exact one, and none is on
+  it. That's checked for each line, and places are added until it's so.
+- There are three places if three will do, and otherwise the fewest that will. Adding them always ends.
+
 **Hulls**
 
 - The report and the maps are given a boundary's two hulls exactly when no perfect straight division
@@ -208,6 +247,8 @@ maps. They hold for every survey, including those with villages in a row or at t
   works out each row of the report's text from the survey and the printed lines: the villages that are
   set aside and on each side, the exceptions, the hulls' corners, the groups and their headings. It also
   compares the number of exceptions with a brute-force search, and the SVG's captions with the report.
+- That `--decimal` changes only how lines are written. test/recount.py runs each report again with it,
+  works out the decimals in exact fractions, and compares the rest of the report and the SVG.
 - That the most even division wins a tie, which the report relies on when it says "No line between them
   does as well". Also that the line runs midway between the sides, and that the order of the rows
   doesn't move it.
