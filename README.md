@@ -178,17 +178,19 @@ A list is refused, with the line and the reason, if it has:
 
 ## What's proved
 
-The proofs begin with the cells of the survey and the list, once they've been split, tidied and parted
-at slashes. They end with the lines, exceptions, hulls and groups that are handed to the report and the
-maps. They hold for every survey, including those with villages in a row or at the same position.
+These rules are proved for every survey, even with villages in a row or at the same position. They're
+about what the program works out. The steps before and after that are only tested: reading the files
+into tidy cells, and writing the report, the maps or a draft, including each line's equation.
 
 **Answers**
 
-- If a survey is accepted, each row's village has its own name, position and answers. Each mark that's
-  listed above is no answer. Without `--list` or `--draft`, any other answer is one word.
+- If a survey is accepted, each village has the name and position that its row gives.
+- A cell that's just one of the marks listed above is no answer. Without `--list` or `--draft`, any other
+  cell is that village's word. With those options, it's only tested that a village gets all the words in
+  its cell, and no others.
 - Without a list, every word gets a boundary, unless it's the only word for its thing. Those who say it
-  count for one side, and those who say anything else for the other. If one rival word is named, they
-  all say that.
+  count for one side, and those who say anything else for the other. If the other side is labeled with
+  a word, all who count for it say that word.
 
 **Lists and drafts**
 
@@ -197,41 +199,43 @@ maps. They hold for every survey, including those with villages in a row or at t
 - A village counts for a side exactly when it has a word on that side and none on the other.
 - For each boundary, every village that answered is on one side of the line, or set aside for one of the
   two reasons, and is counted once.
-- Blanking a set-aside village's answer changes neither the line, its exceptions nor who counts.
+- Blanking the answer of a village that a boundary sets aside doesn't change that boundary's line, its
+  exceptions or who counts for it.
 - A draft's pairs of words are just those where at least N villages would count for each side.
 
 **Lines**
 
 - No straight line has fewer exceptions than the one that's found, among the villages that count. That
   covers every line with rational coefficients, however large, whichever side gets the villages on it.
-- That line can always be placed, and runs through no village that counts. Finding it always ends,
-  and never crashes, short of running out of memory.
+- The line that's found runs through no village that counts. The search for it always ends, and never
+  crashes, short of running out of memory.
 - The exceptions are exactly the villages that count and are on the wrong side of that line.
 - A village with no answer is never an exception, and taking it out doesn't move the line.
 
 **Decimals**
 
 - With `--decimal`, m and k are those of the line that was found, solved for y, or for x if it's steeper
-  than 45°, and rounded with halves going away from zero. Turning them into text is only tested.
+  than 45°, and rounded with halves going away from zero.
 - Every village that counts is on the same side of the rounded line as of the exact one, and none is on
-  it. That's checked for each line, and places are added until it's so.
+  it. That's checked for each line, and places are added until it's so. If the survey is far from (0, 0),
+  the two lines can still be well apart.
 - There are three places if three will do, and otherwise the fewest that will. Adding them always ends.
 
 **Hulls**
 
-- The report and the maps are given a boundary's two hulls exactly when no perfect straight division
-  exists. The two then overlap, in that no straight line has one on each side.
+- A boundary has two hulls to show exactly when no perfect straight division exists. They then overlap
+  or touch, so that no straight line can run between them.
 - Each is the convex hull of the villages that count for one side. Its corners are some of those
   villages, they run counterclockwise, and no three are in line.
 
 **Groups**
 
-- Groups compare how the lines that were found split the villages that count for both.
-- Every two boundaries in a group are alike in the sense above, and none is in two groups.
+- Two boundaries are compared by how their lines split the villages that count for both.
+- Every two boundaries in a group are at least as alike as `--alike` says, and none is in two groups.
 - No two groups could be joined, no boundary that's left over could be added to one, and no two that
   are left over are alike.
-- If two alike boundaries aren't together, one of them is grouped with another that makes at least as
-  strong a pair with it.
+- Two alike boundaries are kept apart only if one of them has a partner in its own group, and that pair
+  is at least as strong.
 - A group's two figures are exactly the lowest percent, rounded down, and the fewest villages
   compared, of any two of its members.
 - A line that leaves every village that counts on one side is in no group.
@@ -241,8 +245,9 @@ maps. They hold for every survey, including those with villages in a row or at t
 - Reading the file and the options, splitting and tidying the cells, that a good survey is accepted,
   and the message for a bad one. That includes that each line below the header is a village of its
   own, unless it's empty or the survey is refused.
-- Parting a cell at its slashes, that a good list is accepted and a repeated row refused, and the
-  message for a bad list. Also a draft's order and quoting, and that it reads back as a list.
+- Parting a cell at its slashes, in a survey or a list. That a good list is accepted and a repeated row
+  refused, and the message for a bad list. Also a draft's order and quoting, and that it reads back as
+  a list.
 - Writing the report. test/recount.py draws surveys of up to eight things, with and without lists, and
   works out each row of the report's text from the survey and the printed lines: the villages that are
   set aside and on each side, the exceptions, the hulls' corners, the groups and their headings. It also
