@@ -1,5 +1,7 @@
 // These tests run the real main on a simulated machine.
-import server/scenarios { CommandResult, read_file, run_command, start_command, write_file }
+import server/scenarios {
+  CommandResult, read_file, read_file_bytes, run_command, start_command, write_file,
+}
 
 const row_of_villages = """
   village,x,y,container,stream,sky,plough
@@ -292,6 +294,26 @@ test "no run replaces a list, whether or not it's the one in use" with scenarios
     expect run_command("in {option} --svg kept")
       == CommandResult { exit_code: 2, stderr: "isogloss: --svg names a list\n" }
     expect read_file("kept") == kept
+  })
+}
+
+const two_villages = "village,x,y,stream\nAsh,0,0,beck\nElm,4,0,brook\n"
+
+const refusal =
+  "isogloss: --svg won't replace \"kept\", since it isn't empty and doesn't begin with \"<svg \"\n"
+
+test "the maps don't replace a file that the program can't read as a survey or a list"
+    with scenarios {
+  text = each(two_villages, "thing,words,against\nstream,beck,brook\n", "Ask again at Elm.\n")
+  kept = each(
+    concat([text.replace("\n", each("\r", "\r\r\n"))]),
+    concat([[u8(0xff), 0xfe], text.bytes.flat_map(byte => [byte, 0])]),  // This is UTF-16.
+  )
+  with_tool(() => {
+    write_file("kept", kept)
+    expect run_command("- --no-maps --svg kept", input: two_villages)
+      == CommandResult { exit_code: 2, stderr: refusal }
+    expect read_file_bytes("kept") == kept
   })
 }
 
