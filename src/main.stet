@@ -37,6 +37,24 @@ const bad_input: u8 = 1
 const bad_arguments: u8 = 2
 const cannot_write: u8 = 3
 
+// The maps are all that's ever saved. They replace a file only if it was last seen to be empty, or
+// to begin as a sheet does.
+claim never uses files except [files.read, io.save_or_print]
+
+claim before io.save_or_print(out, _) {
+  out is some(path)
+    and last io.stat(checked) returned found
+    and checked == path
+    and every contents: List<u8> {
+      if found is some(stat)
+          and stat.kind == :file
+          and stat.size != 0
+          and io.holds(path.display(), contents) {
+        contents.starts_with("<svg ")
+      }
+    }
+}
+
 // Whether a file holds a survey or a list, and which. A pipe doesn't say which file it came from,
 // so this goes by what the file holds.
 fn input_in(path: Path) -> Str? {

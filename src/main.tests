@@ -317,6 +317,38 @@ test "the maps don't replace a file that the program can't read as a survey or a
   })
 }
 
+test "a file is replaced just if it's empty or begins as a sheet does" (rest: List<u8>)
+    with scenarios {
+  start = each("", "<sv", "<svg", "<svg ", "<svg\n", "<SVG ", " <svg ", "\u{feff}<svg ", "<?xml ")
+  before = concat([start, rest])
+  with_tool(() => {
+    write_file("kept", before)
+    ran = run_command("- --no-maps --svg kept", input: two_villages)
+    if before.is_empty() or before.starts_with("<svg ") {
+      expect ran == run_command("- --no-maps --svg new.svg", input: two_villages)
+      expect ran.exit_code == 0 and read_file("kept") == read_file("new.svg")
+    } else {
+      expect ran == CommandResult { exit_code: 2, stderr: refusal }
+      expect read_file_bytes("kept") == before
+    }
+  })
+}
+
+// That's what `... | tee kept | isogloss - --svg kept` does.
+test "the maps don't replace a file that's filled while the survey is read" with scenarios {
+  with_tool(() => {
+    if each(true, false) { write_file("kept", "") }
+    process = start_command("- --svg kept")
+    expect process.wait_for_exit(1s) is none
+    write_file("kept", two_villages)
+    process.type_text(two_villages)
+    process.close_input()
+    expect process.wait_for_exit(1m) == 2
+    expect process.stdout() == "" and process.stderr() == refusal
+    expect read_file("kept") == two_villages
+  })
+}
+
 test "the maps replace a file that isn't a survey" with scenarios {
   with_tool(() => {
     _ = run_command("in --svg first.svg")
