@@ -28,6 +28,7 @@
     are the same as without it.
 13. The decimal form costs nothing unless it's asked for: without `--decimal`, output and speed don't
     depend on it.
+14. `--svg` never changes an existing file, unless it's empty or begins with `<svg` and a space.
 
 ## Other rules
 - Without a list, each of a thing's three or more words gets a boundary, against all the others.
@@ -68,8 +69,9 @@
 - Where marks share a cell of a terminal map, `*` stands for both words, and otherwise an exception
   hides the rest. A set-aside village's `o` hides `?`, but no word. A group's map shows every village as
   `o`. An SVG map names its exceptions if it has at most 12, and cuts long titles, labels and names short.
-- `--svg` replaces its file, unless that begins with a survey's or a list's header in UTF-8, or can't
-  be read. That holds with or without `--list`.
+- `--svg` looks at its file before the survey is read, and again just before saving. It goes by the file
+  that the name leads to, so `/dev/stdout` is refused if output is being added to a file that has to be
+  kept. A folder, or a file that has something in it and can't be read, gives exit code 3.
 - A list has just its three columns, and every row needs all three cells. Case matters in its things and
   words. One that isn't UTF-8 is a mistake, with exit code 1. As in a survey, broken CSV is reported
   first, and otherwise the first row with a mistake.

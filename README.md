@@ -64,8 +64,14 @@ disagreed on one more village, so 80% in ten villages comes before 100% in two. 
 and isn't printed. Equal strengths are settled by thing, first label and then second label, so
 rearranging the columns, or a list's rows, doesn't change the groups.
 
-The exit code is 1 for a mistake in the survey or the list, 2 for a wrong option or a file that can't
-be read, and 3 if output can't be written. A word takes time in proportion to n² log n for n villages:
+`--svg` replaces a file only if it's empty or begins with `<svg` and a space, as the program's own sheets
+do. Any other file is left untouched, and the run stops with `won't replace` and the file's name, and no
+report. A new file, a device or a pipe is simply written.
+
+The exit code is 1 for a mistake in the survey or the list, 2 for a wrong option, input that can't be
+read or a file that `--svg` won't replace, and 3 if output can't be written.
+
+A word takes time in proportion to n² log n for n villages:
 on four cores, about 20 ms for 1,000 and 10 s for 20,000. Every two words are then compared. A survey of
 313 villages and 13,000 words takes about 20 s in all, and 200 MB of memory without `--svg`.
 
@@ -174,8 +180,6 @@ A list is refused, with the line and the reason, if it has:
 - a row with an earlier row's thing and sides, in whatever order, or spelled out in place of an empty
   `against`.
 
-`--svg` won't replace a survey or a list.
-
 ## What's proved
 
 These rules are proved for every survey, even with villages in a row or at the same position. They're
@@ -240,6 +244,11 @@ into tidy cells, and writing the report, the maps or a draft, including each lin
   compared, of any two of its members.
 - A line that leaves every village that counts on one side is in no group.
 
+**Files**
+
+- The maps are all that's ever saved. A file is replaced only if the program looked at it first, and it
+  was empty or began with `<svg` and a space. That takes it that no other program is changing the file.
+
 ## What's only tested
 
 - Reading the file and the options, splitting and tidying the cells, that a good survey is accepted,
@@ -257,7 +266,9 @@ into tidy cells, and writing the report, the maps or a draft, including each lin
 - That the most even division wins a tie, which the report relies on when it says "No line between them
   does as well". Also that the line runs midway between the sides, and that the order of the rows
   doesn't move it.
-- That no boundary is reported twice, and that `--svg` doesn't replace a survey or a list.
+- That no boundary is reported twice.
+- That `--svg` does replace the files that it may, its message for the others, and that it spares a file
+  that's filled while the survey is being read.
 - That the groups are just those that come of taking the pairs in order of strength and name, that the
   order of the columns or of a list's rows doesn't change them, and that grouping stays quick with
   thousands of words.

@@ -37,6 +37,8 @@ const bad_input: u8 = 1
 const bad_arguments: u8 = 2
 const cannot_write: u8 = 3
 
+const sheet_start = "<svg "
+
 // The maps are all that's ever saved. They replace a file only if it was last seen to be empty, or
 // to begin as a sheet does.
 claim never uses files except [files.read, io.save_or_print]
@@ -55,27 +57,33 @@ claim before io.save_or_print(out, _) {
     }
 }
 
-// Whether a file holds a survey or a list, and which. A pipe doesn't say which file it came from,
-// so this goes by what the file holds.
-fn input_in(path: Path) -> Str? {
-  stat = try io.stat(path)
-  if stat.kind != :file or stat.size == 0 { return none }
+// Whether there's a file that may hold something other than maps. A pipe doesn't say which file it
+// came from, so this goes by what the file holds.
+fn must_keep(path: Path) -> Bool {
+  stat = io.stat(path) else return false
+  if stat.kind != :file or stat.size == 0 { return false }
 
-  text = io.read(path).utf8_lossy()
-  if survey.has_header(text) {
-    "survey"
-  } else if word_list.has_header(text) {
-    "list"
-  } else {
-    none
+  start = io.open(path).read_exact(0, sheet_start.size) else return true
+  not start.starts_with(sheet_start)
+}
+
+fn refuse_to_lose(path: Path) {
+  is_kept = must_keep(path) catch e { fail Failure { exit_code: cannot_write, message: "{e}" } }
+
+  if is_kept {
+    reason = "it isn't empty and doesn't begin with \"{sheet_start}\""
+    fail Failure {
+      exit_code: bad_arguments,
+      message: "--svg won't replace \"{path.display()}\", since {reason}",
+    }
   }
 }
 
-fn refuse_to_replace_input(svg: cli.File) {
-  found = input_in(svg.path()) catch e { fail Failure { exit_code: cannot_write, message: "{e}" } }
-
-  if found is some(input) {
-    fail Failure { exit_code: bad_arguments, message: "--svg names a {input}" }
+// Finding the lines can take minutes, in which the file may have been filled, so this looks again.
+fn save_sheet(path: Path, sheet: Str) {
+  refuse_to_lose(path)
+  io.save_or_print(path, add => add(sheet)) catch e {
+    fail Failure { exit_code: cannot_write, message: "{e}" }
   }
 }
 
@@ -114,16 +122,12 @@ fn print_draft(file: cli.FileOrDash, minimum: Minimum) {
 
 fn run(options: Options) {
   if options.draft is some(minimum) { return print_draft(options.survey, minimum) }
-  if options.svg is some(file) { refuse_to_replace_input(file) }
+  if options.svg is some(file) { refuse_to_lose(file.path()) }
   atlas = read_atlas(options)
   notation: Notation = if options.decimal { :decimals } else { :whole_numbers }
 
   // The file comes first, so that it's saved even if the report's reader stops early.
-  if options.svg is some(file) {
-    io.save_or_print(file.path(), add => add(svg_map.sheet(atlas, notation))) catch e {
-      fail Failure { exit_code: cannot_write, message: "{e}" }
-    }
-  }
+  if options.svg is some(file) { save_sheet(file.path(), svg_map.sheet(atlas, notation)) }
 
   with_maps = not options.no_maps
   io.with_stdout(print => print(report.text(atlas, with_maps, notation))) catch e {

@@ -262,7 +262,7 @@ test "the maps are saved beside the same report" with scenarios {
 test "the maps never replace the survey" with scenarios {
   with_tool(() => {
     expect run_command("in --svg ./in")
-      == CommandResult { exit_code: 2, stderr: "isogloss: --svg names a survey\n" }
+      == CommandResult { exit_code: 2, stderr: refusal.replace("kept", "./in") }
     expect read_file("in") == row_of_villages
   })
 }
@@ -291,8 +291,7 @@ test "no run replaces a list, whether or not it's the one in use" with scenarios
   with_tool(() => {
     write_file("kept", kept)
     write_file("other", list)
-    expect run_command("in {option} --svg kept")
-      == CommandResult { exit_code: 2, stderr: "isogloss: --svg names a list\n" }
+    expect run_command("in {option} --svg kept") == CommandResult { exit_code: 2, stderr: refusal }
     expect read_file("kept") == kept
   })
 }
@@ -349,13 +348,23 @@ test "the maps don't replace a file that's filled while the survey is read" with
   })
 }
 
-test "the maps replace a file that isn't a survey" with scenarios {
+test "the maps replace an empty file, or earlier maps" with scenarios {
   with_tool(() => {
     _ = run_command("in --svg first.svg")
     maps = read_file("first.svg") else panic("the maps were saved")
-    write_file("out", each(concat([""]), concat([maps]), concat(["a,b,c,d\n"]), [0xff, '"']))
+    write_file("out", each("", maps, "<svg width=\"1\" height=\"1\"/>\n"))
     expect run_command("in --svg out").exit_code == 0
     expect read_file("out") == maps
+  })
+}
+
+test "a file that can't be replaced is reported before a mistake in the survey" with scenarios {
+  kept = each(concat(["a,b,c,d\n"]), [0xff, '"'])
+  with_tool(() => {
+    write_file("kept", kept)
+    expect run_command("- --svg kept", input: "v,x,y,w\nAsh,1,2\n")
+      == CommandResult { exit_code: 2, stderr: refusal }
+    expect read_file_bytes("kept") == kept
   })
 }
 

@@ -44,11 +44,6 @@ fn advance(edit reader: csv.Reader) -> Bool {
   reader.next() catch e { fail Mistake { line: e.line, problem: :not_csv(e.kind) } }
 }
 
-// Whether a text begins with a header, whatever mistakes come later.
-pub fn has_header(text: Str, is_header: fn(Row) -> Bool) -> Bool {
-  separator_in_header(text, is_header) is not none
-}
-
 // The separator that makes a header of the first row, if any does.
 fn separator_in_header(text: Str, is_header: fn(Row) -> Bool) -> csv.Separator? {
   for separator in separators {

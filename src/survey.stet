@@ -161,9 +161,6 @@ fn answer_in(cell: Text, slash: Slash) -> Answer? {
 
 fn read_rows(text: Str) -> List<Row> { spreadsheet.read_rows(text, is_header) }
 
-// Whether a text begins as a survey does, whatever mistakes come later.
-pub fn has_header(text: Str) -> Bool { spreadsheet.has_header(text, is_header) }
-
 fn read_header(header: Row) -> List<Question> {
   claim if succeeds {
     header.cells.size == 3 + result.size and every column, question in result {

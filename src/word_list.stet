@@ -66,9 +66,6 @@ pub fn parse(text: Str, survey: Survey) -> List<Choice> {
   choices
 }
 
-// Whether a text begins as a list does, whatever mistakes come later.
-pub fn has_header(text: Str) -> Bool { spreadsheet.has_header(text, is_header) }
-
 fn read_rows(text: Str) -> List<Row> { spreadsheet.read_rows(text, is_header) }
 
 fn is_header(row: Row) -> Bool { row.cells.map(cell => cell.lower_ascii()) == headings }

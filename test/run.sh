@@ -30,12 +30,22 @@ expect_text out 'Best line: x = 2'
 expect_text maps.svg '<svg'
 
 expect_exit 2 "$PROGRAM" - --svg in < in
-expect_text err 'names a survey'
+expect_text err "won't replace \"in\""
 cat in | expect_exit 2 "$PROGRAM" - --svg in
 expect_text in 'Ash,0,0,beck'
 
 expect_exit 0 "$PROGRAM" in --svg /dev/stdout
 expect_text out '<svg'
+
+ln -s in link
+expect_exit 2 "$PROGRAM" in --svg link
+expect_text in 'Ash,0,0,beck'
+
+"$PROGRAM" in --svg /dev/stdout | cat > piped
+expect_text piped '<svg'
+expect_exit 0 "$PROGRAM" in --svg /dev/null
+mkdir folder
+expect_exit 3 "$PROGRAM" in --svg folder
 
 expect_exit 2 "$PROGRAM" missing
 expect_text err 'no such file or folder'
