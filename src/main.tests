@@ -965,6 +965,68 @@ test "a village that doesn't count adds no places" with scenarios {
   })
 }
 
+test "--decimal keeps a steep line in place, far from (0, 0)" with scenarios {
+  input = """
+    village,x,y,stream
+    Ash,500000,5500000,beck
+    Birch,500014,5510000,beck
+    Cedar,510000,5500000,brook
+    Dale,510014,5510000,brook
+    """
+  expected = """
+    stream: beck / brook
+      4 of 4 villages answered.
+      Best line: x = 0.0014y + 497300
+        beck where x < 0.0014y + 497300 (2 villages)
+        brook where x > 0.0014y + 497300 (2 villages)
+      No exceptions.
+
+    """
+  expect_in_decimals(input, expected)
+}
+
+test "--decimal keeps a shallow line in place, far from (0, 0)" with scenarios {
+  input = """
+    village,x,y,stream
+    Ash,400000,5508000,beck
+    Birch,409000,5511000,beck
+    Cedar,400000,5500000,brook
+    Dale,409000,5503000,brook
+    """
+  expected = """
+    stream: beck / brook
+      4 of 4 villages answered.
+      Best line: y = 0.333333x + 5370666.666667
+        beck where y > 0.333333x + 5370666.666667 (2 villages)
+        brook where y < 0.333333x + 5370666.666667 (2 villages)
+      No exceptions.
+
+    """
+  expect_in_decimals(input, expected)
+}
+
+test "--decimal may leave a line half a unit out, and further where no village counts"
+    with scenarios {
+  input = """
+    village,x,y,stream
+    Ash,-1000,100,beck
+    Birch,1000,101,beck
+    Cedar,-1000,0,brook
+    Dale,1000,1,brook
+    Elm,9000,0,
+    """
+  expected = """
+    stream: beck / brook
+      4 of 5 villages answered.
+      Best line: y = 0.001x + 50.5
+        beck where y > 0.001x + 50.5 (2 villages)
+        brook where y < 0.001x + 50.5 (2 villages)
+      No exceptions.
+
+    """
+  expect_in_decimals(input, expected)
+}
+
 test "--decimal changes only the caption of a saved map" with scenarios {
   with_tool(() => {
     _ = run_command("- --svg whole.svg", input: narrow_gap)
