@@ -48,6 +48,21 @@ pub spec fn DecimalLine.keeps_side(self, line: Line, point: Point) -> Bool {
   (exact > 0 and @height(point) > 0) or (exact < 0 and @height(point) < 0)
 }
 
+// Whether the two lines' y are at most half a unit apart at a point's x, or for a steep line, their
+// x at its y. Both are scaled by `left` and `one`, to keep them whole.
+pub spec fn DecimalLine.stays_near(self, line: Line, point: Point) -> Bool {
+  (left, right, along) = if @is_steep {
+    (line.a, line.b, point.y)
+  } else {
+    (line.b, line.a, point.x)
+  }
+
+  one = big.power(10, @places)
+  written = left * (@slope.value() * along + @intercept.value())
+  exact = one * (line.c - right * along)
+  -left.abs() * one <= 2 * (written - exact) <= left.abs() * one
+}
+
 // Rounding moves a line, so this takes more than the usual places if one of the points would end up
 // on the line or across it.
 pub fn DecimalLine.of(line: Line, points: [Point]) -> DecimalLine {

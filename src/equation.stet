@@ -18,6 +18,13 @@ pub fn Equation.of(isogloss: Isogloss, notation: Notation) -> Equation {
       }
   }
 
+  // Whoever plots it gets the line on the map, to within half a unit, at every village that counts.
+  claim if result is :rounded(decimal) {
+    every reply in isogloss.replies {
+      if reply.side is not none { decimal.stays_near(isogloss.boundary.line, reply.at) }
+    }
+  }
+
   // Only a village that counts can add to the three places.
   claim if result is :rounded(decimal) {
     found = isogloss.boundary.line

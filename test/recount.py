@@ -243,8 +243,13 @@ def in_decimals(boundary):
 
     for places in range(3, 100):
         m, k = (rounded(number, places) for number in exact)
-        if all(old * new > 0 for old, new in zip(heights(*exact), heights(Fraction(m), Fraction(k)))):
+        pairs = list(zip(heights(*exact), heights(Fraction(m), Fraction(k))))
+        keeps_sides = all(old * new > 0 for old, new in pairs)
+        stays_near = all(abs(old - new) <= Fraction(1, 2) for old, new in pairs)
+        if keeps_sides and stays_near:
             break
+        seen["only too far"] += keeps_sides
+        seen["only across"] += stays_near
 
     seen[f"{axis} to {'three' if places == 3 else 'more'} places"] += 1
     terms = [{"0": "0", "1": other, "-1": f"-{other}"}.get(m, m + other), k]
@@ -455,6 +460,11 @@ for reach in (1000, 10**4, 10**9, 10**18):
     for _ in range(15):
         check_survey(along_a_line(reach))
 
+# A small region far from (0, 0), as in UTM meters, where a slight turn moves a line a long way.
+for east, north in ((500_000, 5_500_000), (-10**9, 10**4), (10**18 - 10**4, 10**4 - 10**18)):
+    for _ in range(5):
+        check_survey([Village(x + east, y + north, answers) for x, y, answers in drawn_survey(12, 10**4)])
+
 # Every village is a corner of its hull.
 parabola = [Village(x, x * x, ["pail" if x < 1500 else "bucket"]) for x in range(3000)]
 assert check_report(parabola)[0].exceptions == 0
@@ -463,5 +473,6 @@ kinds = ["0 words", "1 words", "2 words", "3 words", "one side", "perfect", "hul
          "hull of 1", "hull of 2", "hull of 3",
          "no groups", "even group", "uneven group", "alike but apart",
          "on both sides", "on neither side", "blanked",
-         "x to three places", "y to three places", "x to more places", "y to more places"]
+         "x to three places", "y to three places", "x to more places", "y to more places",
+         "only too far", "only across"]
 assert all(seen[kind] >= 10 for kind in kinds), seen
