@@ -1,10 +1,9 @@
 # Notes
 
 ## Open questions about the spec
-- May `--decimal` write more than three places? Rounding to three can move a line onto or past a village
-  that counts, and rule 2 forbids printing such a line. It's taken that rule 2 wins, so just those lines
-  get more places. For `beck` at (0, 1) and (3000, 2), and `brook` at (0, 0) and (3000, 1), `y = 0.5`
-  would have a `brook` above it, so the line is written `y = 0.0003x + 0.5`.
+- Should a caption ever cut its line's equation short? A caption ends in `…` at 70 characters, and
+  that's been left as it is. With `--decimal` it can happen once coordinates have about 11 digits, and
+  the whole line is then only in the report.
 
 ## Rules that must always hold
 1. No straight line has fewer exceptions than the one reported, among the villages that count.
@@ -29,6 +28,8 @@
 13. The decimal form costs nothing unless it's asked for: without `--decimal`, output and speed don't
     depend on it.
 14. `--svg` never changes an existing file, unless it's empty or begins with `<svg` and a space.
+15. At every village that counts, a decimal line is within half a unit of the exact one, and leaves the
+    village on its own side.
 
 ## Other rules
 - Without a list, each of a thing's three or more words gets a boundary, against all the others.
@@ -45,8 +46,8 @@
 - A village that's set aside or has no answer may lie on a line. It's still drawn, so it can widen a map.
 - With `--decimal`, whether a line is steeper than 45° is decided before rounding, so one that's barely
   steeper can read `x = y`. Whether a term is 0, `x` or `-x` is decided after rounding.
-- In decimals, m and k are rounded to the same number of places: the fewest, from three up, that leave
-  every village that counts on its own side. Other villages have no say in that.
+- In decimals, m and k are rounded to the same number of places: the fewest, from three up, that keep
+  rule 15. Villages that don't count have no say in that.
 - A word can be left out of a group though it's like some of the members. Words for the same thing can
   share a group. There's no minimum number of villages, so two are enough.
 - To settle equal strengths, boundaries are ordered by their thing's name, their first label and then

@@ -100,10 +100,17 @@ and the SVG's captions, with or without a list. Nothing else changes, and it doe
 The two numbers are rounded to three places, with halves going away from zero. Trailing zeros are
 dropped, and so is a term that comes to 0.
 
-Rounding moves a line a little. If three places would move it onto or across a village that counts, it
-gets the fewest places that don't. So with a village at (625, 319), the first line above would be
-`y = -0.0068x + 323.2782`. Copy all the digits, and the line that you plot has just the exceptions that
-are listed.
+Rounding moves a line, and more so far from (0, 0). So a line gets the fewest places, from three up, at
+which both of these hold for every village that counts:
+
+- The village is on its own side, and off the line. With a village at (625, 319), the first line above
+  would be `y = -0.0068x + 323.2782`.
+- The written and the exact line are at most half a grid unit apart there, going by their y at the
+  village's x, or for `x = my + k`, their x at its y. In UTM meters, `5000x - 7y = 2486500000` is
+  `x = 0.0014y + 497300`, since `0.001y` would be 2 km out.
+
+Copy all the digits, and the line that you plot runs where the map's does, and has just the exceptions
+that are listed.
 
 ## Choosing which words stand against which
 
@@ -221,8 +228,8 @@ into tidy cells, and writing the report, the maps or a draft, including each lin
 - With `--decimal`, m and k are those of the line that was found, solved for y, or for x if it's steeper
   than 45°, and rounded with halves going away from zero.
 - Every village that counts is on the same side of the rounded line as of the exact one, and none is on
-  it. That's checked for each line, and places are added until it's so. If the survey is far from (0, 0),
-  the two lines can still be well apart.
+  it. At each of them, the two lines are at most half a unit apart. That's checked for each line, and
+  places are added until it's so.
 - There are three places if three will do, and otherwise the fewest that will. Adding them always ends.
 
 **Hulls**

@@ -63,18 +63,23 @@ pub spec fn DecimalLine.stays_near(self, line: Line, point: Point) -> Bool {
   -left.abs() * one <= 2 * (written - exact) <= left.abs() * one
 }
 
+// Whether this can stand for the exact line, as far as one point can tell.
+pub spec fn DecimalLine.is_true_at(self, line: Line, point: Point) -> Bool {
+  @keeps_side(line, point) and @stays_near(line, point)
+}
+
 // Rounding moves a line, so this takes more than the usual places if one of the points would end up
-// on the line or across it.
+// on the line or across it, or if the line would move by more than half a unit at one of them.
 pub fn DecimalLine.of(line: Line, points: [Point]) -> DecimalLine {
   require line.a != 0 or line.b != 0
   require points.all(point => line.height(point) != 0)
   claim terminates
   claim result.is_rounding_of(line)
-  claim every point in points { result.keeps_side(line, point) }
+  claim every point in points { result.is_true_at(line, point) }
 
   // It has three places, or else the fewest that will do.
   claim result.places >= 3 and every fewer in 3..result.places {
-    any point in points { not DecimalLine.rounded(line, fewer).keeps_side(line, point) }
+    any point in points { not DecimalLine.rounded(line, fewer).is_true_at(line, point) }
   }
 
   var places: Size = usual_places
@@ -82,13 +87,13 @@ pub fn DecimalLine.of(line: Line, points: [Point]) -> DecimalLine {
     decreases enough_places - places
 
     candidate = DecimalLine.rounded(line, places)
-    if candidate.has_same_sides(line, points) { return candidate }
+    if candidate.is_true_at_all(line, points) { return candidate }
 
     prove if places == enough_places {
-      every point in points { candidate.keeps_side(line, point) }
+      every point in points { candidate.is_true_at(line, point) }
     } by {
-      prove every point in points { candidate.keeps_side(line, point) } by {
-        enough_places_keep_a_side(candidate, line, point)
+      prove every point in points { candidate.is_true_at(line, point) } by {
+        enough_places_will_do(candidate, line, point)
       }
     }
 
@@ -96,16 +101,36 @@ pub fn DecimalLine.of(line: Line, points: [Point]) -> DecimalLine {
   }
 }
 
-fn DecimalLine.has_same_sides(self, line: Line, points: [Point]) -> Bool {
+fn DecimalLine.is_true_at_all(self, line: Line, points: [Point]) -> Bool {
   proved require every point in points { line.height(point) != 0 }
-  claim result == every point in points { @keeps_side(line, point) }
+  claim result == every point in points { @is_true_at(line, point) }
 
   one = units_in_one(@places)
-  points.all(point => {
-    (left, right) = if @is_steep { (point.x, point.y) } else { (point.y, point.x) }
-    order = one.mul_int(left).compare(@slope.mul_int(right).add(@intercept))
-    (if @is_backward { -order } else { order }) == line.height(point).sign()
-  })
+  points.all(point => @has_same_side(line, point, one) and @is_within_half(line, point, one))
+}
+
+fn DecimalLine.has_same_side(self, line: Line, point: Point, one: Integer) -> Bool {
+  proved require line.height(point) != 0, one.value() == big.power(10, @places)
+  claim result == @keeps_side(line, point)
+
+  (left, right) = if @is_steep { (point.x, point.y) } else { (point.y, point.x) }
+  order = one.mul_int(left).compare(@slope.mul_int(right).add(@intercept))
+  (if @is_backward { -order } else { order }) == line.height(point).sign()
+}
+
+fn DecimalLine.is_within_half(self, line: Line, point: Point, one: Integer) -> Bool {
+  proved require one.value() == big.power(10, @places)
+  claim result == @stays_near(line, point)
+
+  (left, right, along) = if @is_steep {
+    (line.a, line.b, point.y)
+  } else {
+    (line.b, line.a, point.x)
+  }
+
+  written = @slope.mul_int(along).add(@intercept).mul_int(left)
+  exact = one.mul(Integer.from_i128(line.c - i128(right) * along))
+  written.sub(exact).abs().mul_int(2).compare(one.mul_int(left.abs())) <= 0
 }
 
 pub fn DecimalLine.rounded(line: Line, places: Size) -> DecimalLine {

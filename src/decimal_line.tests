@@ -55,12 +55,25 @@ fn written_among(line: Line, villages: [(Int, Int)]) -> Text {
   DecimalLine.of(each(line, line.flipped()), points(villages)).text(:on)
 }
 
-test "a line takes more places only if three would move it across a village" {
+test "a line takes more places if three would move it across a village" {
   line = Line { a: 4, b: 586, c: 189441 }
   expect written_among(line, [(0, 323), (0, 324), (600, 319), (600, 320)])
     == "y = -0.007x + 323.278"
   expect written_among(line, [(0, 323), (625, 319)]) == "y = -0.0068x + 323.2782"
   expect written_among(Line { a: 586, b: 4, c: 189441 }, [(319, 625)]) == "x = -0.0068y + 323.2782"
+}
+
+test "a line takes more places if three would move it by more than half a unit" {
+  sign = each(1, -1)
+  shallow = Line { a: -1, b: 3, c: 0 }
+  expect written_among(shallow, [(1500 * sign, 0)]) == "y = 0.333x"
+  expect written_among(shallow, [(1501 * sign, 0)]) == "y = 0.3333x"
+  expect written_among(shallow, [(0, 1501 * sign)]) == "y = 0.333x"
+
+  steep = Line { a: 3, b: -1, c: 0 }
+  expect written_among(steep, [(0, 1500 * sign)]) == "x = 0.333y"
+  expect written_among(steep, [(0, 1501 * sign)]) == "x = 0.3333y"
+  expect written_among(steep, [(1501 * sign, 0)]) == "x = 0.333y"
 }
 
 test "a line isn't rounded onto a village" {
@@ -70,7 +83,7 @@ test "a line isn't rounded onto a village" {
 test "a line can pass a village by a hair, at the edge of the grid" {
   far = max_coordinate
   line = Line { a: -far, b: 3 * far + 1, c: 0 }
-  expect written_among(line, [(far - 1, far / 3)]) == "y = 0.333x"
+  expect written_among(line, [(far - 1, far / 3)]) == "y = 0.333333333333333333x"
   expect written_among(line, [(far - 1, far / 3), (far - 1, far / 3 - 1)])
     == "y = 0.333333333333333333x"
 

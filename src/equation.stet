@@ -30,7 +30,7 @@ pub fn Equation.of(isogloss: Isogloss, notation: Notation) -> Equation {
     found = isogloss.boundary.line
     decimal.places >= 3 and every fewer in 3..decimal.places {
       any reply in isogloss.replies {
-        reply.side is not none and not DecimalLine.rounded(found, fewer).keeps_side(found, reply.at)
+        reply.side is not none and not DecimalLine.rounded(found, fewer).is_true_at(found, reply.at)
       }
     }
   }

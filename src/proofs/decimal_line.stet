@@ -1,10 +1,10 @@
 // Why adding places always comes to an end.
 part of decimal_line
 
-// With that many places, a height of just 1 outweighs what rounding m and k can add up to.
-proof fn enough_places_keep_a_side(decimal: DecimalLine, line: Line, point: Point) {
+// With that many places, even half a height of 1 outweighs what rounding m and k can add up to.
+proof fn enough_places_will_do(decimal: DecimalLine, line: Line, point: Point) {
   require decimal.is_rounding_of(line), line.height(point) != 0, decimal.places == enough_places
-  claim decimal.keeps_side(line, point)
+  claim decimal.is_true_at(line, point)
 
   spec one = 10_000_000_000_000_000_000_000_000_000_000_000_000
   prove big.power(10, 37) == one
