@@ -33,3 +33,9 @@ test "a set-aside village has a square, and the key explains just the marks that
   silent = sheet(samples.listed_atlas_of(counted + ["C,10,0,?/-"]))
   expect silent.contains("○ no answer") and not silent.contains("set aside")
 }
+
+test "the key has each side's whole label, after its dot" {
+  image = sheet(atlas_of(["Ash,0,0,I have not seen him,,", "Elm,4,0,I have not seen he,,"]))
+  expect image.contains("<tspan fill='#0072b2'>●</tspan> I have not seen he</text>")
+  expect image.contains("<tspan fill='#d55e00'>●</tspan> I have not seen him</text>")
+}
