@@ -69,7 +69,10 @@
 - All that's inside a heading's quotes is that heading, even a line that looks like a village.
 - Where marks share a cell of a terminal map, `*` stands for both words, and otherwise an exception
   hides the rest. A set-aside village's `o` hides `?`, but no word. A group's map shows every village as
-  `o`. An SVG map names its exceptions if it has at most 12, and cuts long titles, labels and names short.
+  `o`. An SVG map names its exceptions if it has at most 12, and cuts long titles and names short.
+- In an SVG map's key, each side has a row of its own, with its dot and its whole label, and the other
+  marks share a last row. A label wraps at its spaces, or inside a word that's too long for a row. The
+  font isn't known, so a label may wrap before its row looks full.
 - `--svg` looks at its file before the survey is read, and again just before saving. It goes by the file
   that the name leads to, so `/dev/stdout` is refused if output is being added to a file that has to be
   kept. A folder, or a file that has something in it and can't be read, gives exit code 3.

@@ -7,6 +7,7 @@ import ./frame { Frame }
 import ./geometry { Point }
 import ./hull { Hull }
 import ./isogloss { Isogloss }
+import ./lettering
 import ./line { Line }
 import ./survey { Village }
 import ./sweep { Side }
@@ -15,7 +16,10 @@ import ./sweep { Side }
 const map_size = 480
 const padding = 20
 const title_height = 48
-const key_height = 28
+const font_size = 12
+const key_gap = 12
+const key_row_height = 16
+const key_indent = 14
 const panel_width = map_size + 2 * padding
 const panels_per_row = 3
 
@@ -32,25 +36,29 @@ table color_of(side: Side) -> Str {
   :second => "#d55e00"
 }
 
+// A map with its title and key. The height is from the top of the map to the bottom of the key.
+data Panel { drawing: Html, height: Int }
+
 pub fn sheet(atlas: Atlas, notation: Notation = :whole_numbers) -> Text {
   view = View.of(atlas)
-  var panels: List<Html> = [overview(atlas, view)]
+  var panels: List<Panel> = [overview(atlas, view)]
   for index in 0..atlas.isoglosses.size {
     panels.push(isogloss_panel(atlas, view, index, notation))
   }
 
-  panel_height = title_height + view.height + key_height + padding
-  var placed = List<Html>()
-  for index, panel in panels {
-    left = index % panels_per_row * panel_width + padding
-    top = index / panels_per_row * panel_height + title_height
-    placed.push("<g transform='translate({left} {top})'>\n{panel}</g>\n")
+  var placed = List<Html>(), height = 0
+  for row in panels.chunks(panels_per_row) {
+    top = height + title_height
+    for column, panel in row {
+      left = column * panel_width + padding
+      placed.push("<g transform='translate({left} {top})'>\n{panel.drawing}</g>\n")
+      height = max(height, top + panel.height + padding)
+    }
   }
 
   width = min(panels.size, panels_per_row) * panel_width
-  height = panels.size.ceil_div(panels_per_row) * panel_height
   image: Html = """
-    <svg xmlns="http://www.w3.org/2000/svg" width="{width}" height="{height}" viewBox="0 0 {width} {height}" font-family="sans-serif" font-size="12">
+    <svg xmlns="http://www.w3.org/2000/svg" width="{width}" height="{height}" viewBox="0 0 {width} {height}" font-family="sans-serif" font-size="{font_size}">
     <rect width="{width}" height="{height}" fill="white"/>
     {placed}</svg>
 
@@ -58,7 +66,7 @@ pub fn sheet(atlas: Atlas, notation: Notation = :whole_numbers) -> Text {
   image.xml()
 }
 
-fn overview(atlas: Atlas, view: View) -> Html {
+fn overview(atlas: Atlas, view: View) -> Panel {
   var parts = atlas.villages.map(village => view.dot(village, village.name, "#bbbbbb", "white"))
   var line_count = 0
   for index, isogloss in atlas.isoglosses {
@@ -74,25 +82,24 @@ fn overview(atlas: Atlas, view: View) -> Html {
   key.push(key_entry(if shown < atlas.groups.size { "others" } else { "in no group" }, gray))
   caption =
     "{line_count.with_noun("line", "lines")}, {atlas.groups.size.with_noun("group", "groups")}"
-  view.panel("All boundaries", caption, parts, key)
+  view.panel("All boundaries", caption, parts, [KeyRow { entries: key }])
 }
 
 fn group_color(group: Int) -> Str {
   if group < group_colors.size { group_colors[group] } else { gray }
 }
 
-fn isogloss_panel(atlas: Atlas, view: View, index: Int, notation: Notation) -> Html {
+fn isogloss_panel(atlas: Atlas, view: View, index: Int, notation: Notation) -> Panel {
   isogloss = atlas.isoglosses[index]
-  var parts = List<Html>()
-  var key = Side.all.map(side => key_entry(isogloss.label(side), color_of(side)))
+  var parts = List<Html>(), marks = List<Html>()
   if isogloss.overlapping_hulls() is some(hulls) {
     for side in Side.all {
       parts.push(view.area(view.frame.place_hull(hulls[Int(side)]), color_of(side), 0.1))
     }
 
     parts.push(view.area(view.frame.overlap(hulls[0], hulls[1]), overlap_color, 0.3))
-    key.push(key_entry("hulls overlap", overlap_color))
-    key.push(" ◎ exception")
+    marks.push(key_entry("hulls overlap", overlap_color))
+    marks.push(" ◎ exception")
   }
 
   if isogloss.only_side() is none {
@@ -100,14 +107,14 @@ fn isogloss_panel(atlas: Atlas, view: View, index: Int, notation: Notation) -> H
   }
 
   parts.append(village_marks(atlas.villages, isogloss, view))
-  if isogloss.question.answers.has(none) { key.push(" ○ no answer") }
-
-  // This has a row of its own, since the first can be full.
+  if isogloss.question.answers.has(none) { marks.push(" ○ no answer") }
   if not isogloss.villages_with(:on_both).is_empty()
       or not isogloss.villages_with(:on_neither).is_empty() {
-    key.push("<tspan x='0' dy='16'><tspan fill='{gray}'>■</tspan> set aside</tspan>")
+    marks.push(" <tspan fill='{gray}'>■</tspan> set aside")
   }
 
+  var key = Side.all.flat_map(side => side_rows(isogloss.label(side), color_of(side)))
+  if not marks.is_empty() { key.push(KeyRow { entries: marks }) }
   view.panel(isogloss.title(), caption_of(isogloss, atlas.group_of(index), notation), parts, key)
 }
 
@@ -150,8 +157,24 @@ fn caption_of(isogloss: Isogloss, group: Int?, notation: Notation) -> Text {
   facts.join(" · ")
 }
 
-fn key_entry(label: Str, color: Str) -> Html {
-  "<tspan fill='{color}'> ●</tspan> {unicode.truncate(label, 16)} "
+data KeyRow { indent: Int = 0, entries: List<Html> }
+
+fn key_entry(label: Str, color: Str) -> Html { " <tspan fill='{color}'>●</tspan> {label}" }
+
+// A side's dot and its whole label, in as many rows as that takes.
+fn side_rows(label: Str, color: Str) -> List<KeyRow> {
+  var rows = List<KeyRow>()
+  for index, words in lettering.wrapped(label, font_size, F64(map_size - key_indent)) {
+    rows.push(
+      if index == 0 {
+        KeyRow { entries: [key_entry(words, color)] }
+      } else {
+        KeyRow { indent: key_indent, entries: ["{words}"] }
+      }
+    )
+  }
+
+  rows
 }
 
 // The canvas as it's shown in a panel, in pixels from the map's top left corner.
@@ -173,14 +196,20 @@ fn View.pixel(self, on_canvas: Point) -> (Text, Text) {
   ((F64(on_canvas.x) * @scale).to_fixed(1), (F64(@frame.height - on_canvas.y) * @scale).to_fixed(1))
 }
 
-fn View.panel(self, title: Str, caption: Str, parts: [Html], key: [Html]) -> Html {
-  """
+fn View.panel(self, title: Str, caption: Str, parts: [Html], key: [KeyRow]) -> Panel {
+  var rows = List<Html>()
+  for index, row in key {
+    y = @height + 20 + index * key_row_height
+    rows.push("<text x='{row.indent}' y='{y}' fill='{ink}'>{row.entries}</text>\n")
+  }
+
+  drawing: Html = """
     <text y="-26" font-size="16" font-weight="bold" fill="{ink}">{unicode.truncate(title, 50)}</text>
     <text y="-8" fill="#555555">{unicode.truncate(caption, 70)}</text>
     <rect width="{@width}" height="{@height}" fill="#fbfaf6" stroke="#cccccc"/>
-    {parts}<text y="{@height + 20}" fill="{ink}">{key}</text>
-
+    {parts}{rows}
     """
+  Panel { drawing, height: @height + key_gap + key.size * key_row_height }
 }
 
 fn View.dot(self, village: Village, tooltip: Str, fill: Str, stroke: Str) -> Html {

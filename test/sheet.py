@@ -62,7 +62,7 @@ def measured(rows, *options):
 
     def text_of(element):
         colors = [span.get("fill") for span in element if "●" in (span.text or "")]
-        return Text("".join(element.itertext()), colors, box_of(element))
+        return Text("".join(element.itertext()).strip(), colors, box_of(element))
 
     return sheet, [Panel(box_of(panel.find("{*}rect")), [text_of(each) for each in panel.findall("{*}text")])
                    for panel in root.findall("{*}g")]
