@@ -574,6 +574,43 @@ test "words on neither side are set aside and counted" with scenarios {
   expect_listed(with_strays, list, CommandResult { stdout: expected })
 }
 
+test "a line with all that count on one side may have set-aside villages on the other"
+    with scenarios {
+  input = """
+    village,x,y,stream
+    Ash,0,0,gill
+    Birch,2,0,gill
+    Cedar,10,0,beck
+    Dale,11,0,beck
+    Elm,12,0,brook
+    Fir,13,0,beck
+    Glen,14,0,beck
+    """
+  expected = """
+    stream: beck / brook
+      7 of 7 villages answered.
+      Set aside, on neither side:
+        gill  2 villages
+      Best line: x = 9
+        It leaves every village that counts on the side of beck. No line between them does as well.
+      1 exception:
+        Elm  (12, 0)  says brook
+      No perfect straight division exists, since the hulls with these corners overlap:
+        beck   (10, 0) (14, 0)
+        brook  (12, 0)
+
+    """
+  with_tool(() => {
+    write_file("list.csv", "thing,words,against\nstream,beck,brook\n")
+    write_file("maps.svg", "")
+    expect run_command("- --no-maps --list list.csv --svg maps.svg", input: input)
+      == CommandResult { stdout: expected }
+    maps = read_file("maps.svg") else panic("the maps were saved")
+    expect maps.contains(">1 exception · all that count are on one side</text>")
+    expect not maps.contains("<line ")
+  })
+}
+
 test "a word in a middle band can stand against each neighbor" with scenarios {
   list = "thing,words,against\nstream,burn,beck\nstream,beck,brook\nchild,child,bairn\n"
   expected = """
