@@ -106,9 +106,11 @@ def check_boundary(section, villages, row, words_in):
     expected.append(f"Best line: {left} = {constant}")
     if len({height > 0 for height in heights.values()}) == 1:
         seen["one side"] += 1
+        if len({factors["x"] * x + factors["y"] * y > int(constant) for x, y, _ in villages}) == 2:
+            seen["one side, but not every village"] += 1
         is_words = f"on the side of {word}." in section
         sides = {i: is_words for i in votes}
-        expected.append(f"It leaves every village on the side of {word if is_words else rival}. "
+        expected.append(f"It leaves every village that counts on the side of {word if is_words else rival}. "
                         "No line between them does as well.")
     else:
         is_above = f"{word} where {left} > " in section
@@ -201,7 +203,7 @@ def check_sheet(boundaries, groups):
         is_drawn = len(set(boundary.sides.values())) == 2
         facts = [counted(boundary.exceptions, "exception")]
         facts += [f"group {number}" for number, group in enumerate(groups, 1) if index in group]
-        facts.append(boundary.equation if is_drawn else "the best line misses the region")
+        facts.append(boundary.equation if is_drawn else "all that count are on one side")
         title, caption = (text.text for text in panel.findall("{*}text")[:2])
         assert title == cut_short(boundary.title, 50), (title, boundary)
         assert caption == cut_short(" · ".join(facts), 70), (caption, facts)
@@ -465,6 +467,12 @@ for east, north in ((500_000, 5_500_000), (-10**9, 10**4), (10**18 - 10**4, 10**
     for _ in range(5):
         check_survey([Village(x + east, y + north, answers) for x, y, answers in drawn_survey(12, 10**4)])
 
+# No line can cut off a lone word in the middle, and villages that don't count lie all around.
+for _ in range(15):
+    core = [Village(x, y, ["beck" if x or y else "brook"]) for x in (-1, 0, 1) for y in (-1, 0, 1)]
+    others = [Village(rng.randint(-9, 9), rng.randint(-9, 9), [cell]) for cell in ("", "gill", "beck/brook") * 2]
+    check_listed_survey(core + others, [Row(0, ["beck"], ["brook"])], None)
+
 # Every village is a corner of its hull.
 parabola = [Village(x, x * x, ["pail" if x < 1500 else "bucket"]) for x in range(3000)]
 assert check_report(parabola)[0].exceptions == 0
@@ -474,5 +482,5 @@ kinds = ["0 words", "1 words", "2 words", "3 words", "one side", "perfect", "hul
          "no groups", "even group", "uneven group", "alike but apart",
          "on both sides", "on neither side", "blanked",
          "x to three places", "y to three places", "x to more places", "y to more places",
-         "only too far", "only across"]
+         "only too far", "only across", "one side, but not every village"]
 assert all(seen[kind] >= 10 for kind in kinds), seen
