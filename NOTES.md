@@ -42,7 +42,8 @@
   position has as many of one word as of the other, spelling decides which side is whose, or with a
   list, which side is in `words`.
 - If every line between the villages that count does worse than putting them all on one side, the
-  best line runs just west of them. It isn't drawn, and its word joins no group.
+  best line runs just west of them. It isn't drawn, and its word joins no group. Other villages may be
+  on either side of it, so the report and the caption speak only of those that count.
 - A village that's set aside or has no answer may lie on a line. It's still drawn, so it can widen a map.
 - With `--decimal`, whether a line is steeper than 45° is decided before rounding, so one that's barely
   steeper can read `x = y`. Whether a term is 0, `x` or `-x` is decided after rounding.

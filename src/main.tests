@@ -200,7 +200,7 @@ test "each of three words stands against the others" with scenarios {
       w: b / other words
         5 of 5 villages answered.
         Best line: x = -1
-          It leaves every village on the side of other words. No line between them does as well.
+          It leaves every village that counts on the side of other words. No line between them does as well.
         1 exception:
           C  (4, 0)  says b
       """)
@@ -930,7 +930,7 @@ test "--decimal works with a list" with scenarios {
   })
 }
 
-test "--decimal writes a line that misses the region" with scenarios {
+test "--decimal writes a line that has all that count on one side" with scenarios {
   input = """
     village,x,y,stream
     Ash,0,0,beck
@@ -943,7 +943,7 @@ test "--decimal writes a line that misses the region" with scenarios {
     stream: beck / brook
       5 of 5 villages answered.
       Best line: x = -1
-        It leaves every village on the side of beck. No line between them does as well.
+        It leaves every village that counts on the side of beck. No line between them does as well.
       1 exception:
         Elm  (4, 4)  says brook
       No perfect straight division exists, since the hulls with these corners overlap:

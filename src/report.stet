@@ -85,7 +85,7 @@ fn best_line(isogloss: Isogloss, notation: Notation) -> Text {
   heading = "Best line: {line.text(:on)}\n"
   if isogloss.only_side() is some(side) {
     return heading + indented("""
-      It leaves every village on the side of {isogloss.label(side)}. No line between them does as well.
+      It leaves every village that counts on the side of {isogloss.label(side)}. No line between them does as well.
       """)
   }
 

@@ -151,7 +151,7 @@ fn caption_of(isogloss: Isogloss, group: Int?, notation: Notation) -> Text {
     if isogloss.only_side() is none {
       Equation.of(isogloss, notation).text(:on)
     } else {
-      "the best line misses the region"
+      "all that count are on one side"
     }
   )
   facts.join(" · ")
