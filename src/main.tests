@@ -259,6 +259,67 @@ test "the maps are saved beside the same report" with scenarios {
   })
 }
 
+test "on a tall, narrow map, a name runs east, where there's room for it" with scenarios {
+  input = """
+    village,x,y,stream,child,container
+    Ash,0,0,beck,bairn,pail
+    Birch,100,0,beck,bairn,pail
+    Cedar,50,300,beck,bairn,pail
+    Newton-le-Willows,60,100,brook,child,bucket
+    Dale,0,600,brook,child,bucket
+    Elm,100,600,brook,child,bucket
+    Fir,100,290,beck,bairn,pail
+    """
+  expected = """
+    stream: beck / brook
+      7 of 7 villages answered.
+      Best line: y = 450
+        beck where y < 450 (5 villages)
+        brook where y > 450 (2 villages)
+      1 exception:
+        Newton-le-Willows  (60, 100)  says brook
+      No perfect straight division exists, since the hulls with these corners overlap:
+        beck   (0, 0) (100, 0) (100, 290) (50, 300)
+        brook  (0, 600) (60, 100) (100, 600)
+
+    child: bairn / child
+      7 of 7 villages answered.
+      Best line: y = 450
+        bairn where y < 450 (5 villages)
+        child where y > 450 (2 villages)
+      1 exception:
+        Newton-le-Willows  (60, 100)  says child
+      No perfect straight division exists, since the hulls with these corners overlap:
+        bairn  (0, 0) (100, 0) (100, 290) (50, 300)
+        child  (0, 600) (60, 100) (100, 600)
+
+    container: bucket / pail
+      7 of 7 villages answered.
+      Best line: y = 450
+        bucket where y > 450 (2 villages)
+        pail where y < 450 (5 villages)
+      1 exception:
+        Newton-le-Willows  (60, 100)  says bucket
+      No perfect straight division exists, since the hulls with these corners overlap:
+        bucket  (0, 600) (60, 100) (100, 600)
+        pail    (0, 0) (100, 0) (100, 290) (50, 300)
+
+    Group 1: at least 100% alike, compared in at least 7 villages
+      stream: beck / brook
+      child: bairn / child
+      container: bucket / pail
+
+    """
+  with_tool(() => {
+    expect run_command("- --no-maps --svg maps.svg", input: input)
+      == CommandResult { stdout: expected }
+    maps = read_file("maps.svg") else panic("the maps were saved")
+    tags = maps.lines().filter(row => row.ends_with(">Newton-le-Willows</text>"))
+    expect tags.size == 3
+    expect tags.all(tag => tag.contains(`text-anchor="start"`))
+  })
+}
+
 test "the maps never replace the survey" with scenarios {
   with_tool(() => {
     expect run_command("in --svg ./in")
