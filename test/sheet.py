@@ -6,6 +6,7 @@ import os
 import random
 import subprocess
 import sys
+import unicodedata
 from collections import namedtuple
 from pathlib import Path
 from xml.etree import ElementTree
@@ -18,7 +19,9 @@ ALPHABETS = ("abcdefghijklmnopqrstuvwxyz", "ABCDEFGHIJKLMNOPQRSTUVWXYZ", "il", "
 
 # `colors` has the color of the dot that a text begins with, if it does.
 Text = namedtuple("Text", "words colors box")
-Panel = namedtuple("Panel", "map texts")
+
+# `villages` has the box of each village's dot, by its tooltip.
+Panel = namedtuple("Panel", "map texts villages")
 
 
 class Box(ctypes.Structure):
@@ -64,16 +67,21 @@ def measured(rows, *options):
         colors = [span.get("fill") for span in element if "●" in (span.text or "")]
         return Text("".join(element.itertext()).strip(), colors, box_of(element))
 
-    return sheet, [Panel(box_of(panel.find("{*}rect")), [text_of(each) for each in panel.findall("{*}text")])
-                   for panel in root.findall("{*}g")]
+    def panel_of(group):
+        dots = {dot.findtext("{*}title"): box_of(dot) for dot in group.findall("{*}circle[{*}title]")}
+        return Panel(box_of(group.find("{*}rect")), [text_of(each) for each in group.findall("{*}text")], dots)
+
+    return sheet, [panel_of(group) for group in root.findall("{*}g")]
 
 
-def check_clear(text, panel, sheet, panels):
-    """A text has to be on the sheet, and to touch nothing in another panel."""
-    assert text.box.width > 0 and sheet.holds(text.box), text.words
-    for other in panels:
-        if other is not panel:
-            assert not any(text.box.touches(box) for box in [other.map] + [each.box for each in other.texts]), text.words
+def check_clear(sheet, panels):
+    """Every text has to be on the sheet, and to touch nothing in another panel."""
+    for panel in panels:
+        others = [other for other in panels if other is not panel]
+        taken = [other.map for other in others] + [text.box for other in others for text in other.texts]
+        for text in panel.texts:
+            assert text.box.width > 0 and sheet.holds(text.box), f"off the sheet: {text.words}"
+            assert not any(text.box.touches(box) for box in taken), f"in another panel: {text.words}"
 
 
 def key_of(panel):
@@ -116,10 +124,43 @@ def check_listed_sheet():
     assert len(panels) == 1 + len(sides)
     for panel, pair in zip(panels[1:], sides):
         check_key(panel, [" + ".join(words) for words in pair])
-    for panel in panels:
-        for text in key_of(panel):
-            check_clear(text, panel, sheet, panels)
+    check_clear(sheet, panels)
 
+
+def shortened(name):
+    def columns(text):
+        return sum(2 if unicodedata.east_asian_width(char) == "W" else 1 for char in text)
+
+    if columns(name) <= 24:
+        return name
+    return max((name[:size] for size in range(24) if columns(name[:size]) < 24), key=len) + "…"
+
+
+def check_names(width, height, things):
+    """Each corner and the middle have two villages that agree, and a third that's an exception."""
+    spots = [(0, 0), (width, 0), (0, height), (width, height),
+             (width * rng.randint(40, 60) // 100, rng.randint(0, height))]
+    names = [drawn_words(rng.choice((1, 14, 21, 40))) for _ in spots]
+    rows = ["village,x,y," + ",".join(things)]
+    for name, (x, y) in zip(names, spots):
+        rows += [f"{each},{x},{y}" + f",{word}" * len(things) for each, word in (("V", "a"), ("V", "a"), (name, "b"))]
+
+    sheet, panels = measured(rows)
+    assert len(panels) == 1 + len(things)
+    for panel in panels[1:]:
+        tags = panel.texts[2:-len(key_of(panel))]
+        assert [tag.words for tag in tags] == [shortened(name) for name in names], names
+        for tag, name, spot in zip(tags, names, spots):
+            dot = panel.villages[f"{name} {spot}: b"]
+            assert 0 < max(tag.box.left - dot.right, dot.left - tag.box.right) < 12, (name, spot)
+            assert tag.box.top < dot.bottom and dot.top < tag.box.bottom, (name, spot)
+    check_clear(sheet, panels)
+
+
+for width, height in ((100, 600), (0, 600), (300, 600), (500, 600), (600, 600), (600, 100), (600, 0), (0, 0)):
+    for count in (1, 2, 5):
+        check_names(width, height, [f"t{thing}" for thing in range(count)])
+        check_names(width, height, [f"{thing}{drawn_words(50)}" for thing in range(count)])
 
 for _ in range(20):
     check_listed_sheet()
