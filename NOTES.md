@@ -71,6 +71,8 @@
 - Where marks share a cell of a terminal map, `*` stands for both words, and otherwise an exception
   hides the rest. A set-aside village's `o` hides `?`, but no word. A group's map shows every village as
   `o`. An SVG map names its exceptions if it has at most 12, and cuts long titles and names short.
+- An exception's name runs toward the middle of its map's column, so it may reach past a narrow map's
+  edge. If a name or a title might not fit, all the sheet's columns are widened.
 - In an SVG map's key, each side has a row of its own, with its dot and its whole label, and the other
   marks share a last row. A label wraps at its spaces, or inside a word that's too long for a row. The
   font isn't known, so a label may wrap before its row looks full.

@@ -281,6 +281,7 @@ into tidy cells, and writing the report, the maps or a draft, including each lin
   thousands of words.
 - The maps, including the area where hulls overlap. Maps are rounded to their characters or pixels,
   so trust the text where a village is very near a line.
-- That an SVG's key has each side's whole label, on the sheet and clear of the other maps. test/sheet.py
-  measures that with librsvg, in the machine's own sans-serif font, and is skipped without librsvg.
+- That an SVG's key has each side's whole label, that an exception's name is beside its village, and that
+  keys, names and titles are on the sheet and clear of the other maps. test/sheet.py measures that with
+  librsvg, in the machine's own sans-serif font, and is skipped without librsvg.
 - That grouping, writing and drawing never crash. Their indexes and sums are checked as they run.

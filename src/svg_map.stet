@@ -20,7 +20,7 @@ const font_size = 12
 const key_gap = 12
 const key_row_height = 16
 const key_indent = 14
-const panel_width = map_size + 2 * padding
+const name_gap = 11
 const panels_per_row = 3
 
 // A map with more exceptions than this leaves their names to the tooltips, or they'd cover it.
@@ -36,8 +36,12 @@ table color_of(side: Side) -> Str {
   :second => "#d55e00"
 }
 
-// A map with its title and key. The height is from the top of the map to the bottom of the key.
-data Panel { drawing: Html, height: Int }
+// A map with its title, names and key. They reach this far west, east and down from the map's top
+// left corner.
+data Panel { drawing: Html, west: Int, east: Int, height: Int }
+
+// `far_end` is the x that the name may run to, on either side of its village.
+data NameTag { drawing: Html, far_end: Int }
 
 pub fn sheet(atlas: Atlas, notation: Notation = :whole_numbers) -> Text {
   view = View.of(atlas)
@@ -46,11 +50,19 @@ pub fn sheet(atlas: Atlas, notation: Notation = :whole_numbers) -> Text {
     panels.push(isogloss_panel(atlas, view, index, notation))
   }
 
+  // The columns are as wide as the widest panel, so that no text runs into a neighbor.
+  var west = 0, east = map_size
+  for panel in panels {
+    (west, east) = (max(west, panel.west), max(east, panel.east))
+  }
+
+  panel_width = west + east + 2 * padding
+
   var placed = List<Html>(), height = 0
   for row in panels.chunks(panels_per_row) {
     top = height + title_height
     for column, panel in row {
-      left = column * panel_width + padding
+      left = column * panel_width + padding + west
       placed.push("<g transform='translate({left} {top})'>\n{panel.drawing}</g>\n")
       height = max(height, top + panel.height + padding)
     }
@@ -82,7 +94,7 @@ fn overview(atlas: Atlas, view: View) -> Panel {
   key.push(key_entry(if shown < atlas.groups.size { "others" } else { "in no group" }, gray))
   caption =
     "{line_count.with_noun("line", "lines")}, {atlas.groups.size.with_noun("group", "groups")}"
-  view.panel("All boundaries", caption, parts, [KeyRow { entries: key }])
+  view.panel("All boundaries", caption, parts, [], [KeyRow { entries: key }])
 }
 
 fn group_color(group: Int) -> Str {
@@ -115,7 +127,8 @@ fn isogloss_panel(atlas: Atlas, view: View, index: Int, notation: Notation) -> P
 
   var key = Side.all.flat_map(side => side_rows(isogloss.label(side), color_of(side)))
   if not marks.is_empty() { key.push(KeyRow { entries: marks }) }
-  view.panel(isogloss.title(), caption_of(isogloss, atlas.group_of(index), notation), parts, key)
+  caption = caption_of(isogloss, atlas.group_of(index), notation)
+  view.panel(isogloss.title(), caption, parts, name_tags(atlas.villages, isogloss, view), key)
 }
 
 // Exceptions go underneath, so where two words share a position, the ring has the color of one and
@@ -137,11 +150,14 @@ fn village_marks(villages: [Village], isogloss: Isogloss, view: View) -> List<Ht
     }
   }
 
-  if exceptions.size <= max_named_exceptions {
-    for at in exceptions { over.push(view.name_tag(villages[at])) }
-  }
-
   aside + under + over
+}
+
+fn name_tags(villages: [Village], isogloss: Isogloss, view: View) -> List<NameTag> {
+  exceptions = isogloss.boundary.exceptions
+  if exceptions.size > max_named_exceptions { return [] }
+
+  exceptions.map(at => view.name_tag(villages[at]))
 }
 
 fn caption_of(isogloss: Isogloss, group: Int?, notation: Notation) -> Text {
@@ -196,21 +212,37 @@ fn View.pixel(self, on_canvas: Point) -> (Text, Text) {
   ((F64(on_canvas.x) * @scale).to_fixed(1), (F64(@frame.height - on_canvas.y) * @scale).to_fixed(1))
 }
 
-fn View.panel(self, title: Str, caption: Str, parts: [Html], key: [KeyRow]) -> Panel {
+fn View.panel(
+  self,
+  title: Str,
+  caption: Str,
+  parts: [Html],
+  names: [NameTag],
+  key: [KeyRow],
+) -> Panel {
   var rows = List<Html>()
   for index, row in key {
     y = @height + 20 + index * key_row_height
     rows.push("<text x='{row.indent}' y='{y}' fill='{ink}'>{row.entries}</text>\n")
   }
 
+  // The title is bold and of size 16, which is as wide as plain letters of size 18.
+  heading = unicode.truncate(title, 50)
+  var west = 0, east = whole_pixels(lettering.width(heading, 18))
+  for name in names {
+    (west, east) = (max(west, -name.far_end), max(east, name.far_end))
+  }
+
   drawing: Html = """
-    <text y="-26" font-size="16" font-weight="bold" fill="{ink}">{unicode.truncate(title, 50)}</text>
+    <text y="-26" font-size="16" font-weight="bold" fill="{ink}">{heading}</text>
     <text y="-8" fill="#555555">{unicode.truncate(caption, 70)}</text>
     <rect width="{@width}" height="{@height}" fill="#fbfaf6" stroke="#cccccc"/>
-    {parts}{rows}
+    {parts}{names.map(name => name.drawing)}{rows}
     """
-  Panel { drawing, height: @height + key_gap + key.size * key_row_height }
+  Panel { drawing, west, east, height: @height + key_gap + key.size * key_row_height }
 }
+
+fn whole_pixels(length: F64) -> Int { length.ceil().to_int() else panic("it's on the sheet") }
 
 fn View.dot(self, village: Village, tooltip: Str, fill: Str, stroke: Str) -> Html {
   (x, y) = @pixel(@frame.place(village.at))
@@ -235,15 +267,23 @@ fn View.ring(self, village: Village, color: Str) -> Html {
   "<circle cx='{x}' cy='{y}' r='{radius}' fill='none' stroke='{color}' stroke-width='1.8'/>\n"
 }
 
-// The name goes toward the middle of the map, so that it stays in its panel.
-fn View.name_tag(self, village: Village) -> Html {
+// The name goes toward the middle of the panel, which a narrow map doesn't fill.
+fn View.name_tag(self, village: Village) -> NameTag {
   spot = @frame.place(village.at)
   (x, y) = @pixel(spot)
-  (shift, anchor) = if 2 * spot.x > @frame.width { (-11, "end") } else { (11, "start") }
-  """
-    <text x="{x}" y="{y}" dx="{shift}" dy="4" text-anchor="{anchor}" fill="{ink}" stroke="white" stroke-width="3" paint-order="stroke">{unicode.truncate(village.name, 24)}</text>
+  name = unicode.truncate(village.name, 24)
+  (direction, anchor) = if 2 * spot.x > max(@frame.width, @frame.height) {
+    (-1, "end")
+  } else {
+    (1, "start")
+  }
+
+  drawing: Html = """
+    <text x="{x}" y="{y}" dx="{direction * name_gap}" dy="4" text-anchor="{anchor}" fill="{ink}" stroke="white" stroke-width="3" paint-order="stroke">{name}</text>
 
     """
+  reach = name_gap + whole_pixels(lettering.width(name, font_size))
+  NameTag { drawing, far_end: whole_pixels(F64(spot.x) * @scale) + direction * reach }
 }
 
 fn View.line(self, line: Line, tooltip: Str, color: Str) -> Html {

@@ -39,3 +39,14 @@ test "the key has each side's whole label, after its dot" {
   expect image.contains("<tspan fill='#0072b2'>●</tspan> I have not seen he</text>")
   expect image.contains("<tspan fill='#d55e00'>●</tspan> I have not seen him</text>")
 }
+
+// The sheet for a row of villages, with an exception of this name near the middle.
+fn sheet_naming(name: Str, x: Int) -> Text {
+  sheet(atlas_of(["A,0,0,a,,", "{name},{x},0,b,,", "B,60,0,a,,", "C,61,0,a,,", "D,100,0,b,,"]))
+}
+
+test "the columns are widened only for a name that may not fit" {
+  x = each(49, 51)
+  expect sheet_naming("Newton-le-Willows", x).contains(`viewBox="0 0 1040 `)
+  expect sheet_naming("W".repeat(24), x).contains(`viewBox="0 0 11`)
+}
