@@ -11,9 +11,13 @@ fn char_width(char: Char) -> F64 {
     'a'..='z' | '0'..='9' => 0.65
     '!'..='~' => 0.85
     _ if unicode.char_width(char) == 0 => 0.0
+    'æ' | 'ω' | 'ж' | 'м' | 'ф' | 'ш' | 'щ' | 'ы' | 'ю' | '…' => 1.05
+    // The last are Hebrew.
+    'ß'..='ö' | 'ø'..='ÿ' | 'ά'..='ψ' | 'а'..='я' | '\u{5d0}'..='\u{5ea}' => 0.75
     'Ǆ' | 'ǅ' | 'Ǳ' | 'ǲ' => 1.45
-    '\u{a0}'..='\u{7ff}' => 1.25  // These include Greek, Cyrillic, Hebrew and Arabic.
-    else => 1.75
+    '\u{a0}'..='\u{7ff}' => 1.25  // These include Arabic, and the phonetic letters.
+    '\u{3040}'..='\u{9fff}' | '\u{ac00}'..='\u{d7a3}' => 1.05  // Chinese, Japanese and Korean.
+    else => 1.8
   }
 }
 

@@ -50,3 +50,12 @@ test "the columns are widened only for a name that may not fit" {
   expect sheet_naming("Newton-le-Willows", x).contains(`viewBox="0 0 1040 `)
   expect sheet_naming("W".repeat(24), x).contains(`viewBox="0 0 11`)
 }
+
+test "an ordinary title doesn't widen the columns, in any of several scripts" {
+  (word, rival) = each(
+    ("малый ручей", "быстрая речка"),
+    ("μικρό ρυάκι", "μεγάλο ποτάμι"),
+    ("小さな川の流れ", "山の中の小さな谷川"),
+  )
+  expect sheet(atlas_of(["A,0,0,{word},,", "B,1,0,{rival},,"])).contains(`viewBox="0 0 1040 `)
+}

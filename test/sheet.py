@@ -15,7 +15,8 @@ rng = random.Random(1)
 
 # Ordinary letters, and the widest that several scripts have.
 ALPHABETS = ("abcdefghijklmnopqrstuvwxyz", "ABCDEFGHIJKLMNOPQRSTUVWXYZ", "il", "bd0", "mw", "W@", "OQ+<&",
-             "æœéɛʤ", "ЩЖѼ", "Ǆ", "سصشنهر", "שלום", "小川渓", "ᙱᙲ", "‱…")
+             "æœéɛʤ", "ЩЖѼ", "Ǆ", "дъцб", "жшщю", "άφψω", "ßñü",
+             "سصشنهر", "שלום", "小川渓", "ᙱᙲ", "‱…")
 
 # `colors` has the color of the dot that a text begins with, if it does.
 Text = namedtuple("Text", "words colors box")
