@@ -71,9 +71,9 @@ report. A new file, a device or a pipe is simply written.
 The exit code is 1 for a mistake in the survey or the list, 2 for a wrong option, input that can't be
 read or a file that `--svg` won't replace, and 3 if output can't be written.
 
-A word takes time in proportion to n² log n for n villages:
-on four cores, about 20 ms for 1,000 and 10 s for 20,000. Every two words are then compared. A survey of
-313 villages and 13,000 words takes about 20 s in all, and 200 MB of memory without `--svg`.
+A word takes time in proportion to n² log n for n villages: on four cores, about 20 ms for 1,000 and 10 s
+for 20,000. Every two words are then compared. A survey of 313 villages and 13,000 words takes about 20 s
+in all, and 200 MB of memory without `--svg`.
 
 ## Lines in decimals
 
@@ -253,8 +253,8 @@ into tidy cells, and writing the report, the maps or a draft, including each lin
 
 **Files**
 
-- The maps are all that's ever saved. A file is replaced only if the program looked at it first, and it
-  was empty or began with `<svg` and a space. That takes it that no other program is changing the file.
+- `--svg` replaces a file only if the program looked at it first, and it was empty or began with `<svg`
+  and a space. That assumes that no other program is changing it. No file is changed in any other way.
 
 ## What's only tested
 

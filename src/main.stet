@@ -39,7 +39,7 @@ const cannot_write: u8 = 3
 
 const sheet_start = "<svg "
 
-// The maps are all that's ever saved. They replace a file only if it was last seen to be empty, or
+// There's one way to change a file, and it's taken only if the file was last seen to be empty, or
 // to begin as a sheet does.
 claim never uses files except [files.read, io.save_or_print]
 

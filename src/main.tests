@@ -429,6 +429,15 @@ test "a file that can't be replaced is reported before a mistake in the survey" 
   })
 }
 
+test "a file that can't be read isn't replaced" with scenarios {
+  with_tool(() => {
+    write_file("kept", two_villages)
+    scenarios.main_host().edit_disk(disk => { disk.denied = ["kept"] })
+    expect run_command("in --svg kept")
+      == CommandResult { exit_code: 3, stderr: "isogloss: \"kept\": access is denied\n" }
+  })
+}
+
 test "each failure has its message and exit code" with scenarios {
   with_tool(() => {
     expect run_command("-", input: "v,x,y,w\nAsh,1,2\n")
