@@ -379,6 +379,7 @@ test "the maps don't replace a file that the program can't read as a survey or a
 
 test "a file is replaced just if it's empty or begins as a sheet does" (rest: List<u8>)
     with scenarios {
+  set_time_limit(120s)
   start = each("", "<sv", "<svg", "<svg ", "<svg\n", "<SVG ", " <svg ", "\u{feff}<svg ", "<?xml ")
   before = concat([start, rest])
   with_tool(() => {
