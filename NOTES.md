@@ -1,40 +1,28 @@
 # Notes
 
-## Open questions about the spec
-- Should a caption ever cut its line's equation short? A caption ends in `…` at 70 characters, and
-  that's been left as it is. With `--decimal` it can happen once coordinates have about 11 digits, and
-  the whole line is then only in the report.
-
 ## Rules that must always hold
 1. No straight line has fewer exceptions than the one reported, among the villages that count.
    Without a list, every village that answered counts.
 2. The exceptions listed are exactly the villages that count and are on the wrong side of the line
-   that's printed, and no village that counts lies on that line.
+   that's printed, and no village that counts lies on that line. In decimals, the line leaves each
+   village that counts on its own side, and is within half a unit of the exact line there.
 3. Villages in a row or at the same position are handled exactly: nothing is decided by rounding,
    and no line parts two villages at one position.
-4. A village with no answer never counts for or against a boundary, or a group.
-5. Every two words in a group split the villages nearly alike, and no word is in two groups.
+4. A village that has no answer, or is set aside, affects no line, hull or group for that boundary.
+   Every mark for no answer gives the same report as a blank, and blanking a set-aside village's answer
+   never moves the boundary.
+5. Every two words in a group split the villages nearly alike, and no word is in two groups. The order
+   of the columns, or of a list's rows, never changes which words are grouped together.
 6. Overlapping hulls are shown exactly when no perfect straight division exists.
-7. The order of the columns, or of a list's rows, never changes which words are grouped together.
-8. Every line below the header, unless its cells are all empty, is a village of its own, or the survey
+7. Every line below the header, unless its cells are all empty, is a village of its own, or the survey
    is refused.
-9. Every mark for no answer gives the same report as a blank.
-10. A village that's set aside affects no line, hull or group for that boundary, so blanking its answer
-    never moves the boundary.
-11. For each listed boundary, every village that answered is on one side of the line or set aside, and
-    is counted once.
-12. `--decimal` changes only how lines are written. The counts, exceptions, hulls, groups and drawn maps
-    are the same as without it.
-13. The decimal form costs nothing unless it's asked for: without `--decimal`, output and speed don't
-    depend on it.
-14. `--svg` never changes an existing file, unless it's empty or begins with `<svg` and a space.
-15. At every village that counts, a decimal line is within half a unit of the exact one, and leaves the
-    village on its own side.
+8. For each listed boundary, every village that answered is on one side of the line or set aside, and
+   is counted once.
+9. `--decimal` changes only how lines are written. The counts, exceptions, hulls, groups and drawn maps
+   are the same as without it.
+10. `--svg` never changes an existing file, unless it's empty or begins with `<svg` and a space.
 
 ## Other rules
-- Without a list, each of a thing's three or more words gets a boundary, against all the others.
-- By default, two boundaries are alike if they share 80% of the villages on each side. So lines that
-  cut off different corners aren't alike, though they agree about most villages.
 - Coordinates run from -10^18 to 10^18, the range in which the arithmetic stays exact. A survey with any
   other coordinate is refused.
 - Of equally good divisions, the one with the most even sides is reported. A further tie is settled
@@ -47,15 +35,12 @@
 - A village that's set aside or has no answer may lie on a line. It's still drawn, so it can widen a map.
 - With `--decimal`, whether a line is steeper than 45° is decided before rounding, so one that's barely
   steeper can read `x = y`. Whether a term is 0, `x` or `-x` is decided after rounding.
-- In decimals, m and k are rounded to the same number of places: the fewest, from three up, that keep
-  rule 15. Villages that don't count have no say in that.
 - A word can be left out of a group though it's like some of the members. Words for the same thing can
   share a group. There's no minimum number of villages, so two are enough.
-- To settle equal strengths, boundaries are ordered by their thing's name, their first label and then
-  their second, comparing Unicode code points. If those are all the same, as `a/b` and a word `a + b`
-  can make them, the words in `words` and then in `against` decide. The pair whose earlier boundary comes
-  first wins, and then the pair whose later one does. Boundaries, groups and their members are printed in
-  the order of the columns, or of the list.
+- To settle equal strengths, things and labels are compared by Unicode code points. If they're all the
+  same, as `a/b` and a word `a + b` can make them, the words in `words` and then in `against` decide. The
+  pair whose earlier boundary comes first wins, and then the pair whose later one does.
+- Boundaries, groups and their members are printed in the order of the columns, or of the list.
 - Case matters in a word. Extra spaces, control characters, zero-width spaces, soft hyphens and the way
   that an accent is encoded don't. Invisible characters that can shape letters, such as a zero-width
   joiner or non-joiner, are part of the word, since Persian and Indic scripts spell with them.
@@ -83,8 +68,6 @@
   words. One that isn't UTF-8 is a mistake, with exit code 1. As in a survey, broken CSV is reported
   first, and otherwise the first row with a mistake.
 - A survey's mistakes also come before a list that can't be read.
-- A row that spells out an earlier row's "other words" is a repeat. So for a thing with just two words,
-  `beck,brook`, `beck,` and `brook,` are all one boundary, and a list with two of them is refused.
 - An empty `against` is labeled `other words`, even if the thing has only one other word.
 - Answers on neither side are counted by their whole cells, so `gill/sike` and `sike/gill` have a row each.
-- A draft with no rows is just the header. `--alike`, `--decimal` and `--no-maps` do nothing to a draft.
+- A draft with no rows is just the header. `--alike` and `--no-maps` do nothing to a draft.
