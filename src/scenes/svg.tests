@@ -4,10 +4,7 @@ import server/scenarios {
 }
 import ../main { row_of_villages, with_tool }
 
-const two_villages = "village,x,y,stream\nAsh,0,0,beck\nElm,4,0,brook\n"
-
-const refusal =
-  "isogloss: --svg won't replace \"kept\", since it isn't empty and doesn't begin with \"<svg \"\n"
+// What's saved
 
 test "the maps are saved beside the same report" with scenarios {
   with_tool(() => {
@@ -78,56 +75,20 @@ test "on a tall, narrow map, a name runs east, where there's room for it" with s
   })
 }
 
-test "the maps never replace the survey" with scenarios {
-  with_tool(() => {
-    expect run_command("in --svg ./in")
-      == CommandResult { exit_code: 2, stderr: refusal.replace("kept", "./in") }
-    expect read_file("in") == row_of_villages
-  })
+// Which files are replaced
+
+const two_villages = "village,x,y,stream\nAsh,0,0,beck\nElm,4,0,brook\n"
+
+fn refusal(file: Str) -> Text {
+  "isogloss: --svg won't replace \"{file}\", since it isn't empty and doesn't begin with \"<svg \"\n"
 }
 
-test "the maps don't replace a survey that's piped in" with scenarios {
-  with_tool(() => {
-    _ = run_command("- --svg in", input: row_of_villages)
-    expect read_file("in") == row_of_villages
-  })
-}
-
-test "no run replaces a survey, wherever its input comes from" with scenarios {
-  kept = "\u{feff}" + row_of_villages.replace(",", each(",", ";"))
-  source = each("kept", "in", "-")
-  with_tool(() => {
-    write_file("kept", kept)
-    expect run_command("{source} --svg kept", input: row_of_villages).exit_code == 2
-    expect read_file("kept") == kept
-  })
-}
-
-test "no run replaces a list, whether or not it's the one in use" with scenarios {
-  list = "Thing,Words,Against\nstream,beck,brook\n"
-  kept = "\u{feff}" + list.replace(",", each(",", ";"))
-  option = each("--list ./kept", "--list other", "--no-maps")
-  with_tool(() => {
-    write_file("kept", kept)
-    write_file("other", list)
-    expect run_command("in {option} --svg kept") == CommandResult { exit_code: 2, stderr: refusal }
-    expect read_file("kept") == kept
-  })
-}
-
-test "the maps don't replace a file that the program can't read as a survey or a list"
-    with scenarios {
-  text = each(two_villages, "thing,words,against\nstream,beck,brook\n", "Ask again at Elm.\n")
-  kept = each(
-    concat([text.replace("\n", each("\r", "\r\r\n"))]),
-    concat([[u8(0xff), 0xfe], text.bytes.flat_map(byte => [byte, 0])]),  // This is UTF-16.
-  )
-  with_tool(() => {
-    write_file("kept", kept)
-    expect run_command("- --no-maps --svg kept", input: two_villages)
-      == CommandResult { exit_code: 2, stderr: refusal }
-    expect read_file_bytes("kept") == kept
-  })
+// Adds `--svg file` to the arguments. The run has to be refused, and to leave that file as it was.
+fn expect_kept(file: Str, arguments: Str, input: Str = "") {
+  before = read_file_bytes(file) else panic("the test wrote the file")
+  expect run_command("{arguments} --svg {file}", input: input)
+    == CommandResult { exit_code: 2, stderr: refusal(file) }
+  expect read_file_bytes(file) == before
 }
 
 test "a file is replaced just if it's empty or begins as a sheet does" (rest: List<u8>)
@@ -137,29 +98,13 @@ test "a file is replaced just if it's empty or begins as a sheet does" (rest: Li
   before = concat([start, rest])
   with_tool(() => {
     write_file("kept", before)
-    ran = run_command("- --no-maps --svg kept", input: two_villages)
     if before.is_empty() or before.starts_with("<svg ") {
+      ran = run_command("- --no-maps --svg kept", input: two_villages)
       expect ran == run_command("- --no-maps --svg new.svg", input: two_villages)
       expect ran.exit_code == 0 and read_file("kept") == read_file("new.svg")
     } else {
-      expect ran == CommandResult { exit_code: 2, stderr: refusal }
-      expect read_file_bytes("kept") == before
+      expect_kept("kept", "- --no-maps", input: two_villages)
     }
-  })
-}
-
-// That's what `... | tee kept | isogloss - --svg kept` does.
-test "the maps don't replace a file that's filled while the survey is read" with scenarios {
-  with_tool(() => {
-    if each(true, false) { write_file("kept", "") }
-    process = start_command("- --svg kept")
-    expect process.wait_for_exit(1s) is none
-    write_file("kept", two_villages)
-    process.type_text(two_villages)
-    process.close_input()
-    expect process.wait_for_exit(1m) == 2
-    expect process.stdout() == "" and process.stderr() == refusal
-    expect read_file("kept") == two_villages
   })
 }
 
@@ -173,13 +118,56 @@ test "the maps replace an empty file, or earlier maps" with scenarios {
   })
 }
 
+test "a file is kept whether or not it's one of the run's inputs" with scenarios {
+  list = "Thing,Words,Against\nstream,beck,brook\n"
+  separator = each(",", ";")
+  with_tool(() => {
+    expect_kept("./in", "in")
+    expect_kept("in", "-", input: row_of_villages)
+
+    write_file("kept", "\u{feff}" + row_of_villages.replace(",", separator))
+    for source in ["kept", "in", "-"] { expect_kept("kept", source, input: row_of_villages) }
+
+    write_file("kept", "\u{feff}" + list.replace(",", separator))
+    write_file("other", list)
+    for option in ["--list ./kept", "--list other", "--no-maps"] {
+      expect_kept("kept", "in {option}")
+    }
+  })
+}
+
+test "a file is kept whatever its line endings or its encoding" with scenarios {
+  text = each(two_villages, "thing,words,against\nstream,beck,brook\n", "Ask again at Elm.\n")
+  kept = each(
+    concat([text.replace("\n", each("\r", "\r\r\n"))]),
+    concat([[u8(0xff), 0xfe], text.bytes.flat_map(byte => [byte, 0])]),  // This is UTF-16.
+  )
+  with_tool(() => {
+    write_file("kept", kept)
+    expect_kept("kept", "- --no-maps", input: two_villages)
+  })
+}
+
+// That's what `... | tee kept | isogloss - --svg kept` does.
+test "a file is kept if it's filled while the survey is read" with scenarios {
+  with_tool(() => {
+    if each(true, false) { write_file("kept", "") }
+    process = start_command("- --svg kept")
+    expect process.wait_for_exit(1s) is none
+    write_file("kept", two_villages)
+    process.type_text(two_villages)
+    process.close_input()
+    expect process.wait_for_exit(1m) == 2
+    expect process.stdout() == "" and process.stderr() == refusal("kept")
+    expect read_file("kept") == two_villages
+  })
+}
+
 test "a file that can't be replaced is reported before a mistake in the survey" with scenarios {
   kept = each(concat(["a,b,c,d\n"]), [0xff, '"'])
   with_tool(() => {
     write_file("kept", kept)
-    expect run_command("- --svg kept", input: "v,x,y,w\nAsh,1,2\n")
-      == CommandResult { exit_code: 2, stderr: refusal }
-    expect read_file_bytes("kept") == kept
+    expect_kept("kept", "-", input: "v,x,y,w\nAsh,1,2\n")
   })
 }
 
