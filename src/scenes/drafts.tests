@@ -36,3 +36,13 @@ test "a draft needs a number from 1 up, and can't go with a list or maps" with s
     expect read_file("maps.svg") is none
   })
 }
+
+test "a draft with a list is refused with the reason" with scenarios {
+  input = "village,x,y,stream\nAsh,0,0,beck\nBirch,2,0,brook\n"
+  with_tool(() => {
+    write_file("list.csv", "thing,words,against\nstream,beck,brook\n")
+    refused = run_command("- --draft 1 --list list.csv", input: input)
+    expect refused.exit_code == 2 and refused.stdout == ""
+    expect refused.stderr.contains("--draft can't go with --list or --svg")
+  })
+}

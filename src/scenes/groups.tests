@@ -138,3 +138,50 @@ test "equal strengths are settled by name, and printed in the order of the colum
       """)
   })
 }
+
+test "two words for one thing can share a group" with scenarios {
+  input = """
+    village,x,y,stream
+    Ash,0,0,burn
+    Birch,2,0,burn
+    Cedar,4,0,beck
+    Dale,6,0,brook
+    Elm,8,0,brook
+    """
+  expected = """
+    stream: beck / other words
+      5 of 5 villages answered.
+      Best line: x = -1
+        It leaves every village that counts on the side of other words. No line between them does as well.
+      1 exception:
+        Cedar  (4, 0)  says beck
+      No perfect straight division exists, since the hulls with these corners overlap:
+        beck         (4, 0)
+        other words  (0, 0) (8, 0)
+
+    stream: brook / other words
+      5 of 5 villages answered.
+      Best line: x = 5
+        brook where x > 5 (2 villages)
+        other words where x < 5 (3 villages)
+      No exceptions.
+
+    stream: burn / other words
+      5 of 5 villages answered.
+      Best line: x = 3
+        burn where x < 3 (2 villages)
+        other words where x > 3 (3 villages)
+      No exceptions.
+
+    Group 1: at least 66% alike, compared in at least 5 villages
+      stream: brook / other words
+      stream: burn / other words
+
+    In no group:
+      stream: beck / other words
+
+    """
+  with_tool(() => {
+    expect run_command("- --no-maps --alike 66", input: input) == CommandResult { stdout: expected }
+  })
+}

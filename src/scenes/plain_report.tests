@@ -53,3 +53,25 @@ test "each of three words stands against the others" with scenarios {
       """)
   })
 }
+
+test "a line is exact at the edge of the grid" with scenarios {
+  input = """
+    village,x,y,stream
+    Ash,-1000000000000000000,-1000000000000000000,beck
+    Birch,999999999999999998,999999999999999998,beck
+    Cedar,999999999999999999,999999999999999999,brook
+    Dale,1000000000000000000,1000000000000000000,brook
+    """
+  expected = """
+    stream: beck / brook
+      4 of 4 villages answered.
+      Best line: x + y = 1999999999999999997
+        beck where x + y < 1999999999999999997 (2 villages)
+        brook where x + y > 1999999999999999997 (2 villages)
+      No exceptions.
+
+    """
+  with_tool(() => {
+    expect run_command("- --no-maps", input: input) == CommandResult { stdout: expected }
+  })
+}

@@ -1,5 +1,5 @@
 // How a survey and its cells are read.
-import server/scenarios { CommandResult, read_file, run_command }
+import server/scenarios { CommandResult, read_file, run_command, write_file }
 import ../main { with_tool }
 
 test "NA and long dashes are no answer" with scenarios {
@@ -89,5 +89,40 @@ test "a heading may span lines, and a cell may be quoted" with scenarios {
     """
   with_tool(() => {
     expect run_command("- --no-maps", input: input) == CommandResult { stdout: expected }
+  })
+}
+
+test "a spreadsheet's file is read, with its byte-order mark, semicolons and empty row"
+    with scenarios {
+  saved = "\u{feff}Name;X;Y;sky;stream;plough\r\nAsh;2;0;sky;beck, small;\r\n;;;;;\r\n"
+    + "Birch;0;3;;brook;?\r\nCedar;5;3;sky;brook;-\r\n"
+  expected = """
+    stream: beck, small / brook
+      3 of 3 villages answered.
+      Best line: 2y = 3
+        beck, small where 2y < 3 (1 village)
+        brook where 2y > 3 (2 villages)
+      No exceptions.
+
+    sky: no boundary
+      Every village that answered says sky.
+
+    plough: no boundary
+      No village answered.
+
+    """
+  with_tool(() => {
+    write_file("survey.csv", saved)
+    expect run_command("survey.csv --no-maps") == CommandResult { stdout: expected }
+  })
+}
+
+test "a coordinate with a fraction is refused" with scenarios {
+  with_tool(() => {
+    expect run_command("-", input: "village,x,y,stream\nAsh,0,0,beck\nBirch,2,1.5,brook\n")
+      == CommandResult {
+        exit_code: 1,
+        stderr: "isogloss: line 3: y has to be a whole number from -10^18 to 10^18, but it's \"1.5\"\n",
+      }
   })
 }
