@@ -3,17 +3,16 @@ import markup
 import unicode
 import ./atlas { Atlas }
 import ./equation { Equation, Notation }
-import ./frame { Frame }
-import ./geometry { Point }
-import ./hull { Hull }
 import ./isogloss { Isogloss }
 import ./lettering
-import ./line { Line }
 import ./survey { Village }
+import ./svg/colors {
+  color_of, gray, group_color, group_colors, ink, light_gray, overlap_color, soft_ink,
+}
+import ./svg/view { View, map_size }
 import ./sweep { Side }
 
 // These sizes are in pixels.
-const map_size = 480
 const padding = 20
 const title_height = 48
 const font_size = 12
@@ -26,16 +25,6 @@ const panels_per_row = 3
 // A map with more exceptions than this leaves their names to the tooltips, or they'd cover it.
 const max_named_exceptions = 12
 
-const ink = "#222222"
-const gray = "#8a8a8a"
-const overlap_color = "#7b3294"
-const group_colors: List<Text> = ["#009e73", "#cc3399", "#e69f00", "#0072b2", "#8c510a", "#56b4e9"]
-
-table color_of(side: Side) -> Str {
-  :first  => "#0072b2"
-  :second => "#d55e00"
-}
-
 // A map with its title, names and key. They reach this far west, east and down from the map's top
 // left corner.
 data Panel { drawing: Html, west: Int, east: Int, height: Int }
@@ -44,7 +33,7 @@ data Panel { drawing: Html, west: Int, east: Int, height: Int }
 data NameTag { drawing: Html, far_end: Int }
 
 pub fn sheet(atlas: Atlas, notation: Notation = :whole_numbers) -> Text {
-  view = View.of(atlas)
+  view = View.of(atlas.frame, atlas.villages.size)
   var panels: List<Panel> = [overview(atlas, view)]
   for index in 0..atlas.isoglosses.size {
     panels.push(isogloss_panel(atlas, view, index, notation))
@@ -79,7 +68,7 @@ pub fn sheet(atlas: Atlas, notation: Notation = :whole_numbers) -> Text {
 }
 
 fn overview(atlas: Atlas, view: View) -> Panel {
-  var parts = atlas.villages.map(village => view.dot(village, village.name, "#bbbbbb", "white"))
+  var parts = atlas.villages.map(village => view.dot(village, village.name, light_gray, "white"))
   var line_count = 0
   for index, isogloss in atlas.isoglosses {
     if isogloss.only_side() is not none { continue }
@@ -94,11 +83,7 @@ fn overview(atlas: Atlas, view: View) -> Panel {
   key.push(key_entry(if shown < atlas.groups.size { "others" } else { "in no group" }, gray))
   caption =
     "{line_count.with_noun("line", "lines")}, {atlas.groups.size.with_noun("group", "groups")}"
-  view.panel("All boundaries", caption, parts, [], [KeyRow { entries: key }])
-}
-
-fn group_color(group: Int) -> Str {
-  if group < group_colors.size { group_colors[group] } else { gray }
+  panel_of(view, "All boundaries", caption, parts, [], [KeyRow { entries: key }])
 }
 
 fn isogloss_panel(atlas: Atlas, view: View, index: Int, notation: Notation) -> Panel {
@@ -128,7 +113,7 @@ fn isogloss_panel(atlas: Atlas, view: View, index: Int, notation: Notation) -> P
   var key = Side.all.flat_map(side => side_rows(isogloss.label(side), color_of(side)))
   if not marks.is_empty() { key.push(KeyRow { entries: marks }) }
   caption = caption_of(isogloss, atlas.group_of(index), notation)
-  view.panel(isogloss.title(), caption, parts, name_tags(atlas.villages, isogloss, view), key)
+  panel_of(view, isogloss.title(), caption, parts, name_tags(atlas.villages, isogloss, view), key)
 }
 
 // Exceptions go underneath, so where two words share a position, the ring has the color of one and
@@ -157,7 +142,7 @@ fn name_tags(villages: [Village], isogloss: Isogloss, view: View) -> List<NameTa
   exceptions = isogloss.boundary.exceptions
   if exceptions.size > max_named_exceptions { return [] }
 
-  exceptions.map(at => view.name_tag(villages[at]))
+  exceptions.map(at => name_tag(view, villages[at]))
 }
 
 fn caption_of(isogloss: Isogloss, group: Int?, notation: Notation) -> Text {
@@ -193,27 +178,8 @@ fn side_rows(label: Str, color: Str) -> List<KeyRow> {
   rows
 }
 
-// The canvas as it's shown in a panel, in pixels from the map's top left corner.
-data View { frame: Frame, scale: F64, width: Int, height: Int, dot_radius: F64 }
-
-fn View.of(atlas: Atlas) -> View {
-  frame = atlas.frame
-  longer = max(frame.width, frame.height)
-  View {
-    frame,
-    scale: F64(map_size) / F64(longer),
-    width: (frame.width * map_size).ceil_div(longer),
-    height: (frame.height * map_size).ceil_div(longer),
-    dot_radius: (70.0 / F64(atlas.villages.size).sqrt()).clamp(1.5, 4.5),
-  }
-}
-
-fn View.pixel(self, on_canvas: Point) -> (Text, Text) {
-  ((F64(on_canvas.x) * @scale).to_fixed(1), (F64(@frame.height - on_canvas.y) * @scale).to_fixed(1))
-}
-
-fn View.panel(
-  self,
+fn panel_of(
+  view: View,
   title: Str,
   caption: Str,
   parts: [Html],
@@ -222,7 +188,7 @@ fn View.panel(
 ) -> Panel {
   var rows = List<Html>()
   for index, row in key {
-    y = @height + 20 + index * key_row_height
+    y = view.height + 20 + index * key_row_height
     rows.push("<text x='{row.indent}' y='{y}' fill='{ink}'>{row.entries}</text>\n")
   }
 
@@ -235,44 +201,20 @@ fn View.panel(
 
   drawing: Html = """
     <text y="-26" font-size="16" font-weight="bold" fill="{ink}">{heading}</text>
-    <text y="-8" fill="#555555">{unicode.truncate(caption, 70)}</text>
-    <rect width="{@width}" height="{@height}" fill="#fbfaf6" stroke="#cccccc"/>
-    {parts}{names.map(name => name.drawing)}{rows}
+    <text y="-8" fill="{soft_ink}">{unicode.truncate(caption, 70)}</text>
+    {view.background()}{parts}{names.map(name => name.drawing)}{rows}
     """
-  Panel { drawing, west, east, height: @height + key_gap + key.size * key_row_height }
+  Panel { drawing, west, east, height: view.height + key_gap + key.size * key_row_height }
 }
 
 fn whole_pixels(length: F64) -> Int { length.ceil().to_int() else panic("it's on the sheet") }
 
-fn View.dot(self, village: Village, tooltip: Str, fill: Str, stroke: Str) -> Html {
-  (x, y) = @pixel(@frame.place(village.at))
-  """
-    <circle cx="{x}" cy="{y}" r="{@dot_radius.to_fixed(1)}" fill="{fill}" stroke="{stroke}" stroke-width="0.7"><title>{tooltip}</title></circle>
-
-    """
-}
-
-fn View.square(self, village: Village, tooltip: Str) -> Html {
-  (x, y) = @pixel(@frame.place(village.at))
-  (half, whole) = (@dot_radius.to_fixed(1), (2.0 * @dot_radius).to_fixed(1))
-  """
-    <rect x="-{half}" y="-{half}" width="{whole}" height="{whole}" transform="translate({x} {y})" fill="{gray}" fill-opacity="0.5"><title>{tooltip}</title></rect>
-
-    """
-}
-
-fn View.ring(self, village: Village, color: Str) -> Html {
-  (x, y) = @pixel(@frame.place(village.at))
-  radius = (1.8 * @dot_radius).to_fixed(1)
-  "<circle cx='{x}' cy='{y}' r='{radius}' fill='none' stroke='{color}' stroke-width='1.8'/>\n"
-}
-
 // The name goes toward the middle of the panel, which a narrow map doesn't fill.
-fn View.name_tag(self, village: Village) -> NameTag {
-  spot = @frame.place(village.at)
-  (x, y) = @pixel(spot)
+fn name_tag(view: View, village: Village) -> NameTag {
+  spot = view.frame.place(village.at)
+  (x, y) = view.pixel(spot)
   name = unicode.truncate(village.name, 24)
-  (direction, anchor) = if 2 * spot.x > max(@frame.width, @frame.height) {
+  (direction, anchor) = if 2 * spot.x > max(view.frame.width, view.frame.height) {
     (-1, "end")
   } else {
     (1, "start")
@@ -283,25 +225,5 @@ fn View.name_tag(self, village: Village) -> NameTag {
 
     """
   reach = name_gap + whole_pixels(lettering.width(name, font_size))
-  NameTag { drawing, far_end: whole_pixels(F64(spot.x) * @scale) + direction * reach }
-}
-
-fn View.line(self, line: Line, tooltip: Str, color: Str) -> Html {
-  (from, to) = @frame.chord(line)
-  (x1, y1) = @pixel(from)
-  (x2, y2) = @pixel(to)
-  """
-    <line x1="{x1}" y1="{y1}" x2="{x2}" y2="{y2}" stroke="{color}" stroke-width="2" stroke-opacity="0.85"><title>{tooltip}</title></line>
-
-    """
-}
-
-// A hull that's only a row or a point has no inside to fill, so it gets a thick outline.
-fn View.area(self, hull: Hull, color: Str, opacity: F64) -> Html {
-  corners = hull.corners.map(corner => @pixel(corner)).map(((x, y)) => "{x} {y}").join(" L ")
-  (thickness, outline_opacity) = if hull.corners.size <= 2 { (20, 0.25) } else { (1, 0.6) }
-  """
-    <path d="M {corners} Z" fill="{color}" fill-opacity="{opacity.text()}" stroke="{color}" stroke-width="{thickness}" stroke-opacity="{outline_opacity.text()}" stroke-linejoin="round" stroke-linecap="round"/>
-
-    """
+  NameTag { drawing, far_end: whole_pixels(F64(spot.x) * view.scale) + direction * reach }
 }
