@@ -1,25 +1,20 @@
 // A sheet of maps in SVG: one with all the lines, colored by group, and then one for each boundary.
 import markup
-import unicode
 import ./atlas { Atlas }
 import ./equation { Equation, Notation }
 import ./isogloss { Isogloss }
 import ./lettering
 import ./survey { Village }
-import ./svg/colors {
-  color_of, gray, group_color, group_colors, ink, light_gray, overlap_color, soft_ink,
-}
+import ./svg/colors { color_of, gray, group_color, group_colors, ink, light_gray, overlap_color }
+import ./svg/labels { Label, font_size, heading_height }
 import ./svg/view { View, map_size }
 import ./sweep { Side }
 
 // These sizes are in pixels.
 const padding = 20
-const title_height = 48
-const font_size = 12
 const key_gap = 12
 const key_row_height = 16
 const key_indent = 14
-const name_gap = 11
 const panels_per_row = 3
 
 // A map with more exceptions than this leaves their names to the tooltips, or they'd cover it.
@@ -28,9 +23,6 @@ const max_named_exceptions = 12
 // A map with its title, names and key. They reach this far west, east and down from the map's top
 // left corner.
 data Panel { drawing: Html, west: Int, east: Int, height: Int }
-
-// `far_end` is the x that the name may run to, on either side of its village.
-data NameTag { drawing: Html, far_end: Int }
 
 pub fn sheet(atlas: Atlas, notation: Notation = :whole_numbers) -> Text {
   view = View.of(atlas.frame, atlas.villages.size)
@@ -49,7 +41,7 @@ pub fn sheet(atlas: Atlas, notation: Notation = :whole_numbers) -> Text {
 
   var placed = List<Html>(), height = 0
   for row in panels.chunks(panels_per_row) {
-    top = height + title_height
+    top = height + heading_height
     for column, panel in row {
       left = column * panel_width + padding + west
       placed.push("<g transform='translate({left} {top})'>\n{panel.drawing}</g>\n")
@@ -138,11 +130,11 @@ fn village_marks(villages: [Village], isogloss: Isogloss, view: View) -> List<Ht
   aside + under + over
 }
 
-fn name_tags(villages: [Village], isogloss: Isogloss, view: View) -> List<NameTag> {
+fn name_tags(villages: [Village], isogloss: Isogloss, view: View) -> List<Label> {
   exceptions = isogloss.boundary.exceptions
   if exceptions.size > max_named_exceptions { return [] }
 
-  exceptions.map(at => name_tag(view, villages[at]))
+  exceptions.map(at => Label.name_tag(view, villages[at]))
 }
 
 fn caption_of(isogloss: Isogloss, group: Int?, notation: Notation) -> Text {
@@ -183,7 +175,7 @@ fn panel_of(
   title: Str,
   caption: Str,
   parts: [Html],
-  names: [NameTag],
+  names: [Label],
   key: [KeyRow],
 ) -> Panel {
   var rows = List<Html>()
@@ -192,38 +184,14 @@ fn panel_of(
     rows.push("<text x='{row.indent}' y='{y}' fill='{ink}'>{row.entries}</text>\n")
   }
 
-  // The title is bold and of size 16, which is as wide as plain letters of size 18.
-  heading = unicode.truncate(title, 50)
-  var west = 0, east = whole_pixels(lettering.width(heading, 18))
+  heading = Label.heading(title, caption)
+  var west = 0, east = heading.far_end
   for name in names {
     (west, east) = (max(west, -name.far_end), max(east, name.far_end))
   }
 
   drawing: Html = """
-    <text y="-26" font-size="16" font-weight="bold" fill="{ink}">{heading}</text>
-    <text y="-8" fill="{soft_ink}">{unicode.truncate(caption, 70)}</text>
-    {view.background()}{parts}{names.map(name => name.drawing)}{rows}
+    {heading.drawing}{view.background()}{parts}{names.map(name => name.drawing)}{rows}
     """
   Panel { drawing, west, east, height: view.height + key_gap + key.size * key_row_height }
-}
-
-fn whole_pixels(length: F64) -> Int { length.ceil().to_int() else panic("it's on the sheet") }
-
-// The name goes toward the middle of the panel, which a narrow map doesn't fill.
-fn name_tag(view: View, village: Village) -> NameTag {
-  spot = view.frame.place(village.at)
-  (x, y) = view.pixel(spot)
-  name = unicode.truncate(village.name, 24)
-  (direction, anchor) = if 2 * spot.x > max(view.frame.width, view.frame.height) {
-    (-1, "end")
-  } else {
-    (1, "start")
-  }
-
-  drawing: Html = """
-    <text x="{x}" y="{y}" dx="{direction * name_gap}" dy="4" text-anchor="{anchor}" fill="{ink}" stroke="white" stroke-width="3" paint-order="stroke">{name}</text>
-
-    """
-  reach = name_gap + whole_pixels(lettering.width(name, font_size))
-  NameTag { drawing, far_end: whole_pixels(F64(spot.x) * view.scale) + direction * reach }
 }
