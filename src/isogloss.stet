@@ -165,6 +165,14 @@ pub fn Isogloss.is_set_aside(self, village: Int) -> Bool {
   @replies[village].side is none and @question.answers[village] is not none
 }
 
+pub fn Isogloss.has_set_aside(self) -> Bool {
+  for village in 0..@replies.size {
+    if @is_set_aside(village) { return true }
+  }
+
+  false
+}
+
 // The indexes of the villages whose answers have this stance, in order.
 pub fn Isogloss.villages_with(self, stance: Stance) -> List<Int> {
   claim result == range_list(0, @question.answers.size)

@@ -3,18 +3,15 @@ import markup
 import ./atlas { Atlas }
 import ./equation { Equation, Notation }
 import ./isogloss { Isogloss }
-import ./lettering
 import ./survey { Village }
 import ./svg/colors { color_of, gray, group_color, group_colors, ink, light_gray, overlap_color }
+import ./svg/key { Entry, Key }
 import ./svg/labels { Label, font_size, heading_height }
 import ./svg/view { View, map_size }
 import ./sweep { Side }
 
 // These sizes are in pixels.
 const padding = 20
-const key_gap = 12
-const key_row_height = 16
-const key_indent = 14
 const panels_per_row = 3
 
 // A map with more exceptions than this leaves their names to the tooltips, or they'd cover it.
@@ -69,26 +66,38 @@ fn overview(atlas: Atlas, view: View) -> Panel {
     line_count += 1
   }
 
-  // Past the last color, a line's group is only in its own panel's caption.
-  shown = min(atlas.groups.size, group_colors.size)
-  var key = List.filled_by(shown, group => key_entry("group {group + 1}", group_color(group)))
-  key.push(key_entry(if shown < atlas.groups.size { "others" } else { "in no group" }, gray))
   caption =
     "{line_count.with_noun("line", "lines")}, {atlas.groups.size.with_noun("group", "groups")}"
-  panel_of(view, "All boundaries", caption, parts, [], [KeyRow { entries: key }])
+  panel_of(view, "All boundaries", caption, parts, [], overview_key(atlas.groups.size))
+}
+
+// Past the last color, a line's group is only in its own panel's caption.
+fn overview_key(group_count: Int) -> Key {
+  shown = min(group_count, group_colors.size)
+  var entries = List.filled_by(shown, group => Entry {
+    symbol: :dot(group_color(group)),
+    label: "group {group + 1}",
+  })
+
+  entries.push(Entry {
+    symbol: :dot(gray),
+    label: if shown < group_count { "others" } else { "in no group" },
+  })
+
+  var key = Key()
+  key.add_row(entries)
+  key
 }
 
 fn isogloss_panel(atlas: Atlas, view: View, index: Int, notation: Notation) -> Panel {
   isogloss = atlas.isoglosses[index]
-  var parts = List<Html>(), marks = List<Html>()
+  var parts = List<Html>()
   if isogloss.overlapping_hulls() is some(hulls) {
     for side in Side.all {
       parts.push(view.area(view.frame.place_hull(hulls[Int(side)]), color_of(side), 0.1))
     }
 
     parts.push(view.area(view.frame.overlap(hulls[0], hulls[1]), overlap_color, 0.3))
-    marks.push(key_entry("hulls overlap", overlap_color))
-    marks.push(" ◎ exception")
   }
 
   if isogloss.only_side() is none {
@@ -96,14 +105,7 @@ fn isogloss_panel(atlas: Atlas, view: View, index: Int, notation: Notation) -> P
   }
 
   parts.append(village_marks(atlas.villages, isogloss, view))
-  if isogloss.question.answers.has(none) { marks.push(" ○ no answer") }
-  if not isogloss.villages_with(:on_both).is_empty()
-      or not isogloss.villages_with(:on_neither).is_empty() {
-    marks.push(" <tspan fill='{gray}'>■</tspan> set aside")
-  }
-
-  var key = Side.all.flat_map(side => side_rows(isogloss.label(side), color_of(side)))
-  if not marks.is_empty() { key.push(KeyRow { entries: marks }) }
+  key = isogloss_key(isogloss)
   caption = caption_of(isogloss, atlas.group_of(index), notation)
   panel_of(view, isogloss.title(), caption, parts, name_tags(atlas.villages, isogloss, view), key)
 }
@@ -150,24 +152,26 @@ fn caption_of(isogloss: Isogloss, group: Int?, notation: Notation) -> Text {
   facts.join(" · ")
 }
 
-data KeyRow { indent: Int = 0, entries: List<Html> }
-
-fn key_entry(label: Str, color: Str) -> Html { " <tspan fill='{color}'>●</tspan> {label}" }
-
-// A side's dot and its whole label, in as many rows as that takes.
-fn side_rows(label: Str, color: Str) -> List<KeyRow> {
-  var rows = List<KeyRow>()
-  for index, words in lettering.wrapped(label, font_size, F64(map_size - key_indent)) {
-    rows.push(
-      if index == 0 {
-        KeyRow { entries: [key_entry(words, color)] }
-      } else {
-        KeyRow { indent: key_indent, entries: ["{words}"] }
-      }
-    )
+// Each side has its own rows, and the last explains just the other marks that the map has.
+fn isogloss_key(isogloss: Isogloss) -> Key {
+  var key = Key()
+  for side in Side.all {
+    key.add_wrapped(Entry { symbol: :dot(color_of(side)), label: isogloss.label(side) })
   }
 
-  rows
+  var others = List<Entry>()
+  if not isogloss.boundary.exceptions.is_empty() {
+    others.push(Entry { symbol: :dot(overlap_color), label: "hulls overlap" })
+    others.push(Entry { symbol: :ring, label: "exception" })
+  }
+
+  if isogloss.question.answers.has(none) {
+    others.push(Entry { symbol: :hollow_dot, label: "no answer" })
+  }
+
+  if isogloss.has_set_aside() { others.push(Entry { symbol: :square, label: "set aside" }) }
+  if not others.is_empty() { key.add_row(others) }
+  key
 }
 
 fn panel_of(
@@ -176,14 +180,8 @@ fn panel_of(
   caption: Str,
   parts: [Html],
   names: [Label],
-  key: [KeyRow],
+  key: Key,
 ) -> Panel {
-  var rows = List<Html>()
-  for index, row in key {
-    y = view.height + 20 + index * key_row_height
-    rows.push("<text x='{row.indent}' y='{y}' fill='{ink}'>{row.entries}</text>\n")
-  }
-
   heading = Label.heading(title, caption)
   var west = 0, east = heading.far_end
   for name in names {
@@ -191,7 +189,7 @@ fn panel_of(
   }
 
   drawing: Html = """
-    {heading.drawing}{view.background()}{parts}{names.map(name => name.drawing)}{rows}
+    {heading.drawing}{view.background()}{parts}{names.map(name => name.drawing)}{key.drawing(view.height)}
     """
-  Panel { drawing, west, east, height: view.height + key_gap + key.size * key_row_height }
+  Panel { drawing, west, east, height: view.height + key.height() }
 }
