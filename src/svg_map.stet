@@ -6,20 +6,16 @@ import ./isogloss { Isogloss }
 import ./survey { Village }
 import ./svg/colors { color_of, gray, group_color, group_colors, ink, light_gray, overlap_color }
 import ./svg/key { Entry, Key }
-import ./svg/labels { Label, font_size, heading_height }
-import ./svg/view { View, map_size }
+import ./svg/labels { Label }
+import ./svg/layout { Panel }
+import ./svg/view { View }
 import ./sweep { Side }
-
-// These sizes are in pixels.
-const padding = 20
-const panels_per_row = 3
 
 // A map with more exceptions than this leaves their names to the tooltips, or they'd cover it.
 const max_named_exceptions = 12
 
-// A map with its title, names and key. They reach this far west, east and down from the map's top
-// left corner.
-data Panel { drawing: Html, west: Int, east: Int, height: Int }
+const hull_opacity = 0.1
+const overlap_opacity = 0.3
 
 pub fn sheet(atlas: Atlas, notation: Notation = :whole_numbers) -> Text {
   view = View.of(atlas.frame, atlas.villages.size)
@@ -28,47 +24,28 @@ pub fn sheet(atlas: Atlas, notation: Notation = :whole_numbers) -> Text {
     panels.push(isogloss_panel(atlas, view, index, notation))
   }
 
-  // The columns are as wide as the widest panel, so that no text runs into a neighbor.
-  var west = 0, east = map_size
-  for panel in panels {
-    (west, east) = (max(west, panel.west), max(east, panel.east))
-  }
-
-  panel_width = west + east + 2 * padding
-
-  var placed = List<Html>(), height = 0
-  for row in panels.chunks(panels_per_row) {
-    top = height + heading_height
-    for column, panel in row {
-      left = column * panel_width + padding + west
-      placed.push("<g transform='translate({left} {top})'>\n{panel.drawing}</g>\n")
-      height = max(height, top + panel.height + padding)
-    }
-  }
-
-  width = min(panels.size, panels_per_row) * panel_width
-  image: Html = """
-    <svg xmlns="http://www.w3.org/2000/svg" width="{width}" height="{height}" viewBox="0 0 {width} {height}" font-family="sans-serif" font-size="{font_size}">
-    <rect width="{width}" height="{height}" fill="white"/>
-    {placed}</svg>
-
-    """
-  image.xml()
+  layout.sheet_of(panels)
 }
 
 fn overview(atlas: Atlas, view: View) -> Panel {
-  var parts = atlas.villages.map(village => view.dot(village, village.name, light_gray, "white"))
+  var marks = atlas.villages.map(village => view.dot(village, village.name, light_gray, "white"))
   var line_count = 0
   for index, isogloss in atlas.isoglosses {
     if isogloss.only_side() is not none { continue }
     color = if atlas.group_of(index) is some(group) { group_color(group) } else { gray }
-    parts.push(view.line(isogloss.boundary.line, isogloss.title(), color))
+    marks.push(view.line(isogloss.boundary.line, isogloss.title(), color))
     line_count += 1
   }
 
   caption =
     "{line_count.with_noun("line", "lines")}, {atlas.groups.size.with_noun("group", "groups")}"
-  panel_of(view, "All boundaries", caption, parts, [], overview_key(atlas.groups.size))
+  Panel.of(
+    view,
+    Label.heading("All boundaries", caption),
+    marks,
+    [],
+    overview_key(atlas.groups.size),
+  )
 }
 
 // Past the last color, a line's group is only in its own panel's caption.
@@ -91,23 +68,23 @@ fn overview_key(group_count: Int) -> Key {
 
 fn isogloss_panel(atlas: Atlas, view: View, index: Int, notation: Notation) -> Panel {
   isogloss = atlas.isoglosses[index]
-  var parts = List<Html>()
-  if isogloss.overlapping_hulls() is some(hulls) {
-    for side in Side.all {
-      parts.push(view.area(view.frame.place_hull(hulls[Int(side)]), color_of(side), 0.1))
-    }
-
-    parts.push(view.area(view.frame.overlap(hulls[0], hulls[1]), overlap_color, 0.3))
-  }
-
+  var marks = hull_marks(isogloss, view)
   if isogloss.only_side() is none {
-    parts.push(view.line(isogloss.boundary.line, isogloss.title(), ink))
+    marks.push(view.line(isogloss.boundary.line, isogloss.title(), ink))
   }
 
-  parts.append(village_marks(atlas.villages, isogloss, view))
-  key = isogloss_key(isogloss)
-  caption = caption_of(isogloss, atlas.group_of(index), notation)
-  panel_of(view, isogloss.title(), caption, parts, name_tags(atlas.villages, isogloss, view), key)
+  marks.append(village_marks(atlas.villages, isogloss, view))
+  heading = Label.heading(isogloss.title(), caption_of(isogloss, atlas.group_of(index), notation))
+  Panel.of(view, heading, marks, name_tags(atlas.villages, isogloss, view), isogloss_key(isogloss))
+}
+
+fn hull_marks(isogloss: Isogloss, view: View) -> List<Html> {
+  hulls = isogloss.overlapping_hulls() else return []
+  var marks = Side.all.map(
+    side => view.area(view.frame.place_hull(hulls[Int(side)]), color_of(side), hull_opacity)
+  )
+  marks.push(view.area(view.frame.overlap(hulls[0], hulls[1]), overlap_color, overlap_opacity))
+  marks
 }
 
 // Exceptions go underneath, so where two words share a position, the ring has the color of one and
@@ -172,24 +149,4 @@ fn isogloss_key(isogloss: Isogloss) -> Key {
   if isogloss.has_set_aside() { others.push(Entry { symbol: :square, label: "set aside" }) }
   if not others.is_empty() { key.add_row(others) }
   key
-}
-
-fn panel_of(
-  view: View,
-  title: Str,
-  caption: Str,
-  parts: [Html],
-  names: [Label],
-  key: Key,
-) -> Panel {
-  heading = Label.heading(title, caption)
-  var west = 0, east = heading.far_end
-  for name in names {
-    (west, east) = (max(west, -name.far_end), max(east, name.far_end))
-  }
-
-  drawing: Html = """
-    {heading.drawing}{view.background()}{parts}{names.map(name => name.drawing)}{key.drawing(view.height)}
-    """
-  Panel { drawing, west, east, height: view.height + key.height() }
 }
