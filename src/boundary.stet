@@ -1,16 +1,16 @@
-// The best straight boundary between two words, and the villages that are exceptions to it.
+// The best straight boundary between two sides, and the villages that are exceptions to it.
 import ./geometry { AnyLine, AnyVector, Point }
 import ./hull { Hull }
 import ./line { Line }
 import ./sweep { Division, Side, Vote, exceptions_to }
 
-// What one village said. `side` is none if it gave no answer, or is set aside.
+// The side that one village counts for. That's none if it gave no answer, or is set aside.
 pub data Reply { at: Point, side: Side? }
 
-// The first word's side is above the line. The exceptions are indexes of replies, in order.
+// The first side is above the line. The exceptions are indexes of replies, in order.
 pub data Boundary { line: Line, exceptions: List<Int> }
 
-// Whether a village answered, and the line ax + by = c has it on the other word's side.
+// Whether a village counts for one side, and the line ax + by = c has it on the other.
 spec fn is_exception(reply: Reply, a: Int, b: Int, c: Int) -> Bool {
   is_above = a * reply.at.x + b * reply.at.y > c
   (reply.side == :first and not is_above) or (reply.side == :second and is_above)
@@ -43,14 +43,14 @@ pub fn best_boundary(replies: [Reply]) -> Boundary {
   // There are exceptions exactly when no perfect straight division exists.
   claim result.exceptions.is_empty() == has_perfect_division(replies)
 
-  // No village that answered is on the line.
+  // No village that counts is on the line.
   claim every reply in replies {
     if reply.side is not none {
       result.line.a * reply.at.x + result.line.b * reply.at.y != result.line.c
     }
   }
 
-  // The line depends only on the villages that answered.
+  // The line depends only on the villages that count.
   claim result.line == best_line(votes_in(replies))
 
   votes = votes_in(replies)
@@ -74,15 +74,15 @@ pub fn best_boundary(replies: [Reply]) -> Boundary {
   Boundary { line: best, exceptions }
 }
 
-// Taking out a village that gave no answer doesn't move the line.
-pub proof fn silence_changes_nothing(
+// Taking out a village that gave no answer, or is set aside, doesn't move the line.
+pub proof fn uncounted_village_moves_nothing(
   earlier: [Reply],
-  silent: Reply,
+  uncounted: Reply,
   later: [Reply],
   all: [Reply],
   rest: [Reply],
 ) {
-  require silent.side is none, all == earlier + [silent] + later, rest == earlier + later
+  require uncounted.side is none, all == earlier + [uncounted] + later, rest == earlier + later
   require rest.any(reply => reply.side is not none)
   claim if best_boundary(all) returns with_it {
     if best_boundary(rest) returns without_it { with_it.line == without_it.line }
@@ -91,7 +91,7 @@ pub proof fn silence_changes_nothing(
   prove votes_in(all) == votes_in(rest)
 }
 
-// Which word's side of a boundary's line a point is on.
+// Which side of a boundary's line a point is on.
 pub fn side_of(line: Line, point: Point) -> Side {
   if line.height(point) > 0 { :first } else { :second }
 }

@@ -3,7 +3,7 @@ import ./samples { Cell, try_every_line }
 
 fn reply(x: Int, y: Int, side: Side?) -> Reply { Reply { at: Point { x, y }, side } }
 
-test "a village on the wrong side is an exception, and a silent one isn't" {
+test "a village on the wrong side is an exception, and one that doesn't count isn't" {
   boundary = best_boundary([
     reply(0, 0, :first),
     reply(1, 0, :first),
@@ -24,7 +24,7 @@ test "a word that's surrounded is best left without a side" {
   expect boundary == Boundary { line: Line { a: 1, b: 0, c: -2 }, exceptions: [8] }
 }
 
-// At least one village answers.
+// At least one village counts.
 data Region { one: (Cell, Side), others: List<(Cell, Side?)> }
 
 fn Region.replies(self, position: fn(Cell) -> Point) -> List<Reply> {
@@ -34,8 +34,8 @@ fn Region.replies(self, position: fn(Cell) -> Point) -> List<Reply> {
 }
 
 test "a boundary matches trying every line" (region: Region) {
-  answered = region.others.filter_map(((cell, side)) => side.map(known => (cell, known)))
-  fewest = try_every_line(answered + [region.one]).exceptions
+  counted = region.others.filter_map(((cell, side)) => side.map(known => (cell, known)))
+  fewest = try_every_line(counted + [region.one]).exceptions
   expect best_boundary(region.replies(cell => cell.point())).exceptions.size == fewest
   expect best_boundary(region.replies(cell => cell.far_point())).exceptions.size == fewest
   expect best_boundary(region.replies(cell => cell.thin_point())).exceptions.size == fewest
@@ -53,7 +53,7 @@ test "the order of the villages doesn't move the line" (region: Region, seed: u6
   expect best_boundary(shuffled).line == best_boundary(replies).line
 }
 
-test "swapping the two words doesn't move the line" (region: Region) {
+test "swapping the two sides doesn't move the line" (region: Region) {
   replies = region.replies(cell => cell.point())
   swapped = replies.map(each => Reply {
     at: each.at,

@@ -1,4 +1,7 @@
 // Lines as y = mx + k or x = my + k, with m and k in decimals. These are only for writing.
+//
+// `across` is the coordinate that a line is solved for, and `along` is the other. Their factors are
+// their coefficients in the exact line, ax + by = c.
 part proofs/decimal_line
 
 import big { Integer }
@@ -13,7 +16,7 @@ const enough_places = 37
 // m and k are counted in units of the last place, which can outgrow an i128.
 pub type DecimalLine {
   is_steep: Bool,     // Whether it's x = my + k.
-  is_backward: Bool,  // Whether "above" is where the left of the equation is less than the right.
+  is_backward: Bool,  // Whether "above" is where y < mx + k, or x < my + k.
   pub readonly places: Size,
   slope: Integer,
   intercept: Integer,
@@ -28,17 +31,17 @@ spec fn is_rounded(units: Int, dividend: Int, divisor: Int, places: Int) -> Bool
 
 // Whether this is ax + by = c solved for y, or for x if that's steeper than 45°, and then rounded.
 pub spec fn DecimalLine.is_rounding_of(self, line: Line) -> Bool {
-  (left, right) = if @is_steep { (line.a, line.b) } else { (line.b, line.a) }
+  (across_factor, along_factor) = if @is_steep { (line.a, line.b) } else { (line.b, line.a) }
   @is_steep == (line.a.abs() > line.b.abs())
-    and @is_backward == (left < 0)
-    and is_rounded(@slope.value(), -right, left, @places)
-    and is_rounded(@intercept.value(), line.c, left, @places)
+    and @is_backward == (across_factor < 0)
+    and is_rounded(@slope.value(), -along_factor, across_factor, @places)
+    and is_rounded(@intercept.value(), line.c, across_factor, @places)
 }
 
 // Positive on the side that's written for "above", negative on the other, and zero on the line.
 pub spec fn DecimalLine.height(self, point: Point) -> Int {
-  (left, right) = if @is_steep { (point.x, point.y) } else { (point.y, point.x) }
-  surplus = big.power(10, @places) * left - (@slope.value() * right + @intercept.value())
+  (across, along) = if @is_steep { (point.x, point.y) } else { (point.y, point.x) }
+  surplus = big.power(10, @places) * across - (@slope.value() * along + @intercept.value())
   if @is_backward { -surplus } else { surplus }
 }
 
@@ -49,18 +52,18 @@ pub spec fn DecimalLine.keeps_side(self, line: Line, point: Point) -> Bool {
 }
 
 // Whether the two lines' y are at most half a unit apart at a point's x, or for a steep line, their
-// x at its y. Both are scaled by `left` and `one`, to keep them whole.
+// x at its y. Both are scaled by `across_factor` and `one`, to keep them whole.
 pub spec fn DecimalLine.stays_near(self, line: Line, point: Point) -> Bool {
-  (left, right, along) = if @is_steep {
+  (across_factor, along_factor, along) = if @is_steep {
     (line.a, line.b, point.y)
   } else {
     (line.b, line.a, point.x)
   }
 
   one = big.power(10, @places)
-  written = left * (@slope.value() * along + @intercept.value())
-  exact = one * (line.c - right * along)
-  -left.abs() * one <= 2 * (written - exact) <= left.abs() * one
+  written = across_factor * (@slope.value() * along + @intercept.value())
+  exact = one * (line.c - along_factor * along)
+  -across_factor.abs() * one <= 2 * (written - exact) <= across_factor.abs() * one
 }
 
 // Whether this can stand for the exact line, as far as one point can tell.
@@ -101,36 +104,38 @@ pub fn DecimalLine.of(line: Line, points: [Point]) -> DecimalLine {
   }
 }
 
+// This and the two checks below are the code for the spec functions that they're named after. They
+// share no code with them, so that one slip can't change both.
 fn DecimalLine.is_true_at_all(self, line: Line, points: [Point]) -> Bool {
   proved require every point in points { line.height(point) != 0 }
   claim result == every point in points { @is_true_at(line, point) }
 
   one = units_in_one(@places)
-  points.all(point => @has_same_side(line, point, one) and @is_within_half(line, point, one))
+  points.all(point => @check_keeps_side(line, point, one) and @check_stays_near(line, point, one))
 }
 
-fn DecimalLine.has_same_side(self, line: Line, point: Point, one: Integer) -> Bool {
+fn DecimalLine.check_keeps_side(self, line: Line, point: Point, one: Integer) -> Bool {
   proved require line.height(point) != 0, one.value() == big.power(10, @places)
   claim result == @keeps_side(line, point)
 
-  (left, right) = if @is_steep { (point.x, point.y) } else { (point.y, point.x) }
-  order = one.mul_int(left).compare(@slope.mul_int(right).add(@intercept))
+  (across, along) = if @is_steep { (point.x, point.y) } else { (point.y, point.x) }
+  order = one.mul_int(across).compare(@slope.mul_int(along).add(@intercept))
   (if @is_backward { -order } else { order }) == line.height(point).sign()
 }
 
-fn DecimalLine.is_within_half(self, line: Line, point: Point, one: Integer) -> Bool {
+fn DecimalLine.check_stays_near(self, line: Line, point: Point, one: Integer) -> Bool {
   proved require one.value() == big.power(10, @places)
   claim result == @stays_near(line, point)
 
-  (left, right, along) = if @is_steep {
+  (across_factor, along_factor, along) = if @is_steep {
     (line.a, line.b, point.y)
   } else {
     (line.b, line.a, point.x)
   }
 
-  written = @slope.mul_int(along).add(@intercept).mul_int(left)
-  exact = one.mul(Integer.from_i128(line.c - i128(right) * along))
-  written.sub(exact).abs().mul_int(2).compare(one.mul_int(left.abs())) <= 0
+  written = @slope.mul_int(along).add(@intercept).mul_int(across_factor)
+  exact = one.mul(Integer.from_i128(line.c - i128(along_factor) * along))
+  written.sub(exact).abs().mul_int(2).compare(one.mul_int(across_factor.abs())) <= 0
 }
 
 pub fn DecimalLine.rounded(line: Line, places: Size) -> DecimalLine {
@@ -138,13 +143,13 @@ pub fn DecimalLine.rounded(line: Line, places: Size) -> DecimalLine {
   claim result.places == places and result.is_rounding_of(line)
 
   is_steep = line.a.abs() > line.b.abs()
-  (left, right) = if is_steep { (line.a, line.b) } else { (line.b, line.a) }
+  (across_factor, along_factor) = if is_steep { (line.a, line.b) } else { (line.b, line.a) }
   DecimalLine {
     is_steep,
-    is_backward: left < 0,
+    is_backward: across_factor < 0,
     places,
-    slope: quotient(-right, left, places),
-    intercept: quotient(line.c, left, places),
+    slope: quotient(-along_factor, across_factor, places),
+    intercept: quotient(line.c, across_factor, places),
   }
 }
 
@@ -160,26 +165,26 @@ fn units_in_one(places: Size) -> Integer { Integer.from_int(10).pow(places) }
 
 // Writes the line or one of its sides, as in "y > 0.333x + 2".
 pub fn DecimalLine.text(self, relation: Relation) -> Text {
-  (left, name) = if @is_steep { ("x", "y") } else { ("y", "x") }
+  (across_name, along_name) = if @is_steep { ("x", "y") } else { ("y", "x") }
   sign = if @is_backward { relation.mirrored } else { relation.sign }
-  right = if @slope.is_zero() {
+  formula = if @slope.is_zero() {
     number(@intercept, @places)
   } else if @intercept.is_zero() {
-    @first_term(name)
+    @first_term(along_name)
   } else {
     operator = if @intercept.negative { "-" } else { "+" }
-    "{@first_term(name)} {operator} {number(@intercept.abs(), @places)}"
+    "{@first_term(along_name)} {operator} {number(@intercept.abs(), @places)}"
   }
 
-  "{left} {sign} {right}"
+  "{across_name} {sign} {formula}"
 }
 
-fn DecimalLine.first_term(self, name: Str) -> Text {
+fn DecimalLine.first_term(self, along_name: Str) -> Text {
   factor = number(@slope, @places)
   match factor {
-    "1" => "{name}"
-    "-1" => "-{name}"
-    else => "{factor}{name}"
+    "1" => "{along_name}"
+    "-1" => "-{along_name}"
+    else => "{factor}{along_name}"
   }
 }
 

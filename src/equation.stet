@@ -9,20 +9,14 @@ pub type Equation = exact(Line) | rounded(DecimalLine)
 
 pub fn Equation.of(isogloss: Isogloss, notation: Notation) -> Equation {
   // However it's written, it's the line that was found, and no village that counts changes sides.
+  // At each of them, whoever plots it gets the line on the map, to within half a unit.
   claim match result {
     :exact(same) => notation == :whole_numbers and same == isogloss.boundary.line
     :rounded(decimal) => notation == :decimals
       and decimal.is_rounding_of(isogloss.boundary.line)
       and every reply in isogloss.replies {
-        if reply.side is not none { decimal.keeps_side(isogloss.boundary.line, reply.at) }
+        if reply.side is not none { decimal.is_true_at(isogloss.boundary.line, reply.at) }
       }
-  }
-
-  // Whoever plots it gets the line on the map, to within half a unit, at every village that counts.
-  claim if result is :rounded(decimal) {
-    every reply in isogloss.replies {
-      if reply.side is not none { decimal.stays_near(isogloss.boundary.line, reply.at) }
-    }
   }
 
   // Only a village that counts can add to the three places.

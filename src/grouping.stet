@@ -51,12 +51,12 @@ spec fn strength_of(one: [Side?], other: [Side?]) -> Int {
   )
 }
 
-spec fn answered_both(one: [Side?], other: [Side?]) -> Int {
+spec fn counted_for_both(one: [Side?], other: [Side?]) -> Int {
   range_list(0, one.size).count(i => side_at(one, i) is not none and side_at(other, i) is not none)
 }
 
 // Of the villages that either line puts on a side, the share that both put there. It's taken for
-// the side where it's lower, so two lines that cut off different corners aren't alike. Which word
+// the side where it's lower, so two lines that cut off different corners aren't alike. Which side
 // happens to be first doesn't matter.
 pub fn likeness(one: Packed, other: Packed) -> Likeness {
   require one.split.size == other.split.size
@@ -64,7 +64,7 @@ pub fn likeness(one: Packed, other: Packed) -> Likeness {
     (result.percent >= percent) == are_alike(one.split, other.split, percent)
   }
 
-  claim 0 <= result.percent <= 100 and result.compared == answered_both(one.split, other.split)
+  claim 0 <= result.percent <= 100 and result.compared == counted_for_both(one.split, other.split)
 
   tally = Tally.of(one, other)
   proof either_adds_up(one.split, other.split)
@@ -143,7 +143,7 @@ pub spec fn Group.has_right_figures(self, splits: [Split]) -> Bool {
       every b in @members {
         a == b
           or (are_alike(splits[a], splits[b], @weakest.percent)
-            and answered_both(splits[a], splits[b]) >= @weakest.compared)
+            and counted_for_both(splits[a], splits[b]) >= @weakest.compared)
       }
     })
     and (@weakest.percent == 100 or any a in @members {
@@ -153,7 +153,7 @@ pub spec fn Group.has_right_figures(self, splits: [Split]) -> Bool {
     })
     and any a in @members {
       any b in @members {
-        a != b and answered_both(splits[a], splits[b]) == @weakest.compared
+        a != b and counted_for_both(splits[a], splits[b]) == @weakest.compared
       }
     }
 }
@@ -229,7 +229,7 @@ pub fn groups_of(splits: [Split], names: [Name], threshold: Percent) -> List<Gro
   claim every group in result { group.is_alike_within(splits, threshold) }
   claim are_disjoint(result)
 
-  // A line that leaves every village on one side is like no other.
+  // A line that leaves every village that counts on one side is like no other.
   claim every group in result {
     every member in group.members { splits[member].has(:first) and splits[member].has(:second) }
   }

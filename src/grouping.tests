@@ -1,4 +1,4 @@
-// "<" and ">" are the two sides, and "." is a village with no answer.
+// "<" and ">" are the two sides, and "." is a village that doesn't count.
 fn split(picture: Str) -> Split {
   picture.bytes.map(mark => match mark {
     '<' => some(Side.first)
@@ -23,7 +23,7 @@ fn members(pictures: [Str], threshold: Percent) -> List<List<Int>> {
   groups_in_order(pictures.map(picture => split(picture)), threshold).map(group => group.members)
 }
 
-test "lines are alike whichever word comes first" {
+test "lines are alike whichever side comes first" {
   expect percent("<<>>", "<<>>") == 100
   expect percent("<<>>", ">><<") == 100
   expect percent("<<<<<>>>>>", "<<<<>>>>>>") == 80
@@ -39,11 +39,11 @@ test "lines that part none of the same villages aren't alike" {
   expect percent("<>..", "..<>") == 0
 }
 
-test "a village with no answer isn't compared" (pairs: List<(Side?, Side?)>) {
-  answered = pairs.filter(pair => pair.0 is not none and pair.1 is not none)
+test "a village that doesn't count isn't compared" (pairs: List<(Side?, Side?)>) {
+  counted = pairs.filter(pair => pair.0 is not none and pair.1 is not none)
   found = likeness_of(pairs.map(pair => pair.0), pairs.map(pair => pair.1))
-  expect found == likeness_of(answered.map(pair => pair.0), answered.map(pair => pair.1))
-  expect found.compared == answered.size
+  expect found == likeness_of(counted.map(pair => pair.0), counted.map(pair => pair.1))
+  expect found.compared == counted.size
 }
 
 fn strength_between(one: Str, other: Str) -> Int {

@@ -206,7 +206,7 @@ pub fn Isogloss.overlapping_hulls(self) -> [Hull; 2]? {
     not hull.is_all_above(line, first.corners)
       or any corner in second.corners { line.has_above(corner) }
   } by {
-    parted_hulls_part_the_words(self, first, second, line)
+    parted_hulls_part_the_sides(self, first, second, line)
   }
 
   [first, second]
@@ -296,7 +296,7 @@ pub proof fn each_answer_is_counted_once(isogloss: Isogloss, villages: [Village]
     == isogloss.question.answers.count(answer => answer is not none)
 }
 
-proof fn parted_hulls_part_the_words(isogloss: Isogloss, first: Hull, second: Hull, line: AnyLine) {
+proof fn parted_hulls_part_the_sides(isogloss: Isogloss, first: Hull, second: Hull, line: AnyLine) {
   require first.is_around(isogloss.positions(:first)), second.is_around(isogloss.positions(:second))
 
   spec opposite = AnyLine { a: -line.a, b: -line.b, c: -line.c - 1 }

@@ -87,7 +87,7 @@ fn hull_marks(isogloss: Isogloss, view: View) -> List<Html> {
   marks
 }
 
-// Exceptions go underneath, so where two words share a position, the ring has the color of one and
+// Exceptions go underneath, so where two sides share a position, the ring has the color of one and
 // the dot that of the other. Set-aside villages go under those, so they hide no word.
 fn village_marks(villages: [Village], isogloss: Isogloss, view: View) -> List<Html> {
   exceptions = isogloss.boundary.exceptions

@@ -8,14 +8,15 @@ part proofs/sweep
 import parallel
 import ./geometry { AnyLine, Point, Vector, cross, dot }
 
-// Which of a boundary's two words a village uses, or which word a side of it belongs to.
+// One of a boundary's two sides, each of which has one or more words. A village counts for the side
+// that its words are on, and a line puts it on the side where it lies.
 pub type Side = first | second
 
-// A village that answered.
+// A village that counts, and the side that it counts for.
 pub data Vote { at: Point, side: Side }
 
-// The first word's side is above the line. Villages on the line itself go to the second word, and
-// the opposite line gives them to the first.
+// The first side is above the line. Villages on the line itself go to the second side, and the
+// opposite line gives them to the first.
 pub spec fn exceptions_to(line: AnyLine, votes: [Vote]) -> Int {
   votes.count(vote => (line.a * vote.at.x + line.b * vote.at.y > line.c) != (vote.side == :first))
 }
@@ -33,7 +34,7 @@ pub fn Cut.holds(self, point: Point) -> Bool {
 
 pub data Division {
   cut: Cut,
-  held: Side,  // The word that the villages which the cut holds should use.
+  held: Side,  // The side that the villages which the cut holds should count for.
   exceptions: Int,
   smaller_side: Int,  // How many villages are on the side that has fewer.
 }
@@ -108,7 +109,7 @@ fn best_around(pivot: Point, votes: [Vote]) -> Division {
   proof angles_are_ordered(passings)
   passings.sort_with((first, second) => is_sooner(first, second))
 
-  // `wrong` counts the exceptions if the side that's held is the first word's.
+  // `wrong` counts the exceptions if the first side is the one that's held.
   start = Cut { pivot, heading: east }
   var held: Int = votes.count(vote => start.holds(vote.at))
   var wrong: Int = votes.count(vote => start.holds(vote.at) != (vote.side == :first))
@@ -150,7 +151,7 @@ fn best_around(pivot: Point, votes: [Vote]) -> Division {
   best
 }
 
-// Gives each side of a cut the word that suits it better.
+// Has a cut hold whichever side leaves fewer exceptions.
 fn division_by(cut: Cut, held: Int, wrong: Int, total: Int) -> Division {
   Division {
     cut,

@@ -22,20 +22,20 @@ table Mark         | char: Char {
   silent           | '?'
   set_aside        | 'o'
   village          | 'o'
-  first_word       | 'a'
-  second_word      | 'b'
+  first_side       | 'a'
+  second_side      | 'b'
   first_exception  | 'A'
   second_exception | 'B'
-  both_words       | '*'
+  both_sides       | '*'
 }
 
-table word_at(mark: Mark) -> Side? {
-  :first_word or :first_exception   => :first
-  :second_word or :second_exception => :second
+table side_shown(mark: Mark) -> Side? {
+  :first_side or :first_exception   => :first
+  :second_side or :second_exception => :second
   _                                 => none
 }
 
-// A word's villages and its line, and the two hulls if they overlap.
+// A boundary's villages and its line, and the two hulls if they overlap.
 pub fn of_isogloss(frame: Frame, isogloss: Isogloss) -> Text {
   var grid = Grid.covering(frame)
   if isogloss.overlapping_hulls() is some(hulls) {
@@ -61,8 +61,8 @@ fn mark_of(isogloss: Isogloss, village: Int) -> Mark {
   is_exception = isogloss.boundary.exceptions.has(village)
   match isogloss.replies[village].side {
     none => if isogloss.is_set_aside(village) { :set_aside } else { :silent }
-    some(:first) => if is_exception { :first_exception } else { :first_word }
-    some(:second) => if is_exception { :second_exception } else { :second_word }
+    some(:first) => if is_exception { :first_exception } else { :first_side }
+    some(:second) => if is_exception { :second_exception } else { :second_side }
   }
 }
 
@@ -70,7 +70,7 @@ fn mark_of(isogloss: Isogloss, village: Int) -> Mark {
 fn key(isogloss: Isogloss, marks: [Mark]) -> Text {
   var entries: List<Text> = ["a={isogloss.label(:first)}", "b={isogloss.label(:second)}"]
   if marks.has(:first_exception) or marks.has(:second_exception) { entries.push("A,B=exception") }
-  if marks.has(:both_words) { entries.push("*=both") }
+  if marks.has(:both_sides) { entries.push("*=both") }
   if marks.has(:set_aside) { entries.push("o=set aside") }
   if marks.has(:silent) { entries.push("?=no answer") }
   if marks.has(:hull_edge) { entries.push("...=hulls") }
@@ -90,8 +90,8 @@ fn Grid.covering(frame: Frame) -> Grid {
 
 fn Grid.put(edit self, on_canvas: Point, mark: Mark) {
   edit cell = @marks[on_canvas.y / (2 * @cell_width) * @columns + on_canvas.x / @cell_width]
-  if word_at(cell) is some(there) and word_at(mark) is some(added) and there != added {
-    cell = :both_words
+  if side_shown(cell) is some(there) and side_shown(mark) is some(added) and there != added {
+    cell = :both_sides
   } else if Int(mark) > Int(cell) {
     cell = mark
   }

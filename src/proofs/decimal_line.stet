@@ -9,14 +9,15 @@ proof fn enough_places_will_do(decimal: DecimalLine, line: Line, point: Point) {
   spec one = 10_000_000_000_000_000_000_000_000_000_000_000_000
   prove big.power(10, 37) == one
 
-  (left, right) = if decimal.is_steep { (line.a, line.b) } else { (line.b, line.a) }
+  (across_factor, along_factor) = if decimal.is_steep { (line.a, line.b) } else { (line.b, line.a) }
   along = if decimal.is_steep { point.y } else { point.x }
-  spec slope_error = decimal.slope.value() * left + right * one
-  spec intercept_error = decimal.intercept.value() * left - line.c * one
+  spec slope_error = decimal.slope.value() * across_factor + along_factor * one
+  spec intercept_error = decimal.intercept.value() * across_factor - line.c * one
   spec exact = line.a * point.x + line.b * point.y - line.c
   prove slope_error.abs() <= 2 * max_coordinate and intercept_error.abs() <= 2 * max_coordinate
   product_is_small(slope_error, along)
-  prove left.abs() * decimal.height(point) == one * exact - slope_error * along - intercept_error
+  prove across_factor.abs() * decimal.height(point)
+    == one * exact - slope_error * along - intercept_error
 }
 
 proof fn product_is_small(error: Int, coordinate: Int) {

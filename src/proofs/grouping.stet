@@ -10,13 +10,13 @@ proof fn either_adds_up(one: [Side?], other: [Side?]) {
   claim on_either(one, :second, other, :second) == ss + fs + sf
   claim on_either(one, :first, other, :second) == fs + ff + ss
   claim on_either(one, :second, other, :first) == sf + ff + ss
-  claim answered_both(one, other) == ff + fs + sf + ss
+  claim counted_for_both(one, other) == ff + fs + sf + ss
 }
 
 proof fn likeness_is_mutual(one: [Side?], other: [Side?], percent: Int) {
   require one.size == other.size
   claim are_alike(one, other, percent) == are_alike(other, one, percent)
-  claim answered_both(one, other) == answered_both(other, one)
+  claim counted_for_both(one, other) == counted_for_both(other, one)
 
   either_adds_up(one, other)
   either_adds_up(other, one)
@@ -250,7 +250,7 @@ proof fn partners_hold(
 
 spec fn compared_in(lines: [Packed], a: Int, b: Int) -> Int {
   if 0 <= a < lines.size and 0 <= b < lines.size {
-    answered_both(lines[a].split, lines[b].split)
+    counted_for_both(lines[a].split, lines[b].split)
   } else {
     0
   }
@@ -305,7 +305,7 @@ proof fn lowest_figures_are_right(group: Group, splits: [Split], lines: [Packed]
     every b in group.members {
       a == b
         or (are_alike(splits[a], splits[b], group.weakest.percent)
-          and answered_both(splits[a], splits[b]) >= group.weakest.compared)
+          and counted_for_both(splits[a], splits[b]) >= group.weakest.compared)
     }
   } by {
     likeness_is_mutual(splits[a], splits[b], group.weakest.percent)

@@ -16,7 +16,7 @@ spec fn wrong_at(pivot: Point, heading: AnyHeading, votes: [Vote]) -> Int {
   votes.count(vote => holds(pivot, heading, vote.at) != (vote.side == :first))
 }
 
-// A cut has at least `floor` exceptions, whichever word is given which side.
+// A cut has at least `floor` exceptions, whichever side it holds.
 spec fn is_floor(floor: Int, wrong: Int, total: Int) -> Bool {
   floor <= wrong and floor <= total - wrong
 }
@@ -208,7 +208,7 @@ proof fn pivots_cover_every_line(floor: Int, votes: [Vote], line: AnyLine) {
   one_side_is_covered(floor, votes)
   opposite_swaps_sides(line, votes)
   if every vote in votes { height(line, vote.at) > line.c } {
-    // A line with all the villages above it is wrong about just the second word's.
+    // A line with all the villages above it is wrong about just the second side's.
     prove exceptions_to(line, votes) == votes.count(vote => vote.side != :first)
   } else if every vote in votes { height(line, vote.at) <= line.c } {
     // If they're all below it, they're all above its opposite.
