@@ -1,35 +1,5 @@
-// Lemmas about likeness, and what stays true as groups are joined.
+// What stays true as groups are joined.
 part of grouping
-
-proof fn either_adds_up(one: [Side?], other: [Side?]) {
-  spec ff = on_both(one, :first, other, :first)
-  spec fs = on_both(one, :first, other, :second)
-  spec sf = on_both(one, :second, other, :first)
-  spec ss = on_both(one, :second, other, :second)
-  claim on_either(one, :first, other, :first) == ff + fs + sf
-  claim on_either(one, :second, other, :second) == ss + fs + sf
-  claim on_either(one, :first, other, :second) == fs + ff + ss
-  claim on_either(one, :second, other, :first) == sf + ff + ss
-  claim counted_for_both(one, other) == ff + fs + sf + ss
-}
-
-proof fn likeness_is_mutual(one: [Side?], other: [Side?], percent: Int) {
-  require one.size == other.size
-  claim are_alike(one, other, percent) == are_alike(other, one, percent)
-  claim counted_for_both(one, other) == counted_for_both(other, one)
-
-  either_adds_up(one, other)
-  either_adds_up(other, one)
-  prove on_both(one, :first, other, :first) == on_both(other, :first, one, :first)
-  prove on_both(one, :first, other, :second) == on_both(other, :second, one, :first)
-  prove on_both(one, :second, other, :first) == on_both(other, :first, one, :second)
-  prove on_both(one, :second, other, :second) == on_both(other, :second, one, :second)
-}
-
-proof fn alike_lines_part_villages(one: [Side?], other: [Side?], percent: Int) {
-  require are_alike(one, other, percent)
-  claim one.has(:first) and one.has(:second)
-}
 
 spec fn are_comparable(lines: [Packed]) -> Bool {
   every line in lines { line.split.size == lines[0].split.size }
@@ -104,14 +74,6 @@ proof fn settled_groups_are_complete(
 }
 
 // The pairs' strengths
-
-proof fn lower_side_counts(first: Int, second: Int, disputed: Int) {
-  require first >= 0, second >= 0, disputed >= 1
-
-  spec fewer = min(first, second)
-  claim 100 * fewer / (fewer + disputed)
-    == min(100 * first / (first + disputed), 100 * second / (second + disputed))
-}
 
 spec fn strength_in(lines: [Packed], a: Int, b: Int) -> Int {
   opaque
