@@ -26,7 +26,7 @@ pub fn Packed.of(split: Split) -> Packed {
   Packed { split, first: blocks_of(split, :first), second: blocks_of(split, :second) }
 }
 
-// How many villages are on `side` of this line and `other_side` of the other.
+// How many villages are on `side` of this split and `other_side` of the other.
 pub fn Packed.count_on(self, side: Side, other: Packed, other_side: Side) -> Int {
   require @split.size == other.split.size
   claim result == on_both(@split, side, other.split, other_side)
