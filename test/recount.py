@@ -1,333 +1,89 @@
 #!/usr/bin/env python3
 # Runs the built program, $PROGRAM, and recounts what it prints from the survey alone.
-import os
-import random
-import re
-import subprocess
-from collections import Counter
-from fractions import Fraction
-from itertools import combinations
-from pathlib import Path
-from xml.etree import ElementTree
-
-from recount_model import (SILENT, THINGS, Boundary, Row, Village, counted, cut_short, factors_in, fewest_exceptions,
-                           groups_of, hull_corners, in_decimals, likeness, parted, seen, smaller_side, stances,
-                           whole, words_for)
-
-rng = random.Random(1)
+from recount_checks import (check_draft, check_list, check_listed_survey, check_report, check_survey, run,
+                            written)
+from recount_draws import along_a_line, drawn_list, drawn_survey, drawn_village, rng, with_variants
+from recount_model import Row, Village, seen
 
 
-def check_boundary(section, villages, row, words_in):
-    """Takes the line and its direction from the section, and works out all the rest of it."""
-    thing, word, rival = row.thing, " + ".join(row.words), " + ".join(row.against) or "other words"
-    answered = stances(villages, row, words_in)
-    left, constant = re.search(r"Best line: (.*) = (-?\d+)\n", section).groups()
-    factors = factors_in(left)
-    votes = {i: (*villages[i][:2], first) for i, (first, second) in answered.items() if first != second}
-    heights = {i: factors["x"] * x + factors["y"] * y - int(constant) for i, (x, y, _) in votes.items()}
-    assert 0 not in heights.values(), section
-
-    title = f"{THINGS[thing]}: {word} / {rival}"
-    expected = [title, f"{len(answered):,} of {counted(len(villages), 'village')} answered."]
-    both = [i for i, stance in answered.items() if all(stance)]
-    neither = Counter(villages[i].answers[thing] for i, stance in answered.items() if not any(stance))
-    if both:
-        seen["on both sides"] += 1
-        expected.append("Set aside, on both sides:")
-        expected += [f"V{i} {villages[i][:2]} says {villages[i].answers[thing]}" for i in both]
-    if neither:
-        seen["on neither side"] += 1
-        expected.append("Set aside, on neither side:")
-        expected += [f"{cell} {counted(neither[cell], 'village')}"
-                     for cell in sorted(neither, key=lambda cell: (-neither[cell], cell))]
-
-    expected.append(f"Best line: {left} = {constant}")
-    if len({height > 0 for height in heights.values()}) == 1:
-        seen["one side"] += 1
-        if len({factors["x"] * x + factors["y"] * y > int(constant) for x, y, _ in villages}) == 2:
-            seen["one side, but not every village"] += 1
-        is_words = f"on the side of {word}." in section
-        sides = {i: is_words for i in votes}
-        expected.append(f"It leaves every village that counts on the side of {word if is_words else rival}. "
-                        "No line between them does as well.")
-    else:
-        is_above = f"{word} where {left} > " in section
-        sides = {i: (height > 0) == is_above for i, height in heights.items()}
-        for label, side in ((word, True), (rival, False)):
-            size = counted(list(sides.values()).count(side), "village")
-            expected.append(f"{label} where {left} {'>' if side == is_above else '<'} {constant} ({size})")
-
-    wrong = [i for i, (_, _, says_word) in votes.items() if sides[i] != says_word]
-    seen["hulls" if wrong else "perfect"] += 1
-    if wrong:
-        expected.append(counted(len(wrong), "exception") + ":")
-        expected += [f"V{i} {villages[i][:2]} says {villages[i].answers[thing]}" for i in wrong]
-        expected.append("No perfect straight division exists, since the hulls with these corners overlap:")
-        for label, side in ((word, True), (rival, False)):
-            corners = hull_corners({(x, y) for x, y, says_word in votes.values() if says_word == side})
-            seen[f"hull of {min(len(corners), 3)}"] += 1
-            expected.append(" ".join([label] + [str(corner) for corner in corners]))
-    else:
-        expected.append("No exceptions.")
-
-    assert rows_of(section) == expected, (section, expected)
-    return Boundary((THINGS[thing], word, rival), title, f"{left} = {constant}", votes, sides, len(wrong),
-                    len(answered) - len(votes))
+def try_plain_surveys():
+    for reach in (1, 3, 10, 1000, 10**18):
+        for noise in (0, 0.1, 0.5):
+            for _ in range(4):
+                check_survey([drawn_village(reach, noise) for _ in range(40)])
+        for size in (1, 2, 3, 6, 12, 24):
+            for threshold in (None, None, None, 1, 50, 66, 90, 100):
+                check_survey(drawn_survey(size, reach), threshold)
 
 
-def rows_of(section):
-    """Leaves out the spacing and the map, which ends a section."""
-    return [" ".join(row.split()) for row in section.split("\n  +-")[0].splitlines()]
+def try_drafts_and_lists():
+    for reach in (1, 3, 1000, 10**18):
+        for size in (3, 6, 12, 24):
+            for threshold in (None, None, 1, 50, 66, 100):
+                villages = [Village(x, y, [with_variants(cell) for cell in answers])
+                            for x, y, answers in drawn_survey(size, reach)]
+                for rows in check_draft(villages, rng.randint(1, 3)), drawn_list(villages):
+                    if rows:
+                        check_listed_survey(villages, rows, threshold)
 
 
-def check_groups(sections, boundaries, threshold):
-    """Checks the sections that end a report, and returns each group's boundaries by index."""
-    groups = groups_of(boundaries, threshold)
-    expected = []
-    for number, group in enumerate(groups, 1):
-        percents, sizes = zip(*(likeness(boundaries[a], boundaries[b]) for a, b in combinations(group, 2)))
-        seen["uneven group" if len(set(percents)) > 1 and len(set(sizes)) > 1 else "even group"] += 1
-        heading = (f"Group {number}: at least {min(percents)}% alike, "
-                   f"compared in at least {counted(min(sizes), 'village')}")
-        expected.append([heading] + [boundaries[a].title for a in group])
-    alone = [boundary.title for a, boundary in enumerate(boundaries) if not any(a in group for group in groups)]
-    if groups and alone:
-        expected.append(["In no group:"] + alone)
-    if not groups and len(boundaries) > 1:
-        seen["no groups"] += 1
-        expected.append(["No two words split the villages nearly alike."])
+def try_a_large_survey():
+    """It's far larger than any atlas. The line that it was made from is one to beat."""
+    large = [drawn_village(10**18, 0.05) for _ in range(10_000)]
+    planted = sum((3 * x > 2 * y) != (word == "pail") for x, y, [word] in large if word)
+    assert check_report(large)[0].exceptions <= planted
 
-    assert [rows_of(section) for section in sections] == expected, (sections, expected)
-    return groups
+    # It's as large with a list, when a third of the villages have a stray word, or both.
+    strays = [Village(x, y, [rng.choice((word, word, word, word, "pail/bucket", f"stray {x % 999}"))])
+              for x, y, [word] in large]
+    only_pair = [Row(0, ["bucket"], ["pail"])]
+    assert run(strays, "--draft", "100") == written(only_pair)
+    assert check_list(strays, only_pair)[0].exceptions <= planted
 
 
-def check_sheet(boundaries, groups):
-    """Each boundary's panel in the SVG has to say what the report does."""
-    _, *panels = ElementTree.parse("maps.svg").findall("{*}g")
-    assert len(panels) == len(boundaries)
-    for index, (panel, boundary) in enumerate(zip(panels, boundaries)):
-        is_drawn = len(set(boundary.sides.values())) == 2
-        facts = [counted(boundary.exceptions, "exception")]
-        facts += [f"group {number}" for number, group in enumerate(groups, 1) if index in group]
-        facts.append(boundary.equation if is_drawn else "all that count are on one side")
-        title, caption = (text.text for text in panel.findall("{*}text")[:2])
-        assert title == cut_short(boundary.title, 50), (title, boundary)
-        assert caption == cut_short(" · ".join(facts), 70), (caption, facts)
-        assert len(panel.findall("{*}rect/{*}title")) == boundary.aside, boundary
-        assert len(panel.findall("{*}line")) == is_drawn, boundary
-        assert len(panel.findall("{*}path")) == (3 if boundary.exceptions else 0), boundary
+def try_narrow_gaps():
+    """Most of these need more than three places."""
+    for reach in (1000, 10**4, 10**9, 10**18):
+        for _ in range(15):
+            check_survey(along_a_line(reach))
 
 
-def run(villages, *options):
-    rows = ["village,x,y," + ",".join(THINGS[:len(villages[0].answers)])]
-    rows += [f"V{i},{x},{y},{','.join(answers)}" for i, (x, y, answers) in enumerate(villages)]
-    return subprocess.run([os.environ["PROGRAM"], "-", *options], input="\n".join(rows),
-                          stdout=subprocess.PIPE, encoding="utf-8", check=True).stdout
+def try_far_off_regions():
+    """In a small region far from (0, 0), as in UTM meters, a slight turn moves a line a long way."""
+    for east, north in ((500_000, 5_500_000), (-10**9, 10**4), (10**18 - 10**4, 10**4 - 10**18)):
+        for _ in range(5):
+            check_survey([Village(x + east, y + north, answers) for x, y, answers in drawn_survey(12, 10**4)])
 
 
-def report(villages, threshold, *options):
-    """Saves the maps, and returns the report's sections."""
-    alike = ["--alike", str(threshold)] if threshold else []
-    return run(villages, "--svg", "maps.svg", *alike, *options).split("\n\n")
-
-
-def sheet_without_captions():
-    overview, *panels = Path("maps.svg").read_text(encoding="utf-8").split("<g ")[1:]
-    return [overview] + [re.sub(r'<text y="-8".*', "", panel) for panel in panels]
-
-
-def check_decimals(sections, boundaries, groups, villages, threshold, *options):
-    """Runs the last report again with --decimal, which may change only how its lines are written."""
-    forms = [in_decimals(boundary) for boundary in boundaries]
-    expected = [re.sub(r"(?:(?<=Best line: )|(?<= where )).* [=<>] -?\d+", lambda old: form[old[0]], section)
-                for form, section in zip(forms, sections)] + sections[len(forms):]
-    drawn = sheet_without_captions()
-    assert report(villages, threshold, "--decimal", *options) == expected, (villages, expected)
-    assert sheet_without_captions() == drawn, villages
-    check_sheet([each._replace(equation=form[each.equation]) for form, each in zip(forms, boundaries)], groups)
-
-
-def check_report(villages, threshold=None):
-    """Checks every section of a survey's report, and returns its boundaries."""
-    printed = report(villages, threshold)
-    sections, boundaries, undivided = list(printed), [], []
-    for thing in range(len(villages[0].answers)):
-        words = sorted({village.answers[thing] for village in villages} - set(SILENT))
-        seen[f"{min(len(words), 3)} words"] += 1
-        if len(words) < 2:
-            reason = f"Every village that answered says {words[0]}." if words else "No village answered."
-            undivided.append([f"{THINGS[thing]}: no boundary", reason])
-        else:
-            sides = [(words[:1], words[1:])] if len(words) == 2 else [([word], []) for word in words]
-            for row in (Row(thing, *each) for each in sides):
-                boundaries.append(check_boundary(sections.pop(0), villages, row, whole))
-    for expected in undivided:
-        assert rows_of(sections.pop(0)) == expected, (villages, expected)
-    groups = check_groups(sections, boundaries, threshold or 80)
-    check_sheet(boundaries, groups)
-    check_decimals(printed, boundaries, groups, villages, threshold)
-    return boundaries
-
-
-def check_survey(villages, threshold=None):
-    for boundary in check_report(villages, threshold):
-        assert boundary.exceptions == fewest_exceptions(boundary.votes.values()), (boundary, villages)
-
-
-def written(rows):
-    return "thing,words,against\n" + "".join(
-        f"{THINGS[thing]},{'/'.join(words)},{'/'.join(against)}\n" for thing, words, against in rows)
-
-
-def check_draft(villages, minimum):
-    rows = [Row(thing, [word], [rival]) for thing in range(len(villages[0].answers))
-            for word, rival in combinations(words_for(villages, thing), 2)]
-    rows = [row for row in rows if smaller_side(villages, row) >= minimum]
-    assert run(villages, "--draft", str(minimum)) == written(rows), (villages, minimum)
-    return rows
-
-
-def check_list(villages, rows, threshold=None):
-    """Checks every section of a list's report, and returns its boundaries."""
-    Path("list.csv").write_text(written(rows), encoding="utf-8")
-    printed = report(villages, threshold, "--list", "list.csv")
-    sections = list(printed)
-    boundaries = [check_boundary(sections.pop(0), villages, row, parted) for row in rows]
-    groups = check_groups(sections, boundaries, threshold or 80)
-    check_sheet(boundaries, groups)
-    check_decimals(printed, boundaries, groups, villages, threshold, "--list", "list.csv")
-    return boundaries
-
-
-def check_listed_survey(villages, rows, threshold):
-    boundaries = check_list(villages, rows, threshold)
-    for boundary in boundaries:
-        assert boundary.exceptions == fewest_exceptions(boundary.votes.values()), (boundary, villages)
-
-    # Only the first row's set-aside villages are blanked, and only if the list's words are still given.
-    row, before = rows[0], boundaries[0]
-    blanked = [Village(x, y, answers if i in before.votes else [""] * len(answers))
-               for i, (x, y, answers) in enumerate(villages)]
-    if before.aside and set(row.words + row.against) <= set(words_for(blanked, row.thing)):
-        seen["blanked"] += 1
-        assert check_list(blanked, [row]) == [before._replace(aside=0)], (villages, row)
-
-
-def village(reach, noise):
-    x, y = rng.randint(-reach, reach), rng.randint(-reach, reach)
-    word = "pail" if (3 * x > 2 * y) != (rng.random() < noise) else "bucket"
-    return Village(x, y, ["" if rng.random() < 0.1 else word])
-
-
-def drawn_column(positions, reach):
-    """Up to four words in bands. The bands' slopes are few and close, so that some lines are alike."""
-    words = rng.sample(["beck", "brook", "burn", "Burn", "mill race"], rng.choice((1, 2, 2, 2, 3, 4)))
-    a, b = rng.choice(((3, -2), (3, -1), (4, -2), (0, 4)))
-    edges = [rng.randint(-2 * reach, 2 * reach) for _ in words[1:]]
-    noise, silence = rng.choice((0, 0, 0.1, 0.5)), rng.choice((0, 0.1, 0.1, 0.3, 0.7))
-    return [
-        rng.choice(SILENT) if rng.random() < silence
-        else rng.choice(words) if rng.random() < noise
-        else words[sum(a * x + b * y > edge for edge in edges)]
-        for x, y in positions
-    ]
-
-
-def drawn_survey(size, reach):
-    positions = [(rng.randint(-reach, reach), rng.randint(-reach, reach)) for _ in range(size)]
-    if rng.random() < 0.2:
-        positions = [(x, -x) for x, _ in positions]
-    columns = [drawn_column(positions, reach) for _ in range(rng.randint(1, 8))]
-    return [Village(x, y, answers) for (x, y), answers in zip(positions, zip(*columns))]
-
-
-def along_a_line(reach):
-    """Villages that hug both sides of a line, so that rounding it can easily move it across one."""
-    slope = Fraction(rng.randint(-reach, reach), reach + 1)
-    height, order = rng.randint(-reach // 2, reach // 2), rng.choice((1, -1))
-    villages = []
-    for _ in range(12):
-        along, step = rng.randint(-reach // 3, reach // 3), rng.randrange(2)
-        position = (along, (slope * along + height) // 1 + step)[::order]
-        word = ("pail", "bucket")[step != (rng.random() < 0.1)]
-        villages.append(Village(*position, ["" if rng.random() < 0.1 else word]))
-    return villages
-
-
-def with_variants(cell):
-    """Sometimes adds a second word or a mark to a cell."""
-    if cell in SILENT or rng.random() < 0.7:
-        return cell
-    return cell + rng.choice(("/", " / ")) + rng.choice(("beck", "brook", "gill", "sike", "?", "NA"))
-
-
-def drawn_list(villages):
-    """Rows in no order, with one or two words a side, or none against. None is a mistake."""
-    rows = {}
-    for _ in range(12):
-        thing = rng.randrange(len(villages[0].answers))
-        given = words_for(villages, thing)
-        chosen, size = rng.sample(given, len(given)), rng.choice((1, 1, 2))
-        row = Row(thing, chosen[:size], chosen[size:size + rng.randrange(3)])
-        if smaller_side(villages, row):
-            sides = frozenset(map(frozenset, (row.words, row.against or chosen[size:])))
-            rows.setdefault((thing, sides), row)
-    return list(rows.values())
-
-
-for reach in (1, 3, 10, 1000, 10**18):
-    for noise in (0, 0.1, 0.5):
-        for _ in range(4):
-            check_survey([village(reach, noise) for _ in range(40)])
-    for size in (1, 2, 3, 6, 12, 24):
-        for threshold in (None, None, None, 1, 50, 66, 90, 100):
-            check_survey(drawn_survey(size, reach), threshold)
-
-for reach in (1, 3, 1000, 10**18):
-    for size in (3, 6, 12, 24):
-        for threshold in (None, None, 1, 50, 66, 100):
-            villages = [Village(x, y, [with_variants(cell) for cell in answers])
-                        for x, y, answers in drawn_survey(size, reach)]
-            for rows in check_draft(villages, rng.randint(1, 3)), drawn_list(villages):
-                if rows:
-                    check_listed_survey(villages, rows, threshold)
-
-# A survey far larger than any atlas: the line that it was made from is one to beat.
-large = [village(10**18, 0.05) for _ in range(10_000)]
-planted = sum((3 * x > 2 * y) != (word == "pail") for x, y, [word] in large if word)
-assert check_report(large)[0].exceptions <= planted
-
-# It's as large with a list, when a third of the villages have a stray word, or both.
-strays = [Village(x, y, [rng.choice((word, word, word, word, "pail/bucket", f"stray {x % 999}"))])
-          for x, y, [word] in large]
-only_pair = [Row(0, ["bucket"], ["pail"])]
-assert run(strays, "--draft", "100") == written(only_pair)
-assert check_list(strays, only_pair)[0].exceptions <= planted
-
-# Most of these need more than three places.
-for reach in (1000, 10**4, 10**9, 10**18):
-    for _ in range(15):
-        check_survey(along_a_line(reach))
-
-# A small region far from (0, 0), as in UTM meters, where a slight turn moves a line a long way.
-for east, north in ((500_000, 5_500_000), (-10**9, 10**4), (10**18 - 10**4, 10**4 - 10**18)):
-    for _ in range(5):
-        check_survey([Village(x + east, y + north, answers) for x, y, answers in drawn_survey(12, 10**4)])
-
-# No line can cut off a lone word in the middle, and villages that don't count lie all around.
-for _ in range(15):
+def try_a_surrounded_word():
+    """No line can cut off a lone word in the middle, and villages that don't count lie all around."""
     core = [Village(x, y, ["beck" if x or y else "brook"]) for x in (-1, 0, 1) for y in (-1, 0, 1)]
-    others = [Village(rng.randint(-9, 9), rng.randint(-9, 9), [cell]) for cell in ("", "gill", "beck/brook") * 2]
-    check_listed_survey(core + others, [Row(0, ["beck"], ["brook"])], None)
+    for _ in range(15):
+        others = [Village(rng.randint(-9, 9), rng.randint(-9, 9), [cell]) for cell in ("", "gill", "beck/brook") * 2]
+        check_listed_survey(core + others, [Row(0, ["beck"], ["brook"])], None)
 
-# Every village is a corner of its hull.
-parabola = [Village(x, x * x, ["pail" if x < 1500 else "bucket"]) for x in range(3000)]
-assert check_report(parabola)[0].exceptions == 0
 
-kinds = ["0 words", "1 words", "2 words", "3 words", "one side", "perfect", "hulls",
-         "hull of 1", "hull of 2", "hull of 3",
-         "no groups", "even group", "uneven group", "alike but apart",
-         "on both sides", "on neither side", "blanked",
-         "x to three places", "y to three places", "x to more places", "y to more places",
-         "only too far", "only across", "one side, but not every village"]
-assert all(seen[kind] >= 10 for kind in kinds), seen
+def try_a_parabola():
+    """Every village is a corner of its hull."""
+    parabola = [Village(x, x * x, ["pail" if x < 1500 else "bucket"]) for x in range(3000)]
+    assert check_report(parabola)[0].exceptions == 0
+
+
+def check_every_kind_was_seen():
+    kinds = ["0 words", "1 words", "2 words", "3 words", "one side", "perfect", "hulls",
+             "hull of 1", "hull of 2", "hull of 3",
+             "no groups", "even group", "uneven group", "alike but apart",
+             "on both sides", "on neither side", "blanked",
+             "x to three places", "y to three places", "x to more places", "y to more places",
+             "only too far", "only across", "one side, but not every village"]
+    assert all(seen[kind] >= 10 for kind in kinds), seen
+
+
+try_plain_surveys()
+try_drafts_and_lists()
+try_a_large_survey()
+try_narrow_gaps()
+try_far_off_regions()
+try_a_surrounded_word()
+try_a_parabola()
+check_every_kind_was_seen()
