@@ -2,7 +2,7 @@
 import os
 import re
 import subprocess
-from collections import Counter
+from collections import Counter, namedtuple
 from itertools import combinations
 from pathlib import Path
 from xml.etree import ElementTree
@@ -11,6 +11,37 @@ from recount_model import (SILENT, THINGS, Boundary, Row, Village, counted, cut_
                            groups_of, hull_corners, in_decimals, likeness, parted, seen, smaller_side, stances,
                            whole, words_for)
 
+# One run: what it was given, the sections that it printed, and the text of the SVG that it saved.
+Report = namedtuple("Report", "villages threshold options sections sheet")
+
+
+# Running the program
+
+def run(villages, *options):
+    rows = ["village,x,y," + ",".join(THINGS[:len(villages[0].answers)])]
+    rows += [f"V{i},{x},{y},{','.join(answers)}" for i, (x, y, answers) in enumerate(villages)]
+    return subprocess.run([os.environ["PROGRAM"], "-", *options], input="\n".join(rows),
+                          stdout=subprocess.PIPE, encoding="utf-8", check=True).stdout
+
+
+def report_on(villages, threshold, *options):
+    """With no threshold, --alike is left out."""
+    alike = ["--alike", str(threshold)] if threshold else []
+    sections = run(villages, "--svg", "maps.svg", *alike, *options).split("\n\n")
+    return Report(villages, threshold, options, sections, Path("maps.svg").read_text(encoding="utf-8"))
+
+
+def written(rows):
+    return "thing,words,against\n" + "".join(
+        f"{THINGS[thing]},{'/'.join(words)},{'/'.join(against)}\n" for thing, words, against in rows)
+
+
+def rows_of(section):
+    """Leaves out the spacing and the map, which ends a section."""
+    return [" ".join(row.split()) for row in section.split("\n  +-")[0].splitlines()]
+
+
+# Each part of a report
 
 def check_boundary(section, villages, row, words_in):
     """Takes the line and its direction from the section, and works out all the rest of it."""
@@ -70,11 +101,6 @@ def check_boundary(section, villages, row, words_in):
                     len(answered) - len(votes))
 
 
-def rows_of(section):
-    """Leaves out the spacing and the map, which ends a section."""
-    return [" ".join(row.split()) for row in section.split("\n  +-")[0].splitlines()]
-
-
 def check_groups(sections, boundaries, threshold):
     """Checks the sections that end a report, and returns each group's boundaries by index."""
     groups = groups_of(boundaries, threshold)
@@ -96,9 +122,9 @@ def check_groups(sections, boundaries, threshold):
     return groups
 
 
-def check_sheet(boundaries, groups):
+def check_sheet(sheet, boundaries, groups):
     """Each boundary's panel in the SVG has to say what the report does."""
-    _, *panels = ElementTree.parse("maps.svg").findall("{*}g")
+    _, *panels = ElementTree.fromstring(sheet).findall("{*}g")
     assert len(panels) == len(boundaries)
     for index, (panel, boundary) in enumerate(zip(panels, boundaries)):
         is_drawn = len(set(boundary.sides.values())) == 2
@@ -113,39 +139,41 @@ def check_sheet(boundaries, groups):
         assert len(panel.findall("{*}path")) == (3 if boundary.exceptions else 0), boundary
 
 
-def run(villages, *options):
-    rows = ["village,x,y," + ",".join(THINGS[:len(villages[0].answers)])]
-    rows += [f"V{i},{x},{y},{','.join(answers)}" for i, (x, y, answers) in enumerate(villages)]
-    return subprocess.run([os.environ["PROGRAM"], "-", *options], input="\n".join(rows),
-                          stdout=subprocess.PIPE, encoding="utf-8", check=True).stdout
-
-
-def report(villages, threshold, *options):
-    """Saves the maps, and returns the report's sections."""
-    alike = ["--alike", str(threshold)] if threshold else []
-    return run(villages, "--svg", "maps.svg", *alike, *options).split("\n\n")
-
-
-def sheet_without_captions():
-    overview, *panels = Path("maps.svg").read_text(encoding="utf-8").split("<g ")[1:]
+def without_captions(sheet):
+    overview, *panels = sheet.split("<g ")[1:]
     return [overview] + [re.sub(r'<text y="-8".*', "", panel) for panel in panels]
 
 
-def check_decimals(sections, boundaries, groups, villages, threshold, *options):
-    """Runs the last report again with --decimal, which may change only how its lines are written."""
+def check_decimals(report, boundaries, groups):
+    """Runs a report again with --decimal, which may change only how its lines are written."""
     forms = [in_decimals(boundary) for boundary in boundaries]
     expected = [re.sub(r"(?:(?<=Best line: )|(?<= where )).* [=<>] -?\d+", lambda old: form[old[0]], section)
-                for form, section in zip(forms, sections)] + sections[len(forms):]
-    drawn = sheet_without_captions()
-    assert report(villages, threshold, "--decimal", *options) == expected, (villages, expected)
-    assert sheet_without_captions() == drawn, villages
-    check_sheet([each._replace(equation=form[each.equation]) for form, each in zip(forms, boundaries)], groups)
+                for form, section in zip(forms, report.sections)] + report.sections[len(forms):]
+    again = report_on(report.villages, report.threshold, "--decimal", *report.options)
+    assert again.sections == expected, (report.villages, expected)
+    assert without_captions(again.sheet) == without_captions(report.sheet), report.villages
+    rewritten = [each._replace(equation=form[each.equation]) for form, each in zip(forms, boundaries)]
+    check_sheet(again.sheet, rewritten, groups)
 
+
+def check_the_rest(report, group_sections, boundaries):
+    """Checks all that follows from a report's boundaries: its groups, its sheet and its decimals."""
+    groups = check_groups(group_sections, boundaries, report.threshold or 80)
+    check_sheet(report.sheet, boundaries, groups)
+    check_decimals(report, boundaries, groups)
+
+
+def check_fewest_exceptions(boundaries, villages):
+    for boundary in boundaries:
+        assert boundary.exceptions == fewest_exceptions(boundary.votes.values()), (boundary, villages)
+
+
+# Whole runs
 
 def check_report(villages, threshold=None):
     """Checks every section of a survey's report, and returns its boundaries."""
-    printed = report(villages, threshold)
-    sections, boundaries, undivided = list(printed), [], []
+    report = report_on(villages, threshold)
+    sections, boundaries, undivided = list(report.sections), [], []
     for thing in range(len(villages[0].answers)):
         words = sorted({village.answers[thing] for village in villages} - set(SILENT))
         seen[f"{min(len(words), 3)} words"] += 1
@@ -158,20 +186,13 @@ def check_report(villages, threshold=None):
                 boundaries.append(check_boundary(sections.pop(0), villages, row, whole))
     for expected in undivided:
         assert rows_of(sections.pop(0)) == expected, (villages, expected)
-    groups = check_groups(sections, boundaries, threshold or 80)
-    check_sheet(boundaries, groups)
-    check_decimals(printed, boundaries, groups, villages, threshold)
+    check_the_rest(report, sections, boundaries)
     return boundaries
 
 
 def check_survey(villages, threshold=None):
-    for boundary in check_report(villages, threshold):
-        assert boundary.exceptions == fewest_exceptions(boundary.votes.values()), (boundary, villages)
-
-
-def written(rows):
-    return "thing,words,against\n" + "".join(
-        f"{THINGS[thing]},{'/'.join(words)},{'/'.join(against)}\n" for thing, words, against in rows)
+    """Checks a report and also searches for a better line, so the survey has to be small."""
+    check_fewest_exceptions(check_report(villages, threshold), villages)
 
 
 def check_draft(villages, minimum):
@@ -185,19 +206,17 @@ def check_draft(villages, minimum):
 def check_list(villages, rows, threshold=None):
     """Checks every section of a list's report, and returns its boundaries."""
     Path("list.csv").write_text(written(rows), encoding="utf-8")
-    printed = report(villages, threshold, "--list", "list.csv")
-    sections = list(printed)
+    report = report_on(villages, threshold, "--list", "list.csv")
+    sections = list(report.sections)
     boundaries = [check_boundary(sections.pop(0), villages, row, parted) for row in rows]
-    groups = check_groups(sections, boundaries, threshold or 80)
-    check_sheet(boundaries, groups)
-    check_decimals(printed, boundaries, groups, villages, threshold, "--list", "list.csv")
+    check_the_rest(report, sections, boundaries)
     return boundaries
 
 
 def check_listed_survey(villages, rows, threshold):
+    """The same as check_survey with a list, and then with set-aside answers blanked."""
     boundaries = check_list(villages, rows, threshold)
-    for boundary in boundaries:
-        assert boundary.exceptions == fewest_exceptions(boundary.votes.values()), (boundary, villages)
+    check_fewest_exceptions(boundaries, villages)
 
     # Only the first row's set-aside villages are blanked, and only if the list's words are still given.
     row, before = rows[0], boundaries[0]
