@@ -22,7 +22,7 @@ pub fn Panel.of(view: View, heading: Label, marks: [Html], names: [Label], key: 
   Panel { drawing, west, east, height: view.height + key.height() }
 }
 
-pub fn sheet_of(panels: [Panel]) -> Text {
+pub fn sheet_of(take panels: List<Panel>) -> Text {
   // The columns are as wide as the widest panel, so that no text runs into a neighbor.
   var west = 0, east = map_size
   for panel in panels {
@@ -30,18 +30,18 @@ pub fn sheet_of(panels: [Panel]) -> Text {
   }
 
   panel_width = west + east + 2 * padding
+  width = min(panels.size, panels_per_row) * panel_width
 
-  var placed = List<Html>(), height = 0
-  for row in panels.chunks(panels_per_row) {
-    top = height + heading_height
-    for column, panel in row {
-      left = column * panel_width + padding + west
-      placed.push("<g transform='translate({left} {top})'>\n{panel.drawing}</g>\n")
-      height = max(height, top + panel.height + padding)
-    }
+  // Each panel is freed as it's placed, since a sheet can run to hundreds of megabytes.
+  var placed = List<Html>(), top = 0, height = 0
+  for index, panel in take panels {
+    column = index % panels_per_row
+    if column == 0 { top = height + heading_height }
+    left = column * panel_width + padding + west
+    placed.push("<g transform='translate({left} {top})'>\n{panel.drawing}</g>\n")
+    height = max(height, top + panel.height + padding)
   }
 
-  width = min(panels.size, panels_per_row) * panel_width
   image: Html = """
     <svg xmlns="http://www.w3.org/2000/svg" width="{width}" height="{height}" viewBox="0 0 {width} {height}" font-family="sans-serif" font-size="{font_size}">
     <rect width="{width}" height="{height}" fill="white"/>
