@@ -23,16 +23,13 @@
 10. `--svg` never changes an existing file, unless it's empty or begins with `<svg` and a space.
 
 ## Other rules
-- Coordinates run from -10^18 to 10^18, the range in which the arithmetic stays exact. A survey with any
-  other coordinate is refused.
-- Of equally good divisions, the one with the most even sides is reported. A further tie is settled
-  by position, so neither the order of the rows nor the spelling of two words moves the line. If every
+- Neither the order of the rows nor the spelling of two words moves a line, even in a tie. If every
   position has as many of one word as of the other, spelling decides which side is whose, or with a
   list, which side is in `words`.
 - If every line between the villages that count does worse than putting them all on one side, the
   best line runs just west of them. It isn't drawn, and its word joins no group. Other villages may be
   on either side of it, so the report and the caption speak only of those that count.
-- A village that's set aside or has no answer may lie on a line. It's still drawn, so it can widen a map.
+- A village with no answer may lie on a line, as a set-aside one may.
 - With `--decimal`, whether a line is steeper than 45° is decided before rounding, so one that's barely
   steeper can read `x = y`. Whether a term is 0, `x` or `-x` is decided after rounding.
 - A word can be left out of a group though it's like some of the members. Words for the same thing can
@@ -41,33 +38,30 @@
   same, as `a/b` and a word `a + b` can make them, the words in `words` and then in `against` decide. The
   pair whose earlier boundary comes first wins, and then the pair whose later one does.
 - Boundaries, groups and their members are printed in the order of the columns, or of the list.
-- Case matters in a word. Extra spaces, control characters, zero-width spaces, soft hyphens and the way
-  that an accent is encoded don't. Invisible characters that can shape letters, such as a zero-width
-  joiner or non-joiner, are part of the word, since Persian and Indic scripts spell with them.
-- A cell that looks like a mark for no answer always is one, whatever invisible characters it holds.
-  A space inside a mark, as in `N A`, makes it a word.
-- Cells can be separated by commas, semicolons, tabs or bars, and the header's `x` and `y` show which.
-  Empty rows are skipped, and any other row needs as many cells as the header. Two villages can have
-  the same name, but two things can't.
-- A line break is a line feed or a carriage return. One below the header is refused even in a row
-  that's otherwise empty, and is reported before any mistake in a heading or a village. Other spacing,
-  such as U+2028, ends no line of a CSV file, and is read as a space.
-- All that's inside a heading's quotes is that heading, even a line that looks like a village.
-- Where marks share a cell of a terminal map, `*` stands for both words, and otherwise an exception
+- Case matters in a word, and in a list's things. Extra spaces, control characters, zero-width spaces,
+  soft hyphens and the way that an accent is encoded don't. Invisible characters that can shape letters,
+  such as a zero-width joiner or non-joiner, are part of a word, since Persian and Indic scripts spell
+  with them. But a cell that looks like a mark for no answer always is one, whatever invisible characters
+  it holds. A space inside a mark, as in `N A`, makes it a word.
+- Empty rows are skipped, and any other row needs as many cells as the header, which in a list has just
+  its three columns. Two villages can have the same name, but two things can't.
+- A line break is a line feed or a carriage return, and one below the header is refused even in a row
+  that's otherwise empty. Other spacing, such as U+2028, ends no line of a CSV file, and is read as a space.
+- In a survey or a list, broken CSV or a line break in a cell is reported first, and otherwise the first
+  row with a mistake. A survey's mistakes come before a list's, and before a list that can't be read. A
+  list that isn't UTF-8 is a mistake, with exit code 1.
+- Where marks share a cell of a terminal map, `*` stands for both sides, and otherwise an exception
   hides the rest. A set-aside village's `o` hides `?`, but no word. A group's map shows every village as
-  `o`. An SVG map names its exceptions if it has at most 12, and cuts long titles and names short.
-- An exception's name runs toward the middle of its map's column, so it may reach past a narrow map's
-  edge. If a name or a title might not fit, all the sheet's columns are widened.
+  `o`.
+- An SVG map names its exceptions if it has at most 12, and cuts long titles and names short. A name runs
+  toward the middle of its map's column, so it may reach past a narrow map's edge. If a name or a title
+  might not fit, all the sheet's columns are widened.
 - In an SVG map's key, each side has a row of its own, with its dot and its whole label, and the other
   marks share a last row. A label wraps at its spaces, or inside a word that's too long for a row. The
   font isn't known, so a label may wrap before its row looks full.
 - `--svg` looks at its file before the survey is read, and again just before saving. It goes by the file
   that the name leads to, so `/dev/stdout` is refused if output is being added to a file that has to be
   kept. A folder, or a file that has something in it and can't be read, gives exit code 3.
-- A list has just its three columns, and every row needs all three cells. Case matters in its things and
-  words. One that isn't UTF-8 is a mistake, with exit code 1. As in a survey, broken CSV is reported
-  first, and otherwise the first row with a mistake.
-- A survey's mistakes also come before a list that can't be read.
 - An empty `against` is labeled `other words`, even if the thing has only one other word.
 - Answers on neither side are counted by their whole cells, so `gill/sike` and `sike/gill` have a row each.
 - A draft with no rows is just the header. `--alike` and `--no-maps` do nothing to a draft.
